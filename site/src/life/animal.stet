@@ -1,0 +1,150 @@
+// One animal's life. Only this file can change an Animal, so its claims hold for the whole page.
+import ./genes { Genes }
+import ./stage { Stage, may_follow }
+import ./units { Level, full }
+
+pub const high_stress = 7000
+pub const reserves_to_reverse = 4000
+
+pub const larva_ticks = 90
+pub const ephyra_ticks = 120
+pub const shrinking_ticks = 90
+pub const blob_ticks = 60
+
+// A reversal burns this much on every tick, whatever the sea is doing.
+const reversal_burn = 20
+
+pub type Worry = heat | cold | storm | stirring | hunger | old_age
+
+// What the world does to an animal during one tick.
+pub data Conditions {
+  food: Level = 0,
+  drain: Level = 0,
+  strain: Level = 0,
+  // The main source of the strain.
+  worry: Worry = :stirring,
+}
+
+// The start of a stage, and how the animal was at that moment.
+pub data Chapter { stage: Stage, age: Size, reserves: Level, stress: Level, worry: Worry }
+
+pub type Animal {
+  pub readonly genes: Genes,
+  pub readonly stage: Stage,
+  // Both ages are in ticks. This one is the total, and `stage_age` starts over at each stage.
+  pub readonly age: Size = 0,
+  pub readonly stage_age: Size = 0,
+  pub readonly reserves: Level,
+  pub readonly stress: Level = 0,
+  pub readonly worry: Worry = :stirring,
+  pub readonly chapters: List<Chapter>,
+}
+  // Its history follows the allowed order, at ever greater ages, and ends in its present stage.
+  claim @chapters.size > 0
+  claim @chapters[@chapters.size - 1].stage == @stage
+  claim @chapters[@chapters.size - 1].age + @stage_age == @age
+  claim every i in 1..@chapters.size {
+    may_follow(@chapters[i - 1].stage, @chapters[i].stage)
+      and @chapters[i - 1].age < @chapters[i].age
+  }
+  // Every reversal in that history began with high stress and enough reserves.
+  claim every chapter in @chapters {
+    if chapter.stage == :shrinking { chapter.stress >= 7000 and chapter.reserves >= 4000 }
+  }
+  // One that's under way can be paid for to its end, with a tenth of the reserves to spare.
+  claim if @stage == :shrinking {
+    @stage_age < shrinking_ticks
+      and @reserves >= 1000 + reversal_burn * (shrinking_ticks + blob_ticks - @stage_age)
+  }
+  claim if @stage == :blob {
+    @stage_age < blob_ticks and @reserves >= 1000 + reversal_burn * (blob_ticks - @stage_age)
+  }
+
+pub fn Animal.larva(genes: Genes) -> Animal { newborn(genes, :larva, 4000) }
+
+fn newborn(genes: Genes, stage: Stage, reserves: Level) -> Animal {
+  proved require not stage.is_reversing()
+
+  first = Chapter { stage, age: 0, reserves, stress: 0, worry: :stirring }
+  Animal { genes, stage, reserves, chapters: [first] }
+}
+
+pub fn Animal.is_alive(self) -> Bool { @reserves > 0 }
+
+pub fn Animal.is_stressed(self) -> Bool { @stress >= high_stress }
+
+pub fn Animal.can_afford_reversal(self) -> Bool { @reserves >= reserves_to_reverse }
+
+// How many reversals it has finished.
+pub fn Animal.returns(self) -> Int {
+  @chapters[..@chapters.size - 1].count(chapter => chapter.stage == :blob)
+}
+
+// All that the brief asks of one tick in a living animal's life.
+pub spec fn is_lawful_tick(before: Animal, after: Animal) -> Bool {
+  after.age == before.age + 1
+    and after.genes == before.genes
+    and (after.stage == before.stage or may_follow(before.stage, after.stage))
+    and (before.stage != :medusa
+      or (after.stage == :shrinking) == (after.stress >= 7000 and after.reserves >= 4000))
+}
+
+pub fn Animal.pass_tick(edit self, conditions: Conditions) {
+  claim if old @reserves > 0 { is_lawful_tick(old self, self) } else { identical(self, old self) }
+
+  // Nothing can kill an animal in the middle of a reversal, or stall it there.
+  claim if old @stage is :shrinking | :blob {
+    @reserves >= 1000 and (@stage != old @stage or @stage_age == old @stage_age + 1)
+  }
+
+  // Growing young erases none of its past.
+  claim @chapters.size >= old @chapters.size
+  claim every i in 0..old @chapters.size { @chapters[i] == (old @chapters)[i] }
+
+  if not @is_alive() { return }
+  reserves = @reserves_after(conditions)
+  stress = @stress_after(conditions)
+  moves_on = reserves > 0 and @is_stage_over(reserves, stress)
+
+  @age += 1
+  @stage_age += 1
+  @reserves = reserves
+  @stress = stress
+  if conditions.strain > 0 { @worry = conditions.worry }
+  if moves_on {
+    @stage = @stage.next()
+    @stage_age = 0
+    @chapters.push(Chapter { stage: @stage, age: @age, reserves, stress, worry: @worry })
+  }
+}
+
+fn Animal.reserves_after(self, conditions: Conditions) -> Level {
+  gain: Int = conditions.food - conditions.drain
+  change = match @stage {
+    :larva => -2
+    :polyp => gain - 2
+    :ephyra => gain - (10 - @genes.thrift)
+    :medusa => gain - (18 - 2 * @genes.thrift)
+    :shrinking | :blob => -reversal_burn
+  }
+
+  (@reserves + change).clamp(0, full)
+}
+
+fn Animal.stress_after(self, conditions: Conditions) -> Level {
+  change = if @stage.is_swimmer() { conditions.strain - (4 + 3 * @genes.calm) } else { -50 }
+  (@stress + change).clamp(0, full)
+}
+
+// Whether the stage ends with this tick, which leaves the animal with these reserves and stress.
+fn Animal.is_stage_over(self, reserves: Level, stress: Level) -> Bool {
+  ticks = @stage_age + 1
+  match @stage {
+    :larva => ticks >= larva_ticks
+    :polyp => reserves >= 5000
+    :ephyra => ticks >= ephyra_ticks
+    :medusa => stress >= high_stress and reserves >= reserves_to_reverse
+    :shrinking => ticks >= shrinking_ticks
+    :blob => ticks >= blob_ticks
+  }
+}
