@@ -14,6 +14,14 @@ pub const blob_ticks = 60
 // A reversal burns this much on every tick, whatever the sea is doing.
 const reversal_burn = 20
 
+// A polyp grows a bud while it has this much in reserve, and gives each one a share to start on.
+pub const reserves_to_bud = 5000
+const bud_share = 2200
+pub const ripening_ticks = 60
+
+// After this many buds, a polyp swims off itself.
+pub const buds_per_childhood = 2
+
 pub type Worry = heat | cold | storm | stirring | hunger | old_age
 
 // What the world does to an animal during one tick.
@@ -23,6 +31,8 @@ pub data Conditions {
   strain: Level = 0,
   // The main source of the strain.
   worry: Worry = :stirring,
+  // Polyps wait out the seasons that would kill a swimmer.
+  is_fit_for_swimmers: Bool = true,
 }
 
 // The start of a stage, and how the animal was at that moment.
@@ -30,6 +40,10 @@ pub data Chapter { stage: Stage, age: Size, reserves: Level, stress: Level, worr
 
 pub type Animal {
   pub readonly genes: Genes,
+  // Its parent's place in the colony, which is none for the founder.
+  pub readonly parent: Size?,
+  // The colony's age when it was born.
+  pub readonly born: Size,
   pub readonly stage: Stage,
   // Both ages are in ticks. This one is the total, and `stage_age` starts over at each stage.
   pub readonly age: Size = 0,
@@ -37,6 +51,9 @@ pub type Animal {
   pub readonly reserves: Level,
   pub readonly stress: Level = 0,
   pub readonly worry: Worry = :stirring,
+  // How far a polyp's next bud has grown, and how many it has let go since it became a polyp.
+  pub readonly ripeness: Size = 0,
+  pub readonly buds: Size = 0,
   pub readonly chapters: List<Chapter>,
 }
   // Its history follows the allowed order, at ever greater ages, and ends in its present stage.
@@ -60,13 +77,13 @@ pub type Animal {
     @stage_age < blob_ticks and @reserves >= 1000 + reversal_burn * (blob_ticks - @stage_age)
   }
 
-pub fn Animal.larva(genes: Genes) -> Animal { newborn(genes, :larva, 4000) }
+pub fn Animal.larva(genes: Genes) -> Animal { newborn(genes, :larva, 4000, none, 0) }
 
-fn newborn(genes: Genes, stage: Stage, reserves: Level) -> Animal {
+fn newborn(genes: Genes, stage: Stage, reserves: Level, parent: Size?, born: Size) -> Animal {
   proved require not stage.is_reversing()
 
   first = Chapter { stage, age: 0, reserves, stress: 0, worry: :stirring }
-  Animal { genes, stage, reserves, chapters: [first] }
+  Animal { genes, parent, born, stage, reserves, chapters: [first] }
 }
 
 pub fn Animal.is_alive(self) -> Bool { @reserves > 0 }
@@ -81,15 +98,16 @@ pub fn Animal.returns(self) -> Int {
 }
 
 // All that the brief asks of one tick in a living animal's life.
-pub spec fn is_lawful_tick(before: Animal, after: Animal) -> Bool {
+spec fn is_lawful_tick(before: Animal, after: Animal) -> Bool {
   after.age == before.age + 1
-    and after.genes == before.genes
+    and (after.genes, after.parent, after.born) == (before.genes, before.parent, before.born)
     and (after.stage == before.stage or may_follow(before.stage, after.stage))
     and (before.stage != :medusa
       or (after.stage == :shrinking) == (after.stress >= 7000 and after.reserves >= 4000))
 }
 
-pub fn Animal.pass_tick(edit self, conditions: Conditions) {
+// A polyp that has no room for its buds swims off without them.
+pub fn Animal.pass_tick(edit self, conditions: Conditions, has_room: Bool = true) {
   claim if old @reserves > 0 { is_lawful_tick(old self, self) } else { identical(self, old self) }
 
   // Nothing can kill an animal in the middle of a reversal, or stall it there.
@@ -104,19 +122,48 @@ pub fn Animal.pass_tick(edit self, conditions: Conditions) {
   if not @is_alive() { return }
   reserves = @reserves_after(conditions)
   stress = @stress_after(conditions)
-  moves_on = reserves > 0 and @is_stage_over(reserves, stress)
+  moves_on = reserves > 0 and @is_stage_over(reserves, stress, has_room)
 
   @age += 1
   @stage_age += 1
   @reserves = reserves
   @stress = stress
   if conditions.strain > 0 { @worry = conditions.worry }
+  if @stage == :polyp and reserves >= reserves_to_bud and conditions.is_fit_for_swimmers {
+    @ripeness += 1
+  }
+
   if moves_on {
     @stage = @stage.next()
     @stage_age = 0
+    @ripeness = 0
+    @buds = 0
     @chapters.push(Chapter { stage: @stage, age: @age, reserves, stress, worry: @worry })
   }
 }
+
+// Lets go of a ripe bud, if this is a polyp that has one. `id` is this animal's place in the
+// colony.
+pub fn Animal.release_bud(edit self, id: Size, now: Size) -> Animal? {
+  claim if result is some(bud) {
+    @stage == :polyp
+      and bud.genes == @genes
+      and (bud.stage, bud.age, bud.parent, bud.born) == (:ephyra, 0, some(id), now)
+  } else {
+    identical(self, old self)
+  }
+
+  // Budding makes no reserves out of nothing, and never kills the parent.
+  claim if result is some(bud) { bud.reserves + @reserves == old @reserves and @reserves > 0 }
+
+  if not @is_ripe() or @buds >= buds_per_childhood or @reserves < reserves_to_bud { return none }
+  @reserves -= bud_share
+  @ripeness = 0
+  @buds += 1
+  newborn(@genes, :ephyra, bud_share, id, now)
+}
+
+fn Animal.is_ripe(self) -> Bool { @stage == :polyp and @ripeness >= ripening_ticks }
 
 fn Animal.reserves_after(self, conditions: Conditions) -> Level {
   gain: Int = conditions.food - conditions.drain
@@ -137,11 +184,11 @@ fn Animal.stress_after(self, conditions: Conditions) -> Level {
 }
 
 // Whether the stage ends with this tick, which leaves the animal with these reserves and stress.
-fn Animal.is_stage_over(self, reserves: Level, stress: Level) -> Bool {
+fn Animal.is_stage_over(self, reserves: Level, stress: Level, has_room: Bool) -> Bool {
   ticks = @stage_age + 1
   match @stage {
     :larva => ticks >= larva_ticks
-    :polyp => reserves >= 5000
+    :polyp => @is_ripe() and (@buds >= buds_per_childhood or not has_room)
     :ephyra => ticks >= ephyra_ticks
     :medusa => stress >= high_stress and reserves >= reserves_to_reverse
     :shrinking => ticks >= shrinking_ticks

@@ -3,7 +3,7 @@ const middling = Genes { hue: 190, tentacles: 16, speed: 2, thrift: 2, calm: 2 }
 // With these genes, a medusa burns 14 and sheds 10 of its stress on each tick.
 fn medusa() -> Animal {
   var animal = Animal.larva(middling)
-  while animal.stage != :medusa { animal.pass_tick(Conditions { food: full }) }
+  while animal.stage != :medusa { animal.pass_tick(Conditions { food: full }, has_room: false) }
   animal
 }
 

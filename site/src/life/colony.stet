@@ -1,0 +1,57 @@
+// A founder and all of its descendants, living and dead. An animal's id is its place in the list.
+import ./animal { Animal, Conditions }
+import ./genes { Genes }
+import ./stage { may_follow }
+
+// The tank has room for this many living animals.
+pub const capacity = 16
+
+pub type Colony { pub readonly animals: List<Animal>, pub readonly age: Size = 0 }
+  claim @animals.size > 0
+  // Every bud has exactly its parent's genes, and so the founder's.
+  claim every id in 1..@animals.size { @animals[id].parent is some(parent) and parent < id }
+  claim every id in 0..@animals.size { @animals[id].genes == @animals[0].genes }
+  // A living animal's age is all the time since its birth, however often it has grown young.
+  claim every id in 0..@animals.size {
+    if @animals[id].is_alive() { @animals[id].born + @animals[id].age == @age }
+  }
+
+pub fn Colony.new(genes: Genes) -> Colony {
+  claim result.animals.size == 1 and result.animals[0].genes == genes
+  claim result.animals[0].stage == :larva
+
+  Colony { animals: [Animal.larva(genes)] }
+}
+
+pub fn Colony.living(self) -> Size { @animals.count(animal => animal.is_alive()) }
+
+pub fn Colony.returns(self) -> Int { @animals.sum(animal => animal.returns()) }
+
+// `conditions` has an item for each animal.
+pub fn Colony.pass_tick(edit self, conditions: [Conditions]) {
+  require conditions.size == @animals.size
+  claim @age == old @age + 1 and @animals.size >= old @animals.size
+  claim every id in 0..old @animals.size { is_same_life((old @animals)[id], @animals[id]) }
+  claim every id in old @animals.size..@animals.size { @animals[id].stage == :ephyra }
+
+  var room = capacity - @living()
+  var buds = List<Animal>()
+  @age += 1
+  for id in 0..@animals.size {
+    edit animal = @animals[id]
+    animal.pass_tick(conditions[id], has_room: room > 0)
+    if room > 0 and animal.release_bud(id, @age) is some(bud) {
+      buds.push(bud)
+      room -= 1
+    }
+  }
+
+  @animals.append(buds)
+}
+
+// The living are a tick older and at most one stage further on, and the dead stay as they were.
+spec fn is_same_life(before: Animal, after: Animal) -> Bool {
+  if not before.is_alive() { return identical(after, before) }
+  after.age == before.age + 1
+    and (after.stage == before.stage or may_follow(before.stage, after.stage))
+}
