@@ -1,0 +1,34 @@
+const middle = Vector { x: 480.0, y: 250.0 }
+
+test "one stroke carries what's near it, and churns nothing" {
+  var water = Water {}
+  _ = water.stroke(Vector(100.0, 250.0), Vector(900.0, 250.0))
+  expect water.flow_at(middle).x > 4.0 and water.flow_at(middle).y == 0.0
+  expect water.flow_at(Vector(480.0, 400.0)) == Vector {}
+  for x in 0..960 { expect water.churn_at(Vector(F64(x), 250.0)) == 0.0 }
+}
+
+test "a stroke is the same whether it's reported once or at every pixel" {
+  var once = Water {}, often = Water {}, from = Vector(100.0, 250.0)
+  _ = once.stroke(from, Vector(356.0, 250.0))
+  for x in 100..=356 { from = often.stroke(from, Vector(F64(x), 250.0)) }
+  expect often == once and once.gusts.size == 7
+}
+
+test "scrubbing to and fro churns the water, until it settles" {
+  var water = Water {}, from = middle
+  for turn in 0..6 {
+    from = water.stroke(from, Vector(if turn % 2 == 0 { 400.0 } else { 560.0 }, 250.0))
+  }
+
+  expect water.churn_at(middle) == 1.0
+  for _ in 0..70 { water.pass_tick() }
+  expect water == Water {}
+}
+
+test "endless stirring keeps only the newest gusts" {
+  var water = Water {}
+  for _ in 0..50 { water.whirl(Vector(100.0, 100.0)) }
+  water.whirl(middle)
+  expect water.gusts.size == 90 and water.churn_at(middle) == 1.0
+}
