@@ -15,8 +15,8 @@ pub const blob_ticks = 60
 const reversal_burn = 20
 
 // A polyp grows a bud while it has this much in reserve, and gives each one a share to start on.
-pub const reserves_to_bud = 5000
-const bud_share = 2200
+pub const reserves_to_bud = 4500
+const bud_share = 2500
 pub const ripening_ticks = 60
 
 // After this many buds, a polyp swims off itself.

@@ -14,7 +14,7 @@ pub data Morsel { dish: Dish, position: Vector, age: Int = 0 }
 pub data Food { morsels: List<Morsel> = [] }
 
 pub fn Food.add_plankton(edit self, edit rng: Rng) {
-  position = Vector(rng.float() * (space.width - 100.0), 60.0 + rng.float() * 280.0)
+  position = Vector(rng.float() * (space.width - 100.0), 60.0 + rng.float() * 320.0)
   @morsels.push(Morsel { dish: :plankton, position })
 }
 
@@ -35,6 +35,13 @@ pub fn Food.pass_tick(edit self, flow_at: fn(Vector) -> Vector) {
   }
 
   @morsels.retain(morsel => morsel.age < morsel.dish.keeps_ticks)
+}
+
+// Ages the plankton, so that what's left from a mild season can't feed swimmers through a hard one.
+pub fn Food.blight(edit self) {
+  for edit morsel in @morsels {
+    if morsel.dish == :plankton { morsel.age += 3 }
+  }
 }
 
 pub fn Food.nearest_to(self, place: Vector) -> Vector? {

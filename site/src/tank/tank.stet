@@ -1,0 +1,166 @@
+// The whole simulation: a colony, the water that it lives in, and the keeper's pantry.
+import random
+import ./body { Body, Perch }
+import ./food { Food }
+import ./hardship { Surroundings }
+import ./sea { Weather }
+import ./space { Vector }
+import ./water { Water }
+import ../life/animal { Conditions }
+import ../life/colony { Colony, capacity }
+import ../life/genes { Genes }
+import ../life/units { Level, ticks_per_day }
+
+pub const pantry_size = 5
+pub const restock_ticks = 3 * ticks_per_day
+
+const sated_from = 9500
+const chewing_ticks = 3
+
+pub type Tank {
+  pub readonly seed: Int,
+  pub readonly colony: Colony,
+  // These are in the same order as the colony's animals.
+  pub readonly bodies: List<Body>,
+  pub readonly food: Food = Food {},
+  pub readonly water: Water = Water {},
+  pub readonly meals: Int where 0 <= it <= pantry_size = 3,
+}
+  claim @bodies.size == @colony.animals.size
+
+pub fn Tank.new(seed: Int, genes: Genes) -> Tank {
+  Tank { seed, colony: Colony(genes), bodies: [Body { position: Vector(250.0, 150.0), perch: 7 }] }
+}
+
+pub fn Tank.tick(self) -> Size { @colony.age }
+
+pub fn Tank.season(self) -> Size { sea.season_at(@tick()) }
+
+pub fn Tank.weather(self) -> Weather { sea.weather(@seed, @season()) }
+
+pub fn Tank.center_of(self, id: Size) -> Vector { @bodies[id].center(@colony.animals[id]) }
+
+pub fn Tank.living_ids(self) -> List<Size> {
+  var ids = List<Size>()
+  for id, animal in @colony.animals {
+    if animal.is_alive() { ids.push(id) }
+  }
+
+  ids
+}
+
+// Returns false if the pantry is empty.
+pub fn Tank.serve_meal(edit self, place: Vector) -> Bool {
+  claim result == (old @meals > 0)
+  claim if result { @meals == old @meals - 1 } else { identical(self, old self) }
+
+  if @meals == 0 { return false }
+  @meals -= 1
+  @food.add_meal(place)
+  true
+}
+
+pub fn Tank.stroke(edit self, from: Vector, to: Vector) -> Vector { @water.stroke(from, to) }
+
+pub fn Tank.stir_round(edit self, id: Size) { @water.whirl(@center_of(id)) }
+
+pub fn Tank.pass_tick(edit self) {
+  claim @colony.age == old @colony.age + 1
+
+  weather = @weather()
+  @move_water(weather)
+  for id in @living_ids() { @move_animal(id, weather) }
+
+  var conditions = List<Conditions>()
+  for id in 0..@bodies.size { conditions.push(@expose(id, weather)) }
+  @age_colony(conditions)
+  if @tick() % restock_ticks == 0 and @meals < pantry_size { @meals += 1 }
+}
+
+// A storm sloshes the whole tank from side to side.
+fn Tank.swell(self, weather: Weather) -> Vector {
+  if weather == :storm { Vector(2.6 * (F64(@tick()) / 19.0).sin(), 0.0) } else { Vector {} }
+}
+
+fn Tank.move_water(edit self, weather: Weather) {
+  var rng = random.stream(~@seed, @tick())
+  if rng.below(ticks_per_day) < weather.plankton { @food.add_plankton(edit rng) }
+  if weather.is_hard() { @food.blight() }
+  swell = @swell(weather)
+  @water.pass_tick()
+  @food.pass_tick(place => @water.flow_at(place) + swell)
+}
+
+fn Tank.move_animal(edit self, id: Size, weather: Weather) {
+  animal = @colony.animals[id]
+  place = @bodies[id].position
+  if animal.stage.is_swimmer() {
+    push = @water.flow_at(place) * 0.7 + @swell(weather) + @jostle(id)
+    @bodies[id].swim(animal, @goal_of(id), push)
+  } else {
+    perch = @bodies[id].perch else @free_perch_near(place)
+    @bodies[id].perch = perch
+    @bodies[id].settle(animal, perch)
+  }
+}
+
+// A hungry swimmer makes for the nearest food, and any other wanders on a path of its own. In
+// churning water it's too dazed to do either.
+fn Tank.goal_of(self, id: Size) -> Vector {
+  place = @bodies[id].position
+  if @water.churn_at(place) > 0.0 { return place }
+  is_hungry = @colony.animals[id].reserves < sated_from
+  if is_hungry and @food.nearest_to(place) is some(morsel) { return morsel }
+  phase = F64(@tick()) / 170.0 + 2.4 * F64(id)
+  Vector(480.0 + 380.0 * phase.sin(), 220.0 + 120.0 * (1.7 * phase).cos())
+}
+
+// Swimmers nudge each other apart.
+fn Tank.jostle(self, id: Size) -> Vector {
+  var push = Vector {}
+  for other, animal in @colony.animals {
+    if not (animal.is_alive() and animal.stage.is_swimmer()) { continue }
+    away = @bodies[id].position - @bodies[other].position
+    push += away.with_length(max(0.0, 80.0 - away.length()) / 16.0)
+  }
+
+  push
+}
+
+fn Tank.free_perch_near(self, place: Vector) -> Perch {
+  taken = @living_ids().filter_map(id => @bodies[id].perch)
+  free = List.filled_by(capacity, perch => perch).filter(perch => not taken.has(perch))
+  free.min_by(perch => body.perch_position(perch).distance_to(place))
+    else panic("there's a perch for every living animal")
+}
+
+// Lets an animal take a bite, and returns all that happens to it in this tick.
+fn Tank.expose(edit self, id: Size, weather: Weather) -> Conditions {
+  animal = @colony.animals[id]
+  if not animal.is_alive() { return Conditions {} }
+  place = @center_of(id)
+  can_bite = animal.stage.has_mouth()
+    and animal.reserves < sated_from
+    and (@tick() + id) % chewing_ticks == 0
+  eaten: Level = if can_bite { @food.bite(place, body.reach(animal)) } else { 0 }
+  around = Surroundings { weather, tick: @tick(), place, churn: @water.churn_at(place) }
+  hardship.conditions(animal, around, eaten)
+}
+
+// A new swimmer, whether it's a bud or the polyp itself, sets off from the top of the stalk.
+fn Tank.age_colony(edit self, conditions: [Conditions]) {
+  claim @colony.age == old @colony.age + 1
+
+  centers = List.filled_by(@bodies.size, id => @center_of(id))
+  @colony.pass_tick(conditions)
+  @bodies = List.filled_by(@colony.animals.size, id => {
+    animal = @colony.animals[id]
+    if id >= centers.size {
+      Body { position: centers[animal.parent else panic("a bud has a parent")] }
+    } else if animal.stage.is_swimmer() and @bodies[id].perch is not none {
+      Body { position: centers[id] }
+    } else {
+      @bodies[id]
+    }
+  })
+}

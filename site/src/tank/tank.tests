@@ -1,0 +1,83 @@
+import ../life/founders { genes_of }
+import ../life/stage { Stage }
+
+fn new_tank() -> Tank { Tank(1, genes_of(:rapallo)) }
+
+fn Tank.run_to_day(edit self, day: Int) {
+  while @tick() < day * ticks_per_day { @pass_tick() }
+}
+
+fn Tank.stages(self) -> List<Stage> { @living_ids().map(id => @colony.animals[id].stage) }
+
+// Feeds the founder once on this day, which raises three swimmers.
+fn fed_on_day(day: Int) -> Tank {
+  var tank = new_tank()
+  tank.run_to_day(day)
+  while tank.colony.animals[0].reserves < 8000 {
+    expect tank.serve_meal(tank.center_of(0))
+    for _ in 0..25 { tank.pass_tick() }
+  }
+
+  tank
+}
+
+test "a larva settles on the floor, and starves there if nobody feeds it" {
+  var tank = new_tank()
+  tank.run_to_day(33)
+  expect tank.stages() == [:polyp] and tank.bodies[0].position == Vector(454.0, 508.0)
+  tank.run_to_day(34)
+  expect tank.stages().is_empty()
+}
+
+test "currents can sweep plankton down to a polyp" {
+  var tank = new_tank()
+  for day in 4..12 {
+    tank.run_to_day(day)
+    _ = tank.stroke(Vector(454.0, 60.0), Vector(454.0, 480.0))
+  }
+
+  expect tank.colony.animals.size > 1 and tank.meals == 5
+}
+
+test "well-fed swimmers reverse in a heatwave, and each finds a perch of its own" {
+  var tank = fed_on_day(2)
+  tank.run_to_day(12)
+  expect tank.stages() == [:medusa, :medusa, :medusa]
+  tank.run_to_day(23)
+  expect tank.stages() == [:polyp, :polyp, :polyp]
+  expect Set.of(tank.bodies.filter_map(body => body.perch)).size == 3
+  expect tank.bodies.all(body => body.position.y == space.floor_y)
+}
+
+test "a famine kills calm swimmers, but not one that was stirred in time" {
+  var calm = fed_on_day(26)
+  calm.run_to_day(36)
+  expect calm.stages() == [:medusa, :medusa, :medusa]
+  var stirred = copy calm
+  stirred.stir_round(0)
+
+  calm.run_to_day(48)
+  stirred.run_to_day(48)
+  expect calm.stages().is_empty()
+  founder = stirred.colony.animals[0]
+  expect founder.is_alive() and founder.stage == :polyp and founder.chapters[4].worry == :stirring
+}
+
+test "the pantry gains a meal every three days, up to five" {
+  var tank = new_tank()
+  for served in [true, true, true, false] { expect tank.serve_meal(Vector(50.0, 50.0)) == served }
+  expect tank.food.morsels.size == 24
+  tank.run_to_day(5)
+  expect tank.meals == 1
+  tank.run_to_day(30)
+  expect tank.meals == 5
+}
+
+test "the slug grazes only the polyps that it's passing, and only in its season" {
+  var tank = new_tank()
+  tank.run_to_day(2)
+  for (weather, x, drain) in [(Weather.slugs, 460.0, 70), (:slugs, 560.0, 0), (:fair, 460.0, 0)] {
+    around = Surroundings { weather, tick: 360, place: Vector(x, 460.0) }
+    expect hardship.conditions(tank.colony.animals[0], around, 0).drain == drain
+  }
+}
