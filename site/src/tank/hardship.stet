@@ -9,7 +9,7 @@ const hungry_below = 1200
 const medusa_prime_ticks = 20 * ticks_per_day
 const worst_churn_strain = 260.0
 const slug_reach = 45.0
-const slug_bite = 70
+const slug_bite = 45
 
 // In its season, a sea slug crosses the floor once, from left to right.
 pub fn slug_x(progress: F64) -> F64 { progress * (space.width + 200.0) - 120.0 }

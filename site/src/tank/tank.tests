@@ -76,7 +76,7 @@ test "the pantry gains a meal every three days, up to five" {
 test "the slug grazes only the polyps that it's passing, and only in its season" {
   var tank = new_tank()
   tank.run_to_day(2)
-  for (weather, x, drain) in [(Weather.slugs, 460.0, 70), (:slugs, 560.0, 0), (:fair, 460.0, 0)] {
+  for (weather, x, drain) in [(Weather.slugs, 460.0, 45), (:slugs, 560.0, 0), (:fair, 460.0, 0)] {
     around = Surroundings { weather, tick: 360, place: Vector(x, 460.0) }
     expect hardship.conditions(tank.colony.animals[0], around, 0).drain == drain
   }

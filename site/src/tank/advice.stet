@@ -1,0 +1,85 @@
+// What an experienced keeper would do next.
+import ./sea
+import ./tank { Tank }
+import ../life/animal { Animal, reserves_to_bud }
+
+// Each case that names an animal holds its id.
+pub type Advice =
+  | watch_larva
+  | feed_to_reverse(Size)
+  | stir(Size)
+  | feed_starving(Size)
+  | feed_to_bud(Size)
+  | brace
+  | wait_it_out
+  | enjoy
+
+const starving_below = 700
+
+// A bud needs about this long to grow up and put by enough for a reversal.
+const days_to_raise_a_bud = 6
+
+pub fn advise(tank: Tank) -> Advice {
+  if tank.colony.animals[0].stage == :larva { return :watch_larva }
+  is_hard = tank.weather().is_hard()
+  days_left = sea.days_left_in_season(tank.tick())
+  is_famine_near = tank.weather() == :famine
+    or (days_left == 1 and sea.weather(tank.seed, tank.season() + 1) == :famine)
+
+  if is_famine_near and first_living(tank, is_ready_but_calm) is some(id) { return :stir(id) }
+  if is_hard and first_to_feed(tank, is_too_thin) is some(id) { return :feed_to_reverse(id) }
+  if first_to_feed(tank, is_starving) is some(id) { return :feed_starving(id) }
+  if is_hard { return :wait_it_out }
+  if days_left < days_to_raise_a_bud { return :brace }
+  if first_to_feed(tank, is_idle_polyp) is some(id) { :feed_to_bud(id) } else { :enjoy }
+}
+
+pub fn follow(edit tank: Tank) {
+  match advise(tank) {
+    :stir(id) => tank.stir_round(id)
+    :feed_to_reverse(id) | :feed_starving(id) | :feed_to_bud(id) => {
+      _ = tank.serve_meal(tank.center_of(id))
+    }
+    else => {}
+  }
+}
+
+// The animal that the advice is about, if there is one.
+pub fn Advice.subject(self) -> Size? {
+  match self {
+    :feed_to_reverse(id) | :stir(id) | :feed_starving(id) | :feed_to_bud(id) => id
+    else => none
+  }
+}
+
+fn first_living(tank: Tank, is_wanted: fn(Animal) -> Bool) -> Size? {
+  tank.living_ids().first_where(id => is_wanted(tank.colony.animals[id]))
+}
+
+// This passes over an animal that already has a meal in front of it.
+fn first_to_feed(tank: Tank, is_wanted: fn(Animal) -> Bool) -> Size? {
+  if tank.meals == 0 { return none }
+  tank.living_ids()
+    .first_where(id => is_wanted(tank.colony.animals[id]) and not is_served(tank, id))
+}
+
+fn is_served(tank: Tank, id: Size) -> Bool {
+  mouth = tank.center_of(id)
+  tank.food.morsels.any(
+    morsel => morsel.dish == :shrimp and morsel.position.distance_to(mouth) < 56.0
+  )
+}
+
+fn is_ready_but_calm(animal: Animal) -> Bool {
+  animal.stage == :medusa and animal.can_afford_reversal()
+}
+
+fn is_too_thin(animal: Animal) -> Bool {
+  animal.stage == :medusa and not animal.can_afford_reversal()
+}
+
+fn is_starving(animal: Animal) -> Bool { animal.reserves < starving_below }
+
+fn is_idle_polyp(animal: Animal) -> Bool {
+  animal.stage == :polyp and animal.reserves < reserves_to_bud
+}
