@@ -1,0 +1,24 @@
+// One frame of the tank, from back to front.
+import browser
+import ./brush { Pen, ease }
+import ./scenery { light_of }
+import ../tank/sea
+import ../tank/space
+import ../tank/tank { Tank }
+
+const weather_fade_ticks = 50.0
+
+// `lead` is how much of the next tick has gone by, which keeps motion smooth between ticks.
+pub fn paint(pen: Pen, tank: Tank, lead: F64) {
+  time = F64(tank.tick()) + lead
+  weather = tank.weather()
+  earlier = sea.weather(tank.seed, max(0, tank.season() - 1))
+  change = ease(time.floor_mod(F64(sea.season_ticks)) / weather_fade_ticks)
+
+  scale = F64(pen.canvas.width) / space.width
+  pen.set_transform(scale, 0, 0, scale, 0, 0)
+  pen.line_cap = :round
+  pen.line_join = :round
+  scenery.backdrop(pen, light_of(earlier) * (1.0 - change) + light_of(weather) * change, time)
+  scenery.surface(pen, 2.0, time)
+}

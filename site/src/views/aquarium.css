@@ -1,0 +1,5 @@
+canvas {
+  display: block;
+  width: 100%;
+  aspect-ratio: 960 / 560;
+}
