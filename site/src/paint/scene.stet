@@ -1,6 +1,7 @@
 // One frame of the tank, from back to front.
 import browser
 import ./brush { Pen, ease }
+import ./creature
 import ./scenery { light_of }
 import ../tank/sea
 import ../tank/space
@@ -20,5 +21,6 @@ pub fn paint(pen: Pen, tank: Tank, lead: F64) {
   pen.line_cap = :round
   pen.line_join = :round
   scenery.backdrop(pen, light_of(earlier) * (1.0 - change) + light_of(weather) * change, time)
+  for id, animal in tank.colony.animals { creature.paint(pen, animal, tank.bodies[id], time) }
   scenery.surface(pen, 2.0, time)
 }
