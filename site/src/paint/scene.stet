@@ -2,7 +2,9 @@
 import browser
 import ./brush { Pen, ease }
 import ./creature
+import ./drift
 import ./scenery { light_of }
+import ./seasons
 import ../tank/sea
 import ../tank/space
 import ../tank/tank { Tank }
@@ -21,6 +23,8 @@ pub fn paint(pen: Pen, tank: Tank, lead: F64) {
   pen.line_cap = :round
   pen.line_join = :round
   scenery.backdrop(pen, light_of(earlier) * (1.0 - change) + light_of(weather) * change, time)
+  drift.paint_currents(pen, tank.water)
+  for morsel in tank.food.morsels { drift.paint_morsel(pen, morsel, lead) }
   for id, animal in tank.colony.animals { creature.paint(pen, animal, tank.bodies[id], time) }
-  scenery.surface(pen, 2.0, time)
+  seasons.paint(pen, weather, time)
 }
