@@ -1,8 +1,22 @@
+// The page: a tank, with a panel beside it.
+import ./game
 import ./views/aquarium { Aquarium }
+import ./views/ending { Ending }
+import ./views/top_bar { TopBar }
+import ./views/welcome { Welcome }
 
 view Page() {
   <main class="dark">
-    <h1>"The Jellyfish Grows Young"</h1>
-    <Aquarium/>
+    <TopBar/>
+    <div class="bench">
+      <section class="habitat" aria-label="Tank">
+        <div class="glass">
+          <Aquarium/>
+          if game.phase == :keeping and game.is_paused { <p class="paused">"Paused"</p> }
+          if game.phase is :won | :lost { <Ending/> }
+        </div>
+      </section>
+      if game.phase == :choosing { <Welcome/> }
+    </div>
   </main>
 }

@@ -1,29 +1,90 @@
 // The state of the game, and all that a player can do to it.
-import ./life/founders { genes_of }
-import ./tank/advice
-import ./tank/tank { Tank }
+import ./life/founders { Founder, genes_of }
 import ./life/units { ticks_per_day }
+import ./tank/advice
+import ./tank/sea
+import ./tank/tank { Tank }
+
+pub const goal_ticks = 3 * sea.year_ticks
 
 const tick_milliseconds = 40.0
+const hurry_factor = 3.0
 
 // A hidden tab gets no frames, and the colony shouldn't starve meanwhile.
 const longest_frame_milliseconds = 250.0
 
-pub var tank = Tank(1, genes_of(:rapallo))
+// While the player is choosing a founder, the tank shows a colony that keeps itself.
+pub type Phase = choosing | keeping | won | lost
+
+pub var phase = Phase.choosing
+pub var founder = Founder.rapallo
+pub var tank = showcase(:rapallo)
+pub var is_paused = false
+pub var is_hurrying = false
 
 // How much of the next tick has gone by, from 0 to 1.
 pub var lead = 0.0
 
+live is_running = @phase == :choosing or (@phase == :keeping and not @is_paused)
+
+fn showcase(shown: Founder) -> Tank {
+  var sample = Tank(1, genes_of(shown))
+  for _ in 0..4 * ticks_per_day + 30 { keep_itself(edit sample) }
+  sample
+}
+
+fn keep_itself(edit sample: Tank) {
+  sample.pass_tick()
+  if sample.tick() % ticks_per_day == 0 { advice.follow(edit sample) }
+}
+
+pub fn choose(chosen: Founder) {
+  @founder = chosen
+  @tank = showcase(chosen)
+  @phase = :choosing
+  @is_paused = false
+  @is_hurrying = false
+}
+
+pub fn begin() {
+  @tank = Tank(Random.below(1_000_000), genes_of(@founder))
+  @lead = 0.0
+  @phase = :keeping
+}
+
+pub fn keep_going() {
+  if @phase == :won { @phase = :keeping }
+}
+
+pub fn toggle_pause() { @is_paused = not @is_paused }
+
+pub fn toggle_hurry() { @is_hurrying = not @is_hurrying }
+
 task keep_time {
+  run while @is_running
+
   var last_frame = await Window.next_frame()
   loop {
     now = await Window.next_frame()
-    @lead += min(now - last_frame, longest_frame_milliseconds) / tick_milliseconds
+    elapsed = min(now - last_frame, longest_frame_milliseconds)
     last_frame = now
-    while @lead >= 1.0 {
-      @lead -= 1.0
-      @tank.pass_tick()
-      if @tank.tick() % ticks_per_day == 0 { advice.follow(edit @tank) }
+    due = @lead + elapsed / tick_milliseconds * if @is_hurrying { hurry_factor } else { 1.0 }
+    @lead = due - due.floor()
+    for _ in 0..due.floor().to_int_clamped() { pass_tick() }
+  }
+}
+
+fn pass_tick() {
+  match @phase {
+    :choosing => {
+      keep_itself(edit @tank)
+      if @tank.tick() == goal_ticks { @tank = showcase(@founder) }
     }
+    :keeping => {
+      @tank.pass_tick()
+      if @tank.tick() == goal_ticks { @phase = :won }
+      if @tank.colony.living() == 0 { @phase = :lost }
+    }
+    :won | :lost => {}
   }
 }

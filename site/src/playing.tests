@@ -1,0 +1,21 @@
+// Helpers for the page tests.
+import test_tabs { BrowserTab, TestColor, css, open_tab, wait }
+
+pub fn start_game(founder: Str = "Rapallo") -> BrowserTab {
+  tab = open_tab("/")
+  tab.set_frame_rate(4)
+  tab.click(founder)
+  tab.click("Release the larva")
+  tab
+}
+
+pub fn wait_days(days: Int) { wait(2400ms * days) }
+
+// The day, the number living and the number of returns to youth.
+pub fn tally(tab: BrowserTab) -> List<Text> { tab.texts(css(".tally dd")) }
+
+fn pixels_per_unit(tab: BrowserTab) -> F64 { tab.bounding_box(css("#tank")).width / 960.0 }
+
+pub fn color_in_tank(tab: BrowserTab, x: F64, y: F64) -> TestColor {
+  tab.color_at(css("#tank"), x * pixels_per_unit(tab), y * pixels_per_unit(tab))
+}

@@ -1,0 +1,27 @@
+// What covers the tank when three years are up, or the last animal has died.
+import ../game
+import ../life/units { whole_days }
+
+pub view Ending() {
+  live colony = game.tank.colony
+  live record = "{@colony.animals.size.with_noun("life", "lives")} and {@colony.returns().with_noun("return", "returns")} to youth"
+
+  <section class="ending" role="alert">
+    if game.phase == :won {
+      <h2>"Three years on, and still young"</h2>
+      <p>
+        "The line came through with {@colony.living()} living, after {@record}. The seas only get harder from here."
+      </p>
+    } else {
+      <h2>"The line has ended"</h2>
+      <p>"It lasted {whole_days(@colony.age)} days, with {@record}."</p>
+    }
+    <div class="row">
+      if game.phase == :won {
+        <button class="primary" on.click={game.keep_going()}>"Keep going"</button>
+      } else {
+        <button class="primary" on.click={game.choose(game.founder)}>"Begin again"</button>
+      }
+    </div>
+  </section>
+}

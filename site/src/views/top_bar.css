@@ -1,0 +1,18 @@
+header {
+  display: flex;
+  flex-wrap: wrap;
+  align-items: center;
+  justify-content: space-between;
+  gap: 0.3rem 1.5rem;
+  min-height: 2.5rem;
+}
+
+h1 { margin: 0; font-size: 1.6rem }
+em { color: var(--gold) }
+.tally { display: flex; gap: 1.2rem; margin: 0 }
+.tally div { display: flex; align-items: baseline; gap: 0.4rem }
+dt { color: var(--muted-foreground); font-size: 0.85rem; font-weight: 400 }
+dd { margin: 0; color: var(--foreground); font-weight: 600; font-variant-numeric: tabular-nums }
+.buttons { display: flex; flex-wrap: wrap }
+.pause { min-width: 6.2rem }
+[aria-pressed="true"] { color: var(--gold) }

@@ -1,0 +1,41 @@
+// The title, the calendar and the controls for time.
+import icons { Icon }
+import ../game
+import ../life/units { whole_days }
+
+pub view TopBar() {
+  <header>
+    <h1>"The Jellyfish Grows " <em>"Young"</em></h1>
+    if game.phase != :choosing { <Tally/> }
+    <div class="buttons">
+      if game.phase == :keeping {
+        <button class="ghost pause" on.click={game.toggle_pause()}>
+          if game.is_paused {
+            <Icon name={icons.play}/>"Resume"
+          } else {
+            <Icon name={icons.pause}/>"Pause"
+          }
+        </button>
+        <button class="ghost" aria-pressed={game.is_hurrying} on.click={game.toggle_hurry()}>
+          <Icon name={icons.fast_forward}/>"Hurry"
+        </button>
+      }
+    </div>
+  </header>
+}
+
+view Tally() {
+  live day = whole_days(game.tank.tick())
+  live goal = whole_days(game.goal_ticks)
+
+  <dl class="tally">
+    <div>
+      <dt>"Day"</dt>
+      <dd>
+        if @day <= @goal { "{@day} of {@goal}" } else { "{@day}" }
+      </dd>
+    </div>
+    <div><dt>"Living"</dt><dd>{game.tank.colony.living()}</dd></div>
+    <div><dt>"Returns to youth"</dt><dd>{game.tank.colony.returns()}</dd></div>
+  </dl>
+}
