@@ -1,7 +1,9 @@
 // The page: a tank, with a panel beside it.
+import widgets/toasts
 import ./game
 import ./views/aquarium { Aquarium }
 import ./views/ending { Ending }
+import ./views/pantry { Pantry }
 import ./views/top_bar { TopBar }
 import ./views/welcome { Welcome }
 
@@ -15,8 +17,10 @@ view Page() {
           if game.phase == :keeping and game.is_paused { <p class="paused">"Paused"</p> }
           if game.phase is :won | :lost { <Ending/> }
         </div>
+        if game.phase != :choosing { <Pantry/> }
       </section>
       if game.phase == :choosing { <Welcome/> }
     </div>
+    <toasts.ToastList/>
   </main>
 }

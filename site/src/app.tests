@@ -1,5 +1,7 @@
 import test_tabs { css, wait }
-import ./playing { color_in_tank, start_game, tally, wait_days }
+import ./playing {
+  color_in_tank, meals, point, start_game, tally, tap_first_polyp, tap_tank, wait_days,
+}
 
 with test_tabs
 
@@ -39,4 +41,59 @@ test "a neglected line ends, and another can be begun" {
   tab.click("Release the larva")
   wait(3s)
   expect tally(tab) == ["1 of 144", "1", "0"]
+}
+
+test "one meal raises three swimmers, and the heatwave makes them all young again" {
+  tab = start_game()
+  wait(6s)
+  tap_first_polyp(tab)
+  expect meals(tab) == "2 meals"
+  wait_days(8)
+  expect tally(tab) == ["10 of 144", "3", "0"]
+  wait_days(10)
+  expect tally(tab) == ["20 of 144", "3", "3"]
+}
+
+test "an empty pantry says so" {
+  tab = start_game()
+  for _ in 0..3 { tap_tank(tab, 800.0, 100.0) }
+  expect meals(tab) == "0 meals" and tab.count(css(".toast")) == 0
+  tap_tank(tab, 800.0, 100.0)
+  expect tab.is_visible("The pantry is empty. A meal hatches every three days.")
+}
+
+test "strokes sweep plankton down to a polyp, and cost no meals" {
+  tab = start_game()
+  wait(6s)
+  for _ in 0..9 {
+    point(tab, 454.0, 60.0)
+    tab.pointer_down()
+    point(tab, 454.0, 480.0)
+    tab.pointer_up()
+    wait_days(1)
+  }
+
+  expect meals(tab) == "5 meals" and tally(tab)[1] != "1"
+}
+
+test "a stroke that ends where it began, a right click and a canceled touch serve no meal" {
+  tab = start_game()
+  point(tab, 700.0, 100.0)
+  tab.pointer_down()
+  point(tab, 800.0, 100.0)
+  point(tab, 700.0, 100.0)
+  tab.pointer_up()
+  tab.right_click(css("#tank"))
+  tab.finger_down(css("#tank"), 700.0, 100.0)
+  tab.cancel_touch()
+  expect meals(tab) == "3 meals"
+}
+
+test "a polyp's gauge is short and gold until it's fed, and then long and green" {
+  tab = start_game()
+  wait(6s)
+  expect color_in_tank(tab, 442.0, 522.0).r > 230 and color_in_tank(tab, 458.0, 522.0).g < 130
+  tap_first_polyp(tab)
+  wait(1500ms)
+  expect color_in_tank(tab, 442.0, 522.0).r < 160 and color_in_tank(tab, 458.0, 522.0).g > 200
 }

@@ -1,8 +1,10 @@
 // The state of the game, and all that a player can do to it.
+import widgets/toasts
 import ./life/founders { Founder, genes_of }
 import ./life/units { ticks_per_day }
 import ./tank/advice
 import ./tank/sea
+import ./tank/space { Vector }
 import ./tank/tank { Tank }
 
 pub const goal_ticks = 3 * sea.year_ticks
@@ -21,6 +23,9 @@ pub var founder = Founder.rapallo
 pub var tank = showcase(:rapallo)
 pub var is_paused = false
 pub var is_hurrying = false
+
+// The id of the animal whose life is on show.
+pub var followed: Size = 0
 
 // How much of the next tick has gone by, from 0 to 1.
 pub var lead = 0.0
@@ -41,6 +46,7 @@ fn keep_itself(edit sample: Tank) {
 pub fn choose(chosen: Founder) {
   @founder = chosen
   @tank = showcase(chosen)
+  @followed = 0
   @phase = :choosing
   @is_paused = false
   @is_hurrying = false
@@ -59,6 +65,27 @@ pub fn keep_going() {
 pub fn toggle_pause() { @is_paused = not @is_paused }
 
 pub fn toggle_hurry() { @is_hurrying = not @is_hurrying }
+
+pub fn follow(id: Size) {
+  if id < @tank.colony.animals.size { @followed = id }
+}
+
+pub fn feed_at(place: Vector) {
+  if @phase == :keeping and not @tank.serve_meal(place) {
+    toasts.show("The pantry is empty. A meal hatches every three days.")
+  }
+}
+
+// A tap on another animal follows it, and any other tap serves a meal.
+pub fn tap(place: Vector) {
+  if @phase != :keeping { return }
+  if @tank.animal_at(place) is some(id) and id != @followed { follow(id) } else { feed_at(place) }
+}
+
+// Returns the place that the stroke goes on from.
+pub fn stroke(from: Vector, to: Vector) -> Vector {
+  if @phase is :won | :lost { to } else { @tank.stroke(from, to) }
+}
 
 task keep_time {
   run while @is_running

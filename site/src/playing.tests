@@ -19,3 +19,18 @@ fn pixels_per_unit(tab: BrowserTab) -> F64 { tab.bounding_box(css("#tank")).widt
 pub fn color_in_tank(tab: BrowserTab, x: F64, y: F64) -> TestColor {
   tab.color_at(css("#tank"), x * pixels_per_unit(tab), y * pixels_per_unit(tab))
 }
+
+pub fn point(tab: BrowserTab, x: F64, y: F64) {
+  tab.point_at(css("#tank"), x * pixels_per_unit(tab), y * pixels_per_unit(tab))
+}
+
+pub fn tap_tank(tab: BrowserTab, x: F64, y: F64) {
+  point(tab, x, y)
+  tab.pointer_down()
+  tab.pointer_up()
+}
+
+// The founder always settles here.
+pub fn tap_first_polyp(tab: BrowserTab) { tap_tank(tab, 454.0, 462.0) }
+
+pub fn meals(tab: BrowserTab) -> Text { tab.texts(css(".meals"))[0] }

@@ -92,6 +92,11 @@ pub fn Animal.is_stressed(self) -> Bool { @stress >= high_stress }
 
 pub fn Animal.can_afford_reversal(self) -> Bool { @reserves >= reserves_to_reverse }
 
+// The reserves that its next big step takes, which is budding for a polyp and otherwise reversing.
+pub fn Animal.reserves_needed(self) -> Level {
+  if @stage is :larva | :polyp { reserves_to_bud } else { reserves_to_reverse }
+}
+
 // How many reversals it has finished.
 pub fn Animal.returns(self) -> Int {
   @chapters[..@chapters.size - 1].count(chapter => chapter.stage == :blob)

@@ -3,6 +3,7 @@ import browser
 import ./brush { Pen, ease }
 import ./creature
 import ./drift
+import ./labels
 import ./scenery { light_of }
 import ./seasons
 import ../tank/sea
@@ -27,4 +28,11 @@ pub fn paint(pen: Pen, tank: Tank, lead: F64) {
   for morsel in tank.food.morsels { drift.paint_morsel(pen, morsel, lead) }
   for id, animal in tank.colony.animals { creature.paint(pen, animal, tank.bodies[id], time) }
   seasons.paint(pen, weather, time)
+}
+
+pub fn paint_labels(pen: Pen, tank: Tank, followed: Size, lead: F64) {
+  for id in tank.living_ids() {
+    labels.paint_gauges(pen, tank, id, lead)
+    if id == followed { labels.paint_name(pen, tank, id, lead) }
+  }
 }

@@ -49,6 +49,12 @@ pub fn Tank.living_ids(self) -> List<Size> {
   ids
 }
 
+// The living animal nearest to a place, if any is close enough to have been pointed at.
+pub fn Tank.animal_at(self, place: Vector) -> Size? {
+  nearest = try @living_ids().min_by(id => @center_of(id).distance_to(place))
+  if @center_of(nearest).distance_to(place) <= 38.0 { nearest } else { none }
+}
+
 // Returns false if the pantry is empty.
 pub fn Tank.serve_meal(edit self, place: Vector) -> Bool {
   claim result == (old @meals > 0)

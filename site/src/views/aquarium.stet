@@ -1,13 +1,53 @@
-// The canvas that shows the tank.
+// The canvas that shows the tank, and the gestures made on it.
 import browser
 import ../game
 import ../paint/scene
-import ../tank/space
+import ../tank/space { Vector }
 
 const most_pixels_across = 2200
 
+// A press that strays this far is a stroke, and no longer a tap.
+const tap_slack = 20.0
+
+data Gesture { pointer: Int, start: Vector, last_gust: Vector, is_tap: Bool = true }
+
+var gesture: Gesture? = none
+
 pub view Aquarium() {
-  <canvas id="tank" role="img" aria-label="The tank" on.mount={await animate(element)}></canvas>
+  <canvas
+    id="tank"
+    role="img"
+    aria-label="A tank of {game.tank.colony.living()} jellyfish in {game.tank.weather().phrase}"
+    on.mount={await animate(element)}
+    on.pointerdown={press(event)}
+    on.pointermove={drag(event)}
+    on.pointerup={release(event)}
+    on.pointercancel={if is_held(event) { @gesture = none }}
+  ></canvas>
+}
+
+fn place_of(event: PointerEvent) -> Vector {
+  (Vector(event.x, event.y) * (space.width / max(event.width, 1.0))).kept_in_water(0.0)
+}
+
+fn is_held(event: PointerEvent) -> Bool { @gesture?.pointer == event.id }
+
+fn press(event: PointerEvent) {
+  if event.button != 0 { return }
+  @gesture = Gesture { pointer: event.id, start: place_of(event), last_gust: place_of(event) }
+}
+
+fn drag(event: PointerEvent) {
+  held = @gesture else return
+  if not is_held(event) { return }
+  place = place_of(event)
+  is_tap = held.is_tap and place.distance_to(held.start) < tap_slack
+  @gesture = Gesture { ..held, last_gust: game.stroke(held.last_gust, place), is_tap }
+}
+
+fn release(event: PointerEvent) {
+  if not is_held(event) { return }
+  if @gesture.take() is some(held) and held.is_tap { game.tap(held.start) }
 }
 
 fn animate(canvas: HTMLCanvasElement) {
@@ -15,6 +55,7 @@ fn animate(canvas: HTMLCanvasElement) {
   loop {
     fit_to_screen(canvas)
     scene.paint(pen, game.tank, game.lead)
+    if game.phase != :choosing { scene.paint_labels(pen, game.tank, game.followed, game.lead) }
     _ = await Window.next_frame()
   }
 }

@@ -1,0 +1,63 @@
+// The gauges beside each animal, and the name of the one that's being followed.
+import browser
+import ./brush { Pen, stroke }
+import ../life/units { Level, full }
+import ../tank/space { Vector }
+import ../tank/tank { Tank }
+import ../words/names { name_of }
+
+const gauge_width = 34.0
+
+// These match the meters in style.css.
+const mint = "#8fe8b4"
+const gold = "#ffd479"
+const coral = "#ff8585"
+
+pub fn paint_gauges(pen: Pen, tank: Tank, id: Size, lead: F64) {
+  animal = tank.colony.animals[id]
+  if not animal.stage.has_mouth() { return }
+  Vector { x, y } = anchor(tank, id, lead)
+  gauge(
+    pen,
+    x,
+    y,
+    animal.reserves,
+    if animal.reserves >= animal.reserves_needed() { mint } else { gold },
+  )
+  if animal.stage.is_swimmer() and animal.stress > 0 {
+    gauge(pen, x, y + 6.0, animal.stress, coral)
+  }
+}
+
+pub fn paint_name(pen: Pen, tank: Tank, id: Size, lead: F64) {
+  Vector { x, y } = anchor(tank, id, lead)
+  pen.font = "italic 16px Palatino, Georgia, serif"
+  pen.text_align = :center
+  pen.fill_style = "#fff"
+  pen.fill_text(name_of(id), x, if y > space.floor_y { y + 21.0 } else { y - 9.0 })
+}
+
+// Labels go under an animal that's on the floor, and over any other.
+fn anchor(tank: Tank, id: Size, lead: F64) -> Vector {
+  body = tank.bodies[id]
+  offset = match tank.colony.animals[id].stage {
+    :polyp | :blob => 14.0
+    :larva => -16.0
+    :ephyra | :medusa | :shrinking => -44.0
+  }
+
+  body.position + body.velocity * lead + Vector(0.0, offset)
+}
+
+fn gauge(pen: Pen, x: F64, y: F64, level: Level, color: Str) {
+  left = x - gauge_width / 2.0
+  bar(pen, left, y, gauge_width, "rgb(255 255 255 / 0.16)")
+  bar(pen, left, y, gauge_width * F64(level) / F64(full), color)
+}
+
+fn bar(pen: Pen, left: F64, y: F64, length: F64, color: Str) {
+  pen.begin_path()
+  pen.move_to(left, y)
+  pen.line_to(left + length, y)
+  stroke(pen, color, 3.0)
+}
