@@ -3,6 +3,8 @@ import widgets/toasts
 import ./game
 import ./views/aquarium { Aquarium }
 import ./views/ending { Ending }
+import ./views/forecast { Forecast }
+import ./views/hint { Hint }
 import ./views/pantry { Pantry }
 import ./views/top_bar { TopBar }
 import ./views/welcome { Welcome }
@@ -12,12 +14,14 @@ view Page() {
     <TopBar/>
     <div class="bench">
       <section class="habitat" aria-label="Tank">
+        <Forecast/>
         <div class="glass">
           <Aquarium/>
           if game.phase == :keeping and game.is_paused { <p class="paused">"Paused"</p> }
           if game.phase is :won | :lost { <Ending/> }
         </div>
         if game.phase != :choosing { <Pantry/> }
+        <Hint/>
       </section>
       if game.phase == :choosing { <Welcome/> }
     </div>

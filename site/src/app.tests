@@ -97,3 +97,16 @@ test "a polyp's gauge is short and gold until it's fed, and then long and green"
   wait(1500ms)
   expect color_in_tank(tab, 442.0, 522.0).r < 160 and color_in_tank(tab, 458.0, 522.0).g > 200
 }
+
+test "the forecast and the hint follow the calendar" {
+  tab = start_game()
+  wait(6s)
+  expect tab.texts(css("ol strong")) == ["Bloom", "Heatwave", "Fair seas", "Famine"]
+  expect tab.has_text(css(".hint"), "Feed Nori, and it will bud")
+  wait_days(6)
+  expect tab.texts(css(".now small")) == ["Spring, 4 days left", "Thick with plankton"]
+  expect tab.has_text(css(".hint"), "Heatwave in 4 days.")
+  wait_days(4)
+  expect tab.texts(css("ol strong")) == ["Heatwave", "Fair seas", "Famine", "Bloom"]
+  expect tab.is_visible("Spring, year 2")
+}

@@ -1,0 +1,50 @@
+// This season and the next three.
+import icons { Icon }
+import ../game
+import ../tank/sea { Weather }
+import ../words/hints
+
+pub view Forecast() {
+  live current = game.tank.season()
+
+  <ol aria-label="Forecast">
+    for season in @current..@current + 4 { <Season season={season} is_now={season == @current}/> }
+  </ol>
+}
+
+view Season(season: Size, is_now: Bool) {
+  live weather = sea.weather(game.tank.seed, season)
+  live days_left = sea.days_left_in_season(game.tank.tick())
+
+  <li class.hard={@weather.is_hard()} class.now={is_now}>
+    <small>
+      "{sea.season_name(season)}"
+      <span class="detail">
+        if is_now {
+          ", {@days_left.with_noun("day", "days")} left"
+        } else {
+          ", year {sea.year_of(season)}"
+        }
+      </span>
+    </small>
+    <strong><WeatherIcon weather={@weather}/>{@weather.label}</strong>
+    <small class="detail">{hints.outlook(@weather)}</small>
+    if is_now {
+      <span class="elapsed" style.width="{100.0 * sea.season_progress(game.tank.tick())}%"></span>
+    }
+  </li>
+}
+
+view WeatherIcon(weather: Weather) {
+  <Icon
+    name={match weather {
+      :bloom => icons.sparkles
+      :fair => icons.sun
+      :slugs => icons.snail
+      :heatwave => icons.flame
+      :storm => icons.cloud_lightning
+      :freeze => icons.snowflake
+      :famine => icons.hourglass
+    }}
+  />
+}

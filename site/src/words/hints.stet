@@ -1,0 +1,45 @@
+// The forecast and the keeper's advice, in words.
+import ./names { name_of }
+import ../tank/advice { Advice }
+import ../tank/sea { Weather }
+import ../tank/tank { Tank }
+
+pub table outlook(weather: Weather) -> Str {
+  :bloom    => "Thick with plankton"
+  :fair     => "Some plankton"
+  :slugs    => "Polyps get grazed"
+  :heatwave => "Swimmers panic fast"
+  :storm    => "Swimmers are battered"
+  :freeze   => "No food, slow panic"
+  :famine   => "No food, and no panic"
+}
+
+pub fn hint(tip: Advice, tank: Tank) -> Text {
+  match tip {
+    :watch_larva => "{name_of(0)} is a larva, looking for a place on the floor to settle."
+    :feed_to_bud(id) => if tank.weather() == :slugs {
+      "The slug bites about a quarter out of each polyp that it passes. Feed {name_of(id)}, so that it can bud and swim."
+    } else {
+      "A polyp can't reach the plankton. Feed {name_of(id)}, and it will bud swimmers that can."
+    }
+    :feed_to_reverse(id) =>
+      "{name_of(id)} is too thin to finish a reversal. A meal would give it the chance."
+    :feed_starving(id) => "{name_of(id)} is starving."
+    :stir(id) => "In a famine, a medusa stays calm until it's too thin to reverse. Frighten {name_of(id)} while it has the reserves."
+    :brace => warning(tank)
+    :wait_it_out => "Polyps burn almost nothing, and won't bud until the sea is mild again."
+    :enjoy => "The sea is mild. Swimmers fatten on plankton, and a current can sweep some down to the polyps."
+  }
+}
+
+fn warning(tank: Tank) -> Text {
+  coming = sea.weather(tank.seed, tank.season() + 1)
+  days = sea.days_left_in_season(tank.tick()).with_noun("day", "days")
+  plan = if coming == :famine {
+    "It won't frighten your swimmers in time, so be ready to stir them into reversing."
+  } else {
+    "Swimmers will need 40% in reserve to grow young, so keep their gauges green."
+  }
+
+  "{coming.label} in {days}. {plan}"
+}
