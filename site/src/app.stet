@@ -6,6 +6,7 @@ import ./views/ending { Ending }
 import ./views/forecast { Forecast }
 import ./views/hint { Hint }
 import ./views/pantry { Pantry }
+import ./views/portrait { Portrait }
 import ./views/top_bar { TopBar }
 import ./views/welcome { Welcome }
 
@@ -23,7 +24,7 @@ view Page() {
         if game.phase != :choosing { <Pantry/> }
         <Hint/>
       </section>
-      if game.phase == :choosing { <Welcome/> }
+      if game.phase == :choosing { <Welcome/> } else { <Portrait/> }
     </div>
     <toasts.ToastList/>
   </main>

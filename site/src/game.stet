@@ -30,6 +30,10 @@ pub var followed: Size = 0
 // How much of the next tick has gone by, from 0 to 1.
 pub var lead = 0.0
 
+pub live can_tend = @phase == :keeping and @tank.colony.animals[@followed].is_alive()
+pub live can_frighten = @can_tend and @tank.colony.animals[@followed].stage.is_swimmer()
+pub live next_to_follow = next_after(@followed, @tank.living_ids())
+
 live is_running = @phase == :choosing or (@phase == :keeping and not @is_paused)
 
 fn showcase(shown: Founder) -> Tank {
@@ -70,7 +74,24 @@ pub fn follow(id: Size) {
   if id < @tank.colony.animals.size { @followed = id }
 }
 
-pub fn feed_at(place: Vector) {
+pub fn follow_next() {
+  if @next_to_follow is some(id) { follow(id) }
+}
+
+fn next_after(current: Size, ids: [Size]) -> Size? {
+  others = ids.filter(id => id != current)
+  others.min_by(id => (id < current, id))
+}
+
+pub fn feed_followed() {
+  if @can_tend { feed_at(@tank.center_of(@followed)) }
+}
+
+pub fn frighten_followed() {
+  if @can_frighten { @tank.stir_round(@followed) }
+}
+
+fn feed_at(place: Vector) {
   if @phase == :keeping and not @tank.serve_meal(place) {
     toasts.show("The pantry is empty. A meal hatches every three days.")
   }

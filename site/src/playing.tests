@@ -34,3 +34,15 @@ pub fn tap_tank(tab: BrowserTab, x: F64, y: F64) {
 pub fn tap_first_polyp(tab: BrowserTab) { tap_tank(tab, 454.0, 462.0) }
 
 pub fn meals(tab: BrowserTab) -> Text { tab.texts(css(".meals"))[0] }
+
+// Halfway through day 10, when Nori, Pip and Luma are all medusae.
+pub fn start_with_swimmers() -> BrowserTab {
+  tab = start_game()
+  wait(6s)
+  tab.click("Feed Nori")
+  wait_days(8)
+  tab
+}
+
+// The stage, age and origin of the animal that's being followed.
+pub fn summary(tab: BrowserTab) -> Text { tab.texts(css(".summary"))[0] }

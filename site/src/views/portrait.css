@@ -1,0 +1,11 @@
+.portrait { justify-content: space-between }
+header { display: flex; align-items: start; justify-content: space-between }
+.doing { font: italic 1rem var(--font-heading); text-align: center }
+.reading { display: flex; justify-content: space-between; font-size: 0.85rem; font-variant-numeric: tabular-nums }
+.track { position: relative; height: 7px; margin-top: 0.3rem; border-radius: 4px; background: var(--line) }
+.fill { display: block; height: 100%; border-radius: 4px; background: var(--gold) }
+.met { background: var(--mint) }
+.stress .fill { background: var(--coral) }
+.notch { position: absolute; inset-block: -3px; width: 2px; background: #fff }
+.care { display: grid; grid-template-columns: 1fr 1fr; gap: 0.5rem; margin-top: 0.3rem }
+.care button { min-height: 2.6rem }

@@ -1,0 +1,80 @@
+// The panel about the animal that's being followed.
+import icons { Icon }
+import ./gene_chart { GeneChart }
+import ../game
+import ../life/animal { high_stress }
+import ../life/units { Level, percent, whole_days }
+import ../words/names { name_of }
+import ../words/status
+
+live subject = game.tank.colony.animals[game.followed]
+live name = name_of(game.followed)
+
+pub view Portrait() {
+  <section class="panel portrait" aria-label="The animal that you're following">
+    <Heading/>
+    <p class="doing">{status.describe(@subject, game.tank.weather())}</p>
+    <Meter
+      label="Reserves"
+      level={@subject.reserves}
+      threshold={@subject.reserves_needed()}
+      purpose={if @subject.stage is :larva | :polyp { "bud" } else { "reverse" }}
+    />
+    <Meter
+      label="Stress"
+      level={@subject.stress}
+      threshold={high_stress}
+      purpose="reverse"
+      class="stress"
+    />
+    <div class="care">
+      <button class="primary" disabled={not game.can_tend} on.click={game.feed_followed()}>
+        <Icon name={icons.shrimp}/>"Feed {@name}"
+      </button>
+      <button disabled={not game.can_frighten} on.click={game.frighten_followed()}>
+        <Icon name={icons.tornado}/>"Frighten"
+      </button>
+    </div>
+  </section>
+}
+
+view Heading() {
+  live origin = if @subject.parent is some(parent) {
+    "bud of {name_of(parent)}"
+  } else {
+    "the founder"
+  }
+
+  live stage = if @subject.is_alive() { @subject.stage.label } else { "Died" }
+
+  <header>
+    <div>
+      <h2>{@name}</h2>
+      <p class="muted summary">
+        "{@stage}, {whole_days(@subject.age).with_noun("day", "days")} old, {@origin}"
+      </p>
+      <GeneChart genes={@subject.genes}/>
+    </div>
+    <button
+      class="ghost icon"
+      aria-label="Follow the next animal"
+      disabled={game.next_to_follow is none}
+      on.click={game.follow_next()}
+    >
+      <Icon name={icons.chevron_right}/>
+    </button>
+  </header>
+}
+
+view Meter(label: Str, level: Level, threshold: Level, purpose: Str, ...div) {
+  <div ...>
+    <p class="reading">
+      <strong>"{label} {percent(level)}%"</strong>
+      <span class="muted">"{percent(threshold)}% to {purpose}"</span>
+    </p>
+    <div class="track">
+      <span class="fill" class.met={level >= threshold} style.width="{percent(level)}%"></span>
+      <span class="notch" style.left="{percent(threshold)}%"></span>
+    </div>
+  </div>
+}

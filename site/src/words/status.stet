@@ -1,0 +1,27 @@
+// What an animal is doing now, and what it's waiting for.
+import ../life/animal { Animal }
+import ../tank/sea { Weather }
+
+pub fn describe(animal: Animal, weather: Weather) -> Str {
+  if not animal.is_alive() { return "Its reserves ran out." }
+  match animal.stage {
+    :larva => "Sinking toward a place to settle."
+    :polyp => polyp_status(weather.is_hard(), animal.reserves >= animal.reserves_needed())
+    :ephyra => "A young swimmer. It can't reverse yet."
+    :medusa => medusa_status(animal.is_stressed(), animal.can_afford_reversal())
+    :shrinking => "Growing young. Nothing can stop it now."
+    :blob => "Remaking itself, cell by cell."
+  }
+}
+
+table polyp_status(is_hard_season: Bool, is_fed: Bool) -> Str {
+  true  | _     => "Waiting out the season."
+  false | true  => "Growing a swimmer."
+  false | false => "Too thin to bud. It needs a meal."
+}
+
+table medusa_status(is_stressed: Bool, is_fed: Bool) -> Str {
+  _     | true  => "It would reverse if it were frightened."
+  true  | false => "Frightened, but too thin to reverse."
+  false | false => "Too thin to reverse if trouble comes."
+}
