@@ -41,6 +41,13 @@ main {
 .panel p { margin: 0 }
 .glass { position: relative }
 
+.stage-larva { color: #e6eef8 }
+.stage-polyp { color: var(--mint) }
+.stage-ephyra { color: #7fe0f5 }
+.stage-medusa { color: #a9b1ff }
+.stage-shrinking { color: #ff9fc6 }
+.stage-blob { color: var(--gold) }
+
 .paused {
   position: absolute;
   top: 8%;

@@ -1,6 +1,7 @@
 // The panel about the animal that's being followed.
 import icons { Icon }
 import ./gene_chart { GeneChart }
+import ./life_dial { LifeDial }
 import ../game
 import ../life/animal { high_stress }
 import ../life/units { Level, percent, whole_days }
@@ -13,6 +14,7 @@ live name = name_of(game.followed)
 pub view Portrait() {
   <section class="panel portrait" aria-label="The animal that you're following">
     <Heading/>
+    <LifeDial subject={@subject}/>
     <p class="doing">{status.describe(@subject, game.tank.weather())}</p>
     <Meter
       label="Reserves"

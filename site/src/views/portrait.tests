@@ -26,6 +26,8 @@ test "a frightened medusa grows young, and is older for it" {
   expect summary(tab) == "Shrinking, 11 days old, the founder"
   wait_days(3)
   expect summary(tab) == "Polyp, 14 days old, the founder"
+  expect tab.count(css("figure polyline")) == 7 and tab.count(css("polyline.stage-polyp")) == 2
+  expect tab.texts(css("figure .now text")) == ["Polyp"]
 }
 
 test "the arrow goes round the living, and a bud shows its parent's genes" {
