@@ -4,7 +4,9 @@ import ./stage { Stage, may_follow }
 import ./units { Level, full }
 
 pub const high_stress = 7000
-pub const reserves_to_reverse = 4000
+
+// A medusa needs these reserves to reverse, and a polyp needs them to bud.
+pub const ample_reserves = 4000
 
 pub const larva_ticks = 90
 pub const ephyra_ticks = 120
@@ -14,8 +16,7 @@ pub const blob_ticks = 60
 // A reversal burns this much on every tick, whatever the sea is doing.
 const reversal_burn = 20
 
-// A polyp grows a bud while it has this much in reserve, and gives each one a share to start on.
-pub const reserves_to_bud = 4500
+// A polyp gives each bud this much of its reserves to start on.
 const bud_share = 2500
 pub const ripening_ticks = 60
 
@@ -90,12 +91,7 @@ pub fn Animal.is_alive(self) -> Bool { @reserves > 0 }
 
 pub fn Animal.is_stressed(self) -> Bool { @stress >= high_stress }
 
-pub fn Animal.can_afford_reversal(self) -> Bool { @reserves >= reserves_to_reverse }
-
-// The reserves that its next big step takes, which is budding for a polyp and otherwise reversing.
-pub fn Animal.reserves_needed(self) -> Level {
-  if @stage is :larva | :polyp { reserves_to_bud } else { reserves_to_reverse }
-}
+pub fn Animal.is_well_fed(self) -> Bool { @reserves >= ample_reserves }
 
 // How many reversals it has finished.
 pub fn Animal.returns(self) -> Int {
@@ -134,7 +130,7 @@ pub fn Animal.pass_tick(edit self, conditions: Conditions, has_room: Bool = true
   @reserves = reserves
   @stress = stress
   if conditions.strain > 0 { @worry = conditions.worry }
-  if @stage == :polyp and reserves >= reserves_to_bud and conditions.is_fit_for_swimmers {
+  if @stage == :polyp and reserves >= ample_reserves and conditions.is_fit_for_swimmers {
     @ripeness += 1
   }
 
@@ -161,7 +157,7 @@ pub fn Animal.release_bud(edit self, id: Size, now: Size) -> Animal? {
   // Budding makes no reserves out of nothing, and never kills the parent.
   claim if result is some(bud) { bud.reserves + @reserves == old @reserves and @reserves > 0 }
 
-  if not @is_ripe() or @buds >= buds_per_childhood or @reserves < reserves_to_bud { return none }
+  if not @is_ripe() or @buds >= buds_per_childhood or @reserves < ample_reserves { return none }
   @reserves -= bud_share
   @ripeness = 0
   @buds += 1
@@ -195,7 +191,7 @@ fn Animal.is_stage_over(self, reserves: Level, stress: Level, has_room: Bool) ->
     :larva => ticks >= larva_ticks
     :polyp => @is_ripe() and (@buds >= buds_per_childhood or not has_room)
     :ephyra => ticks >= ephyra_ticks
-    :medusa => stress >= high_stress and reserves >= reserves_to_reverse
+    :medusa => stress >= high_stress and reserves >= ample_reserves
     :shrinking => ticks >= shrinking_ticks
     :blob => ticks >= blob_ticks
   }

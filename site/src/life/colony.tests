@@ -5,12 +5,12 @@ fn Colony.spend(edit self, ticks: Int, conditions: Conditions) {
   for _ in 0..ticks { @pass_tick(List.filled(@animals.size, conditions)) }
 }
 
-// It settles on tick 90 with 3820, passes 4500 on tick 94, and then ripens a bud every 60 ticks.
+// It settles on tick 90 with 3820, passes 4000 on tick 91, and then ripens a bud every 60 ticks.
 test "a well-fed polyp buds twice, and then swims off itself" {
   var colony = Colony(unusual)
   colony.spend(280, plenty)
   expect colony.animals.map(animal => (animal.parent, animal.born, animal.stage))
-    == [(none, 0, :ephyra), (some(0), 153, :medusa), (some(0), 213, :ephyra)]
+    == [(none, 0, :ephyra), (some(0), 150, :medusa), (some(0), 210, :ephyra)]
   expect colony.animals.all(animal => animal.genes == unusual)
 }
 

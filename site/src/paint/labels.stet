@@ -17,13 +17,7 @@ pub fn paint_gauges(pen: Pen, tank: Tank, id: Size, lead: F64) {
   animal = tank.colony.animals[id]
   if not animal.stage.has_mouth() { return }
   Vector { x, y } = anchor(tank, id, lead)
-  gauge(
-    pen,
-    x,
-    y,
-    animal.reserves,
-    if animal.reserves >= animal.reserves_needed() { mint } else { gold },
-  )
+  gauge(pen, x, y, animal.reserves, if animal.is_well_fed() { mint } else { gold })
   if animal.stage.is_swimmer() and animal.stress > 0 {
     gauge(pen, x, y + 6.0, animal.stress, coral)
   }

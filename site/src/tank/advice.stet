@@ -1,7 +1,7 @@
 // What an experienced keeper would do next.
 import ./sea
 import ./tank { Tank }
-import ../life/animal { Animal, reserves_to_bud }
+import ../life/animal { Animal }
 
 // Each case that names an animal holds its id.
 pub type Advice =
@@ -70,16 +70,10 @@ fn is_served(tank: Tank, id: Size) -> Bool {
   )
 }
 
-fn is_ready_but_calm(animal: Animal) -> Bool {
-  animal.stage == :medusa and animal.can_afford_reversal()
-}
+fn is_ready_but_calm(animal: Animal) -> Bool { animal.stage == :medusa and animal.is_well_fed() }
 
-fn is_too_thin(animal: Animal) -> Bool {
-  animal.stage == :medusa and not animal.can_afford_reversal()
-}
+fn is_too_thin(animal: Animal) -> Bool { animal.stage == :medusa and not animal.is_well_fed() }
 
 fn is_starving(animal: Animal) -> Bool { animal.reserves < starving_below }
 
-fn is_idle_polyp(animal: Animal) -> Bool {
-  animal.stage == :polyp and animal.reserves < reserves_to_bud
-}
+fn is_idle_polyp(animal: Animal) -> Bool { animal.stage == :polyp and not animal.is_well_fed() }

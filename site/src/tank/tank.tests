@@ -81,3 +81,12 @@ test "the slug grazes only the polyps that it's passing, and only in its season"
     expect hardship.conditions(tank.colony.animals[0], around, 0).drain == drain
   }
 }
+
+test "one meal is enough for a polyp to bud twice and swim, whenever in the bloom it comes" {
+  var tank = new_tank()
+  day = each(2..8)
+  tank.run_to_day(day)
+  expect tank.serve_meal(tank.center_of(0))
+  tank.run_to_day(day + 4)
+  expect tank.stages().count(stage => stage.is_swimmer()) == 3
+}

@@ -3,7 +3,7 @@ import icons { Icon }
 import ./gene_chart { GeneChart }
 import ./life_dial { LifeDial }
 import ../game
-import ../life/animal { high_stress }
+import ../life/animal { ample_reserves, high_stress }
 import ../life/units { Level, percent, whole_days }
 import ../words/names { name_of }
 import ../words/status
@@ -19,7 +19,7 @@ pub view Portrait() {
     <Meter
       label="Reserves"
       level={@subject.reserves}
-      threshold={@subject.reserves_needed()}
+      threshold={ample_reserves}
       purpose={if @subject.stage is :larva | :polyp { "bud" } else { "reverse" }}
     />
     <Meter

@@ -9,7 +9,7 @@ test "the portrait shows the chosen founder's genes, and its levels" {
   expect summary(tab) == "Polyp, 2 days old, the founder"
   expect tab.texts(css(".gene")) == ["Speed ●●●", "Thrift ●○○", "Calm ●●●"]
   expect tab.texts(css(".reading > *"))
-    == ["Reserves 37%", "45% to bud", "Stress 0%", "70% to reverse"]
+    == ["Reserves 37%", "40% to bud", "Stress 0%", "70% to reverse"]
   expect tab.is_visible("Too thin to bud. It needs a meal.")
   expect tab.is_disabled("Frighten") and tab.is_disabled("Follow the next animal")
   tab.click("Feed Nori")

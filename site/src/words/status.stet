@@ -6,9 +6,9 @@ pub fn describe(animal: Animal, weather: Weather) -> Str {
   if not animal.is_alive() { return "Its reserves ran out." }
   match animal.stage {
     :larva => "Sinking toward a place to settle."
-    :polyp => polyp_status(weather.is_hard(), animal.reserves >= animal.reserves_needed())
+    :polyp => polyp_status(weather.is_hard(), animal.is_well_fed())
     :ephyra => "A young swimmer. It can't reverse yet."
-    :medusa => medusa_status(animal.is_stressed(), animal.can_afford_reversal())
+    :medusa => medusa_status(animal.is_stressed(), animal.is_well_fed())
     :shrinking => "Growing young. Nothing can stop it now."
     :blob => "Remaking itself, cell by cell."
   }
