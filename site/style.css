@@ -7,13 +7,16 @@
   --night: #050d1b;
   --panel: #0b182b;
   --line: #1d3049;
+  --background: var(--night);
+  --card: var(--panel);
+  --popover: var(--panel);
+  --border: var(--line);
   --gold: #ffd479;
   --coral: #ff8585;
   --mint: #8fe8b4;
 }
 
-body { background: var(--night) }
-h1, h2, h3 { font-weight: 400; letter-spacing: 0 }
+h1, h2, h3 { font-family: var(--font-heading); font-weight: 400; letter-spacing: 0 }
 
 /* The width follows the window's height, so that the tank and its controls fit without scrolling. */
 main {
@@ -26,6 +29,8 @@ main {
 }
 
 .bench { display: grid; grid-template-columns: minmax(0, 1fr) 22rem; gap: 0.75rem }
+
+.records { display: grid; grid-template-columns: repeat(2, minmax(0, 1fr)); gap: 0.75rem }
 
 .habitat, .panel {
   display: flex;
@@ -61,5 +66,5 @@ main {
 
 @media (width < 56rem) {
   main { padding-inline: 0.5rem }
-  .bench { grid-template-columns: minmax(0, 1fr) }
+  .bench, .records { grid-template-columns: minmax(0, 1fr) }
 }

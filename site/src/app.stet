@@ -7,6 +7,7 @@ import ./views/forecast { Forecast }
 import ./views/hint { Hint }
 import ./views/pantry { Pantry }
 import ./views/portrait { Portrait }
+import ./views/story { Story }
 import ./views/top_bar { TopBar }
 import ./views/welcome { Welcome }
 
@@ -26,6 +27,9 @@ view Page() {
       </section>
       if game.phase == :choosing { <Welcome/> } else { <Portrait/> }
     </div>
+    if game.phase != :choosing {
+      <div class="records"><Story/></div>
+    }
     <toasts.ToastList/>
   </main>
 }

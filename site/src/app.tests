@@ -110,3 +110,13 @@ test "the forecast and the hint follow the calendar" {
   expect tab.texts(css("ol strong")) == ["Heatwave", "Fair seas", "Famine", "Bloom"]
   expect tab.is_visible("Spring, year 2")
 }
+
+test "the biography on the page is the one that's saved" {
+  tab = start_game()
+  wait(6s)
+  story = "Nori drifted in from the sea as a larva. At 1 day it settled on the floor as a polyp."
+  expect tab.texts(css(".story p")) == [story]
+  tab.click("Save as text")
+  expect tab.downloads().map(file => (file.name, file.text()))
+    == [("The life of Nori.txt", "The life of Nori\n\nFirst childhood\n{story}\n")]
+}

@@ -11,13 +11,13 @@ pub const year_ticks = 4 * season_ticks
 // first year adds to a swimmer's stress and takes from its reserves.
 pub table Weather | label: Str | phrase: Str | plankton: Int | strain: Int | drain: Int
     | worry: Worry {
-  bloom    | "Bloom"     | "the bloom"    | 22 | 0  | 0 | :hunger
-  fair     | "Fair seas" | "fair seas"    | 15 | 0  | 0 | :hunger
-  slugs    | "Sea slugs" | "slug season"  | 17 | 0  | 0 | :hunger
-  heatwave | "Heatwave"  | "the heatwave" | 2  | 58 | 8 | :heat
-  storm    | "Storms"    | "the storms"   | 3  | 46 | 6 | :storm
-  freeze   | "Freeze"    | "the freeze"   | 0  | 38 | 2 | :cold
-  famine   | "Famine"    | "the famine"   | 0  | 0  | 6 | :hunger
+  bloom    | "Bloom"     | "the bloom"       | 22 | 0  | 0 | :hunger
+  fair     | "Fair seas" | "the fair seas"   | 15 | 0  | 0 | :hunger
+  slugs    | "Sea slugs" | "the slug season" | 17 | 0  | 0 | :hunger
+  heatwave | "Heatwave"  | "the heatwave"    | 2  | 58 | 8 | :heat
+  storm    | "Storms"    | "the storms"      | 3  | 46 | 6 | :storm
+  freeze   | "Freeze"    | "the freeze"      | 0  | 38 | 2 | :cold
+  famine   | "Famine"    | "the famine"      | 0  | 0  | 6 | :hunger
 }
 
 pub fn Weather.is_hard(self) -> Bool { self is :heatwave | :storm | :freeze | :famine }

@@ -1,0 +1,50 @@
+import ../life/founders { genes_of }
+
+// The founder gets one meal on day 2, and then the colony is left alone.
+fn left_until(day: Int) -> Tank {
+  var tank = Tank(1, genes_of(:rapallo))
+  for tick in 0..day * 60 {
+    if tick == 150 { expect tank.serve_meal(tank.center_of(0)) }
+    tank.pass_tick()
+  }
+
+  tank
+}
+
+// The heat begins on tick 720, and adds a net 48 to stress on each. So the reversal begins on tick
+// 866, in day 14, and ends on tick 1016, in day 16.
+test "a biography returns to childhood at a greater age" {
+  [first, second] = tell(left_until(20), 0) else panic("it has had two childhoods")
+  expect first.title == "First childhood" and first.sentences.size == 7
+  expect first.sentences[..5] == [
+    "Nori drifted in from the sea as a larva.",
+    "At 1 day it settled on the floor as a polyp.",
+    "It budded Pip and Luma.",
+    "At 5 days it let go and swam.",
+    "By 7 days it was a grown medusa.",
+  ]
+
+  // What it has left depends on the last plankton that it happens to catch.
+  reserves = left_until(20).colony.animals[0].chapters[4].reserves / 100
+  expect first.sentences[5]
+    == "At 14 days, scalded by the heat, it folded its bell with {reserves}% in reserve."
+  expect second.title == "Second childhood"
+    and second.text() == "At 16 days old, Nori began again as a polyp."
+}
+
+test "a bud's story counts from its own birth" {
+  expect tell(left_until(8), 1).map(part => part.text()) == [
+    "Pip budded from Nori in the bloom of year 1, with the very same genes. By 2 days it was a grown medusa.",
+  ]
+}
+
+test "a story ends with the animal's death" {
+  var tank = Tank(1, genes_of(:rapallo))
+  for _ in 0..2400 { tank.pass_tick() }
+  expect as_plain_text(tank, 0)
+    == "The life of Nori\n\nFirst childhood\n"
+      + "Nori drifted in from the sea as a larva. At 1 day it settled on the floor as a polyp. "
+      + "It died as a polyp in the fair seas of year 1, 33 days old.\n"
+}
+
+expect childhood_title(10) == "Tenth childhood" and childhood_title(11) == "Childhood 11"
