@@ -44,6 +44,7 @@ main {
 .panel { gap: 0.75rem; max-width: none; padding: 1rem 1.1rem }
 .panel h2 { margin: 0; font-size: 1.5rem }
 .panel p { margin: 0 }
+.lineage tr:has(.followed) { --row-background: #15304b }
 .glass { position: relative }
 
 .stage-larva { color: #e6eef8 }

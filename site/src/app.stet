@@ -5,6 +5,7 @@ import ./views/aquarium { Aquarium }
 import ./views/ending { Ending }
 import ./views/forecast { Forecast }
 import ./views/hint { Hint }
+import ./views/lineage { Lineage }
 import ./views/pantry { Pantry }
 import ./views/portrait { Portrait }
 import ./views/story { Story }
@@ -28,7 +29,7 @@ view Page() {
       if game.phase == :choosing { <Welcome/> } else { <Portrait/> }
     </div>
     if game.phase != :choosing {
-      <div class="records"><Story/></div>
+      <div class="records"><Story/><Lineage/></div>
     }
     <toasts.ToastList/>
   </main>

@@ -1,0 +1,16 @@
+import test_tabs { css, wait }
+import ../playing { start_with_swimmers, summary, wait_days }
+
+test "the table lists every animal, and a name in it opens that animal's life" with test_tabs {
+  tab = start_with_swimmers()
+  wait_days(10)
+  wait(500ms)
+  tab.click("Follow Luma")
+  expect summary(tab) == "Polyp, 16 days old, bud of Nori" and tab.is_visible("The life of Luma")
+  expect tab.texts(css("tbody tr > :not(:nth-child(5))")) == [
+    "Nori", "The sea", "Polyp", "20", "1",
+    "Pip", "Nori", "Polyp", "17", "1",
+    "Luma", "Nori", "Polyp", "16", "1",
+  ]
+  expect tab.is_visible("Reserves " + tab.texts(css("tbody tr > :nth-child(5)"))[2])
+}
