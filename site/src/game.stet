@@ -1,4 +1,6 @@
 // The state of the game, and all that a player can do to it.
+import json { Json }
+import storage
 import widgets/toasts
 import ./life/founders { Founder, genes_of }
 import ./life/units { ticks_per_day }
@@ -17,6 +19,14 @@ const longest_frame_milliseconds = 250.0
 
 // While the player is choosing a founder, the tank shows a colony that keeps itself.
 pub type Phase = choosing | keeping | won | lost
+
+// The stamp makes each save differ from the last, or other tabs wouldn't hear of it.
+data Saved { tank: Tank? = none, followed: Size = 0, stamp: Int = 0 }
+Saved is Json
+
+// When another tab saves, this one catches up and pauses, so only one of them is ever running.
+live saved =
+  storage.slot("colony", Saved {}, on.outside_change: if @phase != :choosing { restore() })
 
 pub var phase = Phase.choosing
 pub var founder = Founder.rapallo
@@ -60,13 +70,40 @@ pub fn begin() {
   @tank = Tank(Random.below(1_000_000), genes_of(@founder))
   @lead = 0.0
   @phase = :keeping
+  save()
+}
+
+fn save() {
+  @saved.set(Saved { tank: @tank, followed: @followed, stamp: @saved.value.stamp +% 1 })
+}
+
+task restore_on_load { restore() }
+
+fn restore() {
+  @tank = @saved.value.tank else return
+  @followed = min(@saved.value.followed, @tank.colony.animals.size - 1)
+  @phase = phase_of(@tank)
+  @is_paused = @phase == :keeping
+}
+
+fn phase_of(kept: Tank) -> Phase {
+  if kept.colony.living() == 0 {
+    :lost
+  } else if kept.tick() == goal_ticks {
+    :won
+  } else {
+    :keeping
+  }
 }
 
 pub fn keep_going() {
   if @phase == :won { @phase = :keeping }
 }
 
-pub fn toggle_pause() { @is_paused = not @is_paused }
+pub fn toggle_pause() {
+  @is_paused = not @is_paused
+  save()
+}
 
 pub fn toggle_hurry() { @is_hurrying = not @is_hurrying }
 
@@ -130,8 +167,8 @@ fn pass_tick() {
     }
     :keeping => {
       @tank.pass_tick()
-      if @tank.tick() == goal_ticks { @phase = :won }
-      if @tank.colony.living() == 0 { @phase = :lost }
+      @phase = phase_of(@tank)
+      if @phase != :keeping or @tank.tick() % ticks_per_day == 0 { save() }
     }
     :won | :lost => {}
   }

@@ -1,5 +1,9 @@
 // Helpers for the page tests.
-import test_tabs { BrowserTab, TestColor, css, open_tab, wait }
+import json
+import test_tabs { BrowserTab, TestColor, css, open_blank_tab, open_tab, wait }
+import ./life/founders { Founder, genes_of }
+import ./tank/advice
+import ./tank/tank { Tank }
 
 pub fn start_game(founder: Str = "Rapallo") -> BrowserTab {
   tab = open_tab("/")
@@ -46,3 +50,26 @@ pub fn start_with_swimmers() -> BrowserTab {
 
 // The stage, age and origin of the animal that's being followed.
 pub fn summary(tab: BrowserTab) -> Text { tab.texts(css(".summary"))[0] }
+
+// A colony whose keeper has followed the advice once a day.
+pub fn well_kept_until(tick: Int, founder: Founder = :rapallo) -> Tank {
+  var kept = Tank(2, genes_of(founder))
+  while kept.tick() < tick {
+    kept.pass_tick()
+    if kept.tick() % 60 == 0 { advice.follow(edit kept) }
+  }
+
+  kept
+}
+
+pub fn open_saved(kept: Tank, followed: Size = 0) -> BrowserTab {
+  open_with_storage(`{"tank":` + json.encode(kept) + `,"followed":` + "{followed}}")
+}
+
+pub fn open_with_storage(text: Str) -> BrowserTab {
+  tab = open_blank_tab()
+  tab.store(:local, "colony", text)
+  tab.visit("/")
+  tab.set_frame_rate(4)
+  tab
+}

@@ -1,4 +1,5 @@
 // One animal's life. Only this file can change an Animal, so its claims hold for the whole page.
+import json { Json }
 import ./genes { Genes }
 import ./stage { Stage, may_follow }
 import ./units { Level, full }
@@ -24,6 +25,7 @@ pub const ripening_ticks = 60
 pub const buds_per_childhood = 2
 
 pub type Worry = heat | cold | storm | stirring | hunger | old_age
+pub Worry is Json
 
 // What the world does to an animal during one tick.
 pub data Conditions {
@@ -38,6 +40,7 @@ pub data Conditions {
 
 // The start of a stage, and how the animal was at that moment.
 pub data Chapter { stage: Stage, age: Size, reserves: Level, stress: Level, worry: Worry }
+pub Chapter is Json
 
 pub type Animal {
   pub readonly genes: Genes,
@@ -77,6 +80,8 @@ pub type Animal {
   claim if @stage == :blob {
     @stage_age < blob_ticks and @reserves >= 1000 + reversal_burn * (blob_ticks - @stage_age)
   }
+
+pub Animal is Json
 
 pub fn Animal.larva(genes: Genes) -> Animal { newborn(genes, :larva, 4000, none, 0) }
 

@@ -1,4 +1,5 @@
 // A founder and all of its descendants, living and dead. An animal's id is its place in the list.
+import json { Json }
 import ./animal { Animal, Conditions }
 import ./genes { Genes }
 import ./stage { may_follow }
@@ -15,6 +16,8 @@ pub type Colony { pub readonly animals: List<Animal>, pub readonly age: Size = 0
   claim every id in 0..@animals.size {
     if @animals[id].is_alive() { @animals[id].born + @animals[id].age == @age }
   }
+
+pub Colony is Json
 
 pub fn Colony.new(genes: Genes) -> Colony {
   claim result.animals.size == 1 and result.animals[0].genes == genes

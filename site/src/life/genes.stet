@@ -1,4 +1,5 @@
 // What a bud inherits from its parent.
+import json { Json }
 
 pub type Gift = Int where 1 <= it <= 3
 
@@ -13,3 +14,5 @@ pub data Genes {
   // How quickly its stress fades.
   calm: Gift,
 }
+
+pub Genes is Json

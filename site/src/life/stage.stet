@@ -1,4 +1,5 @@
 // The stages of a life, and the order that they come in.
+import json { Json }
 
 pub table Stage | label: Str  | with_article: Str {
   larva         | "Larva"     | "a larva"
@@ -8,6 +9,8 @@ pub table Stage | label: Str  | with_article: Str {
   shrinking     | "Shrinking" | "a shrinking medusa"
   blob          | "Blob"      | "a blob"
 }
+
+pub Stage is Json
 
 // The claims judge the code by this table, so the code itself must never call it.
 pub table may_follow(before: Stage, after: Stage) -> Bool {

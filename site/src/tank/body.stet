@@ -1,4 +1,5 @@
 // Where an animal is, and how it moves.
+import json { Json }
 import math { pi }
 import ./space { Vector }
 import ../life/animal { Animal, larva_ticks, shrinking_ticks }
@@ -20,6 +21,8 @@ pub data Body {
   // Where it stands or is settling. A swimmer has none.
   perch: Perch? = none,
 }
+
+pub Body is Json
 
 // How tightly a bell is squeezed at this age, from 0 to 1. It closes quickly and opens slowly.
 pub fn pulse(age: F64) -> F64 {

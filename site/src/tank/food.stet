@@ -1,4 +1,5 @@
 // Plankton drifts high up, where only swimmers reach it. A meal of shrimp sinks to the polyps.
+import json { Json }
 import random { Rng }
 import ./space { Vector }
 
@@ -7,11 +8,15 @@ pub table Dish | nourishment: Int | keeps_ticks: Int | drift: F64 | fall: F64 {
   shrimp       | 800              | 600              | 0.0        | 1.7
 }
 
+pub Dish is Json
+
 const shrimp_per_meal = 8
 
 pub data Morsel { dish: Dish, position: Vector, age: Int = 0 }
+pub Morsel is Json
 
 pub data Food { morsels: List<Morsel> = [] }
+pub Food is Json
 
 pub fn Food.add_plankton(edit self, edit rng: Rng) {
   position = Vector(rng.float() * (space.width - 100.0), 60.0 + rng.float() * 320.0)

@@ -1,5 +1,6 @@
 // Places in the tank. Distances are in the picture's units, with y pointing down, and speeds are in
 // units a tick.
+import json { Json }
 
 pub const width = 960.0
 pub const height = 560.0
@@ -8,6 +9,7 @@ pub const floor_y = 508.0
 
 pub data Vector { x: F64 = 0.0, y: F64 = 0.0 }
 pub Vector is vector
+pub Vector is Json
 
 pub fn Vector.new(x: F64, y: F64) -> Vector { Vector { x, y } }
 

@@ -1,4 +1,5 @@
 // The whole simulation: a colony, the water that it lives in, and the keeper's pantry.
+import json { Json }
 import random
 import ./body { Body, Perch }
 import ./food { Food }
@@ -27,6 +28,8 @@ pub type Tank {
   pub readonly meals: Int where 0 <= it <= pantry_size = 3,
 }
   claim @bodies.size == @colony.animals.size
+
+pub Tank is Json
 
 pub fn Tank.new(seed: Int, genes: Genes) -> Tank {
   Tank { seed, colony: Colony(genes), bodies: [Body { position: Vector(250.0, 150.0), perch: 7 }] }

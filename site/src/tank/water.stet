@@ -1,5 +1,6 @@
 // The currents that the keeper makes. A stroke leaves a row of gusts, which fade. One stroke only
 // carries things along, but where gusts pile up the water churns, and that frightens swimmers.
+import json { Json }
 import math { tau }
 import ./space { Vector }
 
@@ -13,6 +14,7 @@ const most_gusts = 90
 const harmless_depth = 3.0
 
 pub data Gust { position: Vector, direction: Vector, ticks_left: Int = gust_ticks }
+pub Gust is Json
 
 // From 1 when it's new to 0 when it's gone.
 pub fn Gust.strength(self) -> F64 { F64(@ticks_left) / F64(gust_ticks) }
@@ -24,6 +26,7 @@ fn Gust.weight_at(self, place: Vector) -> F64 {
 }
 
 pub data Water { gusts: List<Gust> = [] }
+pub Water is Json
 
 // Leaves evenly spaced gusts, however often the pointer reports. Returns the place of the last,
 // which is where the stroke goes on from.
