@@ -52,7 +52,7 @@ pub fn Body.swim(edit self, animal: Animal, goal: Vector, push: Vector) {
   effort = (goal - @position).with_length(top_speed * (0.25 + pulse(F64(animal.age))))
   @velocity += (effort + push - @velocity) * 0.12
   @lean += ((@velocity.x * 0.36).clamp(-0.9, 0.9) - @lean) * 0.06
-  @position = (@position + @velocity).kept_in_water(34.0)
+  @position = (@position + @velocity).kept_in_water(reach(animal) - 8.0)
 }
 
 // Sinks toward its perch, and gets there as the stage ends.
