@@ -1,9 +1,12 @@
 // The page: a tank, with a panel beside it.
+import widgets/dialog
 import widgets/toasts
+import ./commands
 import ./game
 import ./views/aquarium { Aquarium }
 import ./views/ending { Ending }
 import ./views/forecast { Forecast }
+import ./views/guide { Guide }
 import ./views/hint { Hint }
 import ./views/lineage { Lineage }
 import ./views/pantry { Pantry }
@@ -13,7 +16,7 @@ import ./views/top_bar { TopBar }
 import ./views/welcome { Welcome }
 
 view Page() {
-  <main class="dark">
+  <main class="dark" on.keydown={commands.press(event)}>
     <TopBar/>
     <div class="bench">
       <section class="habitat" aria-label="Tank">
@@ -31,6 +34,8 @@ view Page() {
     if game.phase != :choosing {
       <div class="records"><Story/><Lineage/></div>
     }
+    if game.shows_guide { <Guide/> }
+    <dialog.ConfirmDialog/>
     <toasts.ToastList/>
   </main>
 }

@@ -1,6 +1,7 @@
 // The state of the game, and all that a player can do to it.
 import json { Json }
 import storage
+import widgets/dialog
 import widgets/toasts
 import ./life/founders { Founder, genes_of }
 import ./life/units { ticks_per_day }
@@ -33,6 +34,7 @@ pub var founder = Founder.rapallo
 pub var tank = showcase(:rapallo)
 pub var is_paused = false
 pub var is_hurrying = false
+pub var shows_guide = false
 
 // The id of the animal whose life is on show.
 pub var followed: Size = 0
@@ -44,7 +46,8 @@ pub live can_tend = @phase == :keeping and @tank.colony.animals[@followed].is_al
 pub live can_frighten = @can_tend and @tank.colony.animals[@followed].stage.is_swimmer()
 pub live next_to_follow = next_after(@followed, @tank.living_ids())
 
-live is_running = @phase == :choosing or (@phase == :keeping and not @is_paused)
+live is_interrupted = @is_paused or @shows_guide or start_over.running
+live is_running = @phase == :choosing or (@phase == :keeping and not @is_interrupted)
 
 fn showcase(shown: Founder) -> Tank {
   var sample = Tank(1, genes_of(shown))
@@ -69,6 +72,7 @@ pub fn choose(chosen: Founder) {
 pub fn begin() {
   @tank = Tank(Random.below(1_000_000), genes_of(@founder))
   @lead = 0.0
+  @followed = 0
   @phase = :keeping
   save()
 }
@@ -101,11 +105,32 @@ pub fn keep_going() {
 }
 
 pub fn toggle_pause() {
+  if @phase != :keeping { return }
   @is_paused = not @is_paused
   save()
 }
 
-pub fn toggle_hurry() { @is_hurrying = not @is_hurrying }
+pub fn toggle_hurry() {
+  if @phase == :keeping { @is_hurrying = not @is_hurrying }
+}
+
+pub fn open_guide() { @shows_guide = true }
+
+pub fn close_guide() { @shows_guide = false }
+
+pub action start_over() {
+  skip if running
+
+  detail = "This colony and its biographies will be lost."
+  if await dialog.confirm(
+    "Start a new lineage?",
+    detail: detail,
+    accept: "Let it go",
+    is_destructive: true,
+  ) {
+    choose(@founder)
+  }
+}
 
 pub fn follow(id: Size) {
   if id < @tank.colony.animals.size { @followed = id }

@@ -16,3 +16,8 @@ dd { margin: 0; color: var(--foreground); font-weight: 600; font-variant-numeric
 .buttons { display: flex; flex-wrap: wrap }
 .pause { min-width: 6.2rem }
 [aria-pressed="true"] { color: var(--gold) }
+
+@media (width < 38rem) {
+  .buttons button { padding-inline: 0.45rem }
+  .pause { min-width: 5.4rem }
+}

@@ -19,7 +19,13 @@ pub view TopBar() {
         <button class="ghost" aria-pressed={game.is_hurrying} on.click={game.toggle_hurry()}>
           <Icon name={icons.fast_forward}/>"Hurry"
         </button>
+        <button class="ghost" on.click={game.start_over()}>
+          <Icon name={icons.rotate_ccw}/>"Start over"
+        </button>
       }
+      <button class="ghost" on.click={game.open_guide()}>
+        <Icon name={icons.book_open}/>"Guide"
+      </button>
     </div>
   </header>
 }

@@ -1,0 +1,44 @@
+// How to play.
+import widgets/dialog
+import widgets/shortcuts
+import ../commands
+import ../game
+import ../life/stage { Stage }
+
+table explanation(stage: Stage) -> Str {
+  :larva     => "Only the founder starts here. It settles on the floor."
+  :polyp     => "Burns almost nothing. With 40% in reserve and a mild sea, it buds two exact copies and then swims off itself."
+  :ephyra    => "A baby swimmer, which grows up in two days."
+  :medusa    => "Fattens on plankton, but starves in a hard season. It reverses once its stress is 70%, if it has 40% in reserve."
+  :shrinking => "Draws in its tentacles and sinks. The whole reversal costs 30%."
+  :blob      => "Lies on the floor for a day, and becomes a polyp again."
+}
+
+pub view Guide() {
+  <dialog.Dialog aria-label="The keeper's guide" class="guide" on.close={game.close_guide()}>
+    <h2 tabindex="-1" autofocus>"The keeper's guide"</h2>
+    <p>
+      "Swim in the mild seasons, and be young in the hard ones. Keep anyone alive for 144 days to win. The tank has room for 16."
+    </p>
+    <dl class="terms">
+      for stage in Stage.all {
+        <dt class="stage-{stage.name}">{stage.label}</dt>
+        <dd>{explanation(stage)}</dd>
+      }
+    </dl>
+    <h3>"Your hands"</h3>
+    <dl class="terms">
+      <dt>"Tap"</dt>
+      <dd>
+        "Serves a meal, which sinks. If you tap an animal that you aren't following, you follow it instead."
+      </dd>
+      <dt>"Drag"</dt>
+      <dd>"Makes a current that carries food and swimmers."</dd>
+      <dt>"Scrub"</dt>
+      <dd>"Drag to and fro until the water churns pink, to frighten the swimmers in it."</dd>
+    </dl>
+    <h3>"Keys"</h3>
+    <shortcuts.Sheet commands={commands.all}/>
+    <button class="primary" on.click={game.close_guide()}>"Back to the tank"</button>
+  </dialog.Dialog>
+}
