@@ -44,6 +44,7 @@ main {
 .panel { gap: 0.75rem; max-width: none; padding: 1rem 1.1rem }
 .panel h2 { margin: 0; font-size: 1.5rem }
 .panel p { margin: 0 }
+.lineage { --background: var(--panel) }
 .lineage tr:has(.followed) { --row-background: #15304b }
 .glass { position: relative }
 
@@ -56,13 +57,16 @@ main {
 
 .paused {
   position: absolute;
-  top: 8%;
+  display: flex;
+  align-items: center;
+  gap: 0.8rem;
+  top: 0.6rem;
   left: 50%;
   translate: -50%;
   padding: 0.3rem 1.1rem;
   border-radius: 2rem;
+  margin: 0;
   background: rgb(4 12 28 / 0.7);
-  pointer-events: none;
 }
 
 @media (width < 56rem) {

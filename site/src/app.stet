@@ -23,7 +23,7 @@ view Page() {
         <Forecast/>
         <div class="glass">
           <Aquarium/>
-          if game.phase == :keeping and game.is_paused { <p class="paused">"Paused"</p> }
+          if game.phase == :keeping and game.is_paused { <PauseSign/> }
           if game.phase is :won | :lost { <Ending/> }
         </div>
         if game.phase != :choosing { <Pantry/> }
@@ -38,4 +38,11 @@ view Page() {
     <dialog.ConfirmDialog/>
     <toasts.ToastList/>
   </main>
+}
+
+view PauseSign() {
+  <p class="paused">
+    <span>"Paused"</span>
+    <button class="link" on.click={game.toggle_pause()}>"Carry on"</button>
+  </p>
 }

@@ -11,7 +11,7 @@ test "a reload brings the colony back as it was that morning, paused" {
   tab.reload()
   wait_days(2)
   expect tally(tab) == ["10 of 144", "3", "0"] and tab.is_visible("Paused")
-  tab.click("Resume")
+  tab.click("Carry on")
   wait(3s)
   expect summary(tab) == "Medusa, 11 days old, the founder"
 }

@@ -12,6 +12,7 @@ li {
 
 li + li { border-left: 1px solid var(--line) }
 .hard { --tone: var(--coral) }
+.risky { --tone: var(--gold) }
 .now { background: color-mix(in srgb, var(--tone) 10%, transparent) }
 strong { display: flex; align-items: center; gap: 0.35rem; color: var(--tone) }
 small { color: var(--muted-foreground); font-size: 0.76rem }

@@ -16,7 +16,7 @@ view Season(season: Size, is_now: Bool) {
   live weather = sea.weather(game.tank.seed, season)
   live days_left = sea.days_left_in_season(game.tank.tick())
 
-  <li class.hard={@weather.is_hard()} class.now={is_now}>
+  <li class.hard={@weather.is_hard()} class.risky={@weather == :slugs} class.now={is_now}>
     <small>
       "{sea.season_name(season)}"
       <span class="detail">

@@ -11,7 +11,7 @@ pub view LifeDial(subject: Animal) {
 
   <figure>
     <svg
-      viewBox="-158 -126 316 240"
+      viewBox="-156 -128 312 246"
       role="img"
       aria-label="Its life as a spiral, with {subject.returns().with_noun("return", "returns")} to youth"
     >
@@ -33,11 +33,11 @@ pub view LifeDial(subject: Animal) {
 view Sector(stage: Stage, is_now: Bool) {
   live from = on_dial(sector_of(stage) - 0.5, rim)
   live to = on_dial(sector_of(stage) + 0.5, rim)
-  live label = on_dial(sector_of(stage), rim + 12.0)
+  live label = on_dial(sector_of(stage), rim + 14.0)
 
   <g class="stage-{stage.name}" class.now={is_now}>
     <path d="M 0 0 L {@from.x} {@from.y} A {rim} {rim} 0 0 1 {@to.x} {@to.y} Z"/>
-    <text x={@label.x * 1.17} y={@label.y * 1.02 + 6.0}>{stage.label}</text>
+    <text x={@label.x * 1.13} y={@label.y * 1.02 + 6.0}>{stage.label}</text>
   </g>
 }
 

@@ -38,12 +38,12 @@ fn members_of(animals: [Animal]) -> List<Member> {
 
 pub view Lineage() {
   live columns = [
-    data_table.column("name", "Name"),
-    data_table.column("parent", "From"),
-    data_table.column("stage", "Stage"),
-    data_table.column("age", "Days old", numeric: true),
-    data_table.column("reserves", "Reserves", numeric: true),
-    data_table.column("returns", "Returns", numeric: true),
+    data_table.column("name", "Name", width: 80),
+    data_table.column("parent", "From", width: 80),
+    data_table.column("stage", "Stage", width: 88),
+    data_table.column("age", "Days old", width: 84, numeric: true),
+    data_table.column("reserves", "Reserves", width: 88, numeric: true),
+    data_table.column("returns", "Returns", width: 80, numeric: true),
   ]
   live members = members_of(game.tank.colony.animals)
   live table = data_table.table(@members, member => member.name, @columns, is_paged: false)
