@@ -35,7 +35,9 @@ test "time stops while the game is paused or hidden, and triples in a hurry" {
 test "a neglected line ends, and another can be begun" {
   tab = start_game()
   tab.click("Hurry")
-  wait_days(14)
+  wait_days(12)
+  expect tab.is_visible("Nori has died.")
+  wait_days(2)
   expect tab.texts(css(".ending p")) == ["It lasted 33 days, with 1 life and 0 returns to youth."]
   tab.click("Begin again")
   tab.click("Release the larva")

@@ -38,6 +38,7 @@ test "starting over leaves nothing behind, whatever keys are pressed meanwhile" 
   tab.click("Hurry")
   tab.click("Start over")
   tab.click("Let it go")
+  expect not (tab.stored(:local, "colony") else "").contains("medusa")
   for key in ["n", "p", "h", "f", "s"] { tab.press(key) }
   tab.click("Release the larva")
   wait(3s)

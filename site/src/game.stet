@@ -9,6 +9,7 @@ import ./tank/advice
 import ./tank/sea
 import ./tank/space { Vector }
 import ./tank/tank { Tank }
+import ./words/names { name_of }
 
 pub const goal_ticks = 3 * sea.year_ticks
 
@@ -128,6 +129,7 @@ pub action start_over() {
     accept: "Let it go",
     is_destructive: true,
   ) {
+    @saved.set(Saved {})
     choose(@founder)
   }
 }
@@ -192,9 +194,18 @@ fn pass_tick() {
     }
     :keeping => {
       @tank.pass_tick()
+      mourn()
       @phase = phase_of(@tank)
       if @phase != :keeping or @tank.tick() % ticks_per_day == 0 { save() }
     }
     :won | :lost => {}
+  }
+}
+
+// A death is easy to miss in a busy tank, so the followed animal's is announced.
+fn mourn() {
+  subject = @tank.colony.animals[@followed]
+  if not subject.is_alive() and subject.born + subject.age == @tank.tick() {
+    toasts.show("{name_of(@followed)} has died.")
   }
 }

@@ -185,7 +185,12 @@ fn Animal.reserves_after(self, conditions: Conditions) -> Level {
 }
 
 fn Animal.stress_after(self, conditions: Conditions) -> Level {
-  change = if @stage.is_swimmer() { conditions.strain - (4 + 3 * @genes.calm) } else { -50 }
+  change = match @stage {
+    :ephyra | :medusa => conditions.strain - (4 + 3 * @genes.calm)
+    :shrinking => 0
+    :larva | :polyp | :blob => -150
+  }
+
   (@stress + change).clamp(0, full)
 }
 

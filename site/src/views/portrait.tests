@@ -24,6 +24,7 @@ test "a frightened medusa grows young, and is older for it" {
   tab.click("Frighten")
   wait_days(1)
   expect summary(tab) == "Shrinking, 11 days old, the founder"
+  expect tab.has_text(css(".stress strong"), "Stress 7")
   wait_days(3)
   expect summary(tab) == "Polyp, 14 days old, the founder"
   expect tab.count(css("figure polyline")) == 7 and tab.count(css("polyline.stage-polyp")) == 2

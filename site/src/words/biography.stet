@@ -23,7 +23,7 @@ pub fn tell(tank: Tank, id: Size) -> List<Part> {
       } else if is_return {
         "At {days(chapter.age)} old, {name_of(id)} began again as a polyp."
       } else {
-        change(chapter)
+        change(chapter, parts.size)
       }
     )
 
@@ -53,16 +53,24 @@ fn birth(tank: Tank, id: Size) -> Text {
   "{name_of(id)} budded from {name_of(parent)} in {season_of(tank, subject.born)}, with the very same genes."
 }
 
-fn change(chapter: Chapter) -> Text {
+fn change(chapter: Chapter, childhood: Size) -> Text {
   age = days(chapter.age)
   match chapter.stage {
     :larva => panic("no stage leads to a larva")
     :polyp => "At {age} it settled on the floor as a polyp."
     :ephyra => "At {age} it let go and swam."
-    :medusa => "By {age} it was a grown medusa."
+    :medusa =>
+      "By {age} it was {if childhood == 1 { "a grown medusa" } else { "grown up once more" }}."
     :shrinking => "At {age}, {reason(chapter.worry)}, it folded its bell with {percent(chapter.reserves)}% in reserve."
-    :blob => "It sank, and lay on the floor as a blob."
+    :blob => as_a_blob(childhood % 4)
   }
+}
+
+table as_a_blob(turn: Int) -> Str {
+  1    => "It sank, and lay on the floor as a blob."
+  2    => "For a day it was a blob, with no mouth and no plans."
+  3    => "It knew the way down by now, and rested there as a blob."
+  else => "Every cell of the blob forgot what it had been."
 }
 
 table reason(worry: Worry) -> Str {
