@@ -1,6 +1,7 @@
 import test_tabs { css, wait }
 import ./playing {
-  color_in_tank, meals, point, start_game, tally, tap_first_polyp, tap_tank, wait_days,
+  color_in_tank, meals, point, start_game, open_saved, summary, well_kept_until, tally,
+  tap_first_polyp, tap_tank, wait_days,
 }
 
 with test_tabs
@@ -65,6 +66,7 @@ test "an empty pantry says so" {
 }
 
 test "strokes sweep plankton down to a polyp, and cost no meals" {
+  set_time_limit(2m)
   tab = start_game()
   wait(6s)
   for _ in 0..9 {
@@ -121,4 +123,42 @@ test "the biography on the page is the one that's saved" {
   tab.click("Save as text")
   expect tab.downloads().map(file => (file.name, file.text()))
     == [("The life of Nori.txt", "The life of Nori\n\nFirst childhood\n{story}\n")]
+}
+
+test "each medusa is drawn where it is, with its red stomach" {
+  kept = well_kept_until(600)
+  tab = open_saved(kept)
+  wait(1s)
+  expect kept.bodies.size == 3
+  for body in kept.bodies {
+    stomach = color_in_tank(
+      tab,
+      body.position.x + 8.0 * body.lean.sin(),
+      body.position.y - 8.0 * body.lean.cos(),
+    )
+    expect stomach.r > 200 and stomach.b < 170
+  }
+}
+
+test "scrubbing over a medusa makes it reverse, and one stroke doesn't" {
+  kept = well_kept_until(600)
+  place = kept.center_of(0)
+  (passes, stage) = each((1, "Medusa"), (6, "Shrinking"))
+  tab = open_saved(kept)
+  tab.click("Resume")
+  point(tab, place.x, place.y - 60.0)
+  tab.pointer_down()
+  for pass in 0..passes {
+    point(tab, place.x, place.y + if pass % 2 == 0 { 60.0 } else { -60.0 })
+    wait(250ms)
+  }
+
+  tab.pointer_up()
+  wait(1500ms)
+  expect summary(tab).starts_with(stage)
+}
+
+test "random clicks and keys break nothing" {
+  set_time_limit(2m)
+  start_game().run_random_steps(40)
 }

@@ -90,3 +90,31 @@ test "one meal is enough for a polyp to bud twice and swim, whenever in the bloo
   tank.run_to_day(day + 4)
   expect tank.stages().count(stage => stage.is_swimmer()) == 3
 }
+
+type Move = serve(u8, u8) | sweep(u8, u8) | feed(u8) | frighten(u8) | wait(u8)
+
+// Some of these places are outside the tank.
+fn somewhere(x: u8, y: u8) -> Vector { Vector(F64(x) * 4.5 - 90.0, F64(y) * 3.0 - 90.0) }
+
+test "whatever the keeper does, animals stay in the tank and never share a perch" (
+  seed: u8,
+  moves: [Move; 20],
+) {
+  set_time_limit(2m)
+  var tank = Tank(seed, genes_of(:bocas))
+  for move in moves {
+    match move {
+      :serve(x, y) => _ = tank.serve_meal(somewhere(x, y))
+      :sweep(x, y) => _ = tank.stroke(somewhere(y, x), somewhere(x, y))
+      :feed(id) => _ = tank.serve_meal(tank.center_of(id % tank.bodies.size))
+      :frighten(id) => tank.stir_round(id % tank.bodies.size)
+      :wait(ticks) => for _ in 0..ticks { tank.pass_tick() }
+    }
+
+    for _ in 0..40 { tank.pass_tick() }
+    bodies = tank.living_ids().map(id => tank.bodies[id])
+    expect bodies.all(it => 0.0 <= it.position.x <= 960.0 and 0.0 <= it.position.y <= 560.0)
+    perches = bodies.filter_map(it => it.perch)
+    expect Set.of(perches).size == perches.size
+  }
+}
