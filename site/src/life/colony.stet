@@ -9,6 +9,7 @@ pub const capacity = 16
 
 pub type Colony { pub readonly animals: List<Animal>, pub readonly age: Size = 0 }
   claim @animals.size > 0
+  claim @animals.count(animal => animal.is_alive()) <= capacity
   // Every bud has exactly its parent's genes, and so the founder's.
   claim every id in 1..@animals.size { @animals[id].parent is some(parent) and parent < id }
   claim every id in 0..@animals.size { @animals[id].genes == @animals[0].genes }
@@ -41,6 +42,15 @@ pub fn Colony.pass_tick(edit self, conditions: [Conditions]) {
   var buds = List<Animal>()
   @age += 1
   for id in 0..@animals.size {
+    invariant room >= 0 and @animals.count(it => it.is_alive()) + buds.size + room <= capacity
+    invariant every done in 0..id { is_same_life((old @animals)[done], @animals[done]) }
+    invariant every rest in id..@animals.size { identical(@animals[rest], (old @animals)[rest]) }
+    invariant every bud in buds {
+      (bud.stage, bud.age, bud.born, bud.genes) == (:ephyra, 0, @age, (old @animals)[0].genes)
+        and bud.parent is some(parent)
+        and parent < id
+    }
+
     edit animal = @animals[id]
     animal.pass_tick(conditions[id], has_room: room > 0)
     if room > 0 and animal.release_bud(id, @age) is some(bud) {
@@ -56,5 +66,6 @@ pub fn Colony.pass_tick(edit self, conditions: [Conditions]) {
 spec fn is_same_life(before: Animal, after: Animal) -> Bool {
   if not before.is_alive() { return identical(after, before) }
   after.age == before.age + 1
+    and (after.genes, after.parent, after.born) == (before.genes, before.parent, before.born)
     and (after.stage == before.stage or may_follow(before.stage, after.stage))
 }
