@@ -44,7 +44,8 @@ main {
 .panel { gap: 0.75rem; max-width: none; padding: 1rem 1.1rem }
 .panel h2 { margin: 0; font-size: 1.5rem }
 .panel p { margin: 0 }
-.lineage { --background: var(--panel) }
+.lineage tr { --row-background: var(--panel) }
+.lineage thead th { background: var(--panel) }
 .lineage tr:has(.followed) { --row-background: #15304b }
 .glass { position: relative }
 

@@ -19,6 +19,7 @@ pub view Ending() {
     <div class="row">
       if game.phase == :won {
         <button class="primary" on.click={game.keep_going()}>"Keep going"</button>
+        <button on.click={game.start_over()}>"Start over"</button>
       } else {
         <button class="primary" on.click={game.choose(game.founder)}>"Begin again"</button>
       }

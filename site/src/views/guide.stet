@@ -16,9 +16,12 @@ table explanation(stage: Stage) -> Str {
 
 pub view Guide() {
   <dialog.Dialog aria-label="The keeper's guide" class="guide" on.close={game.close_guide()}>
-    <h2 tabindex="-1" autofocus>"The keeper's guide"</h2>
+    <header>
+      <h2>"The keeper's guide"</h2>
+      <button class="primary" on.click={game.close_guide()}>"Back to the tank"</button>
+    </header>
     <p>
-      "Swim in the mild seasons, and be young in the hard ones. Keep anyone alive for 144 days to win. The tank has room for 16."
+      "Swim in the mild seasons, and be young in the hard ones. Keep the line alive for 144 days to win. The tank has room for 16."
     </p>
     <dl class="terms">
       for stage in Stage.all {
@@ -39,6 +42,5 @@ pub view Guide() {
     </dl>
     <h3>"Keys"</h3>
     <shortcuts.Sheet commands={commands.all}/>
-    <button class="primary" on.click={game.close_guide()}>"Back to the tank"</button>
   </dialog.Dialog>
 }

@@ -40,10 +40,10 @@ pub view Lineage() {
   live columns = [
     data_table.column("name", "Name", width: 80),
     data_table.column("parent", "From", width: 80),
-    data_table.column("stage", "Stage", width: 88),
-    data_table.column("age", "Days old", width: 84, numeric: true),
-    data_table.column("reserves", "Reserves", width: 88, numeric: true),
-    data_table.column("returns", "Returns", width: 80, numeric: true),
+    data_table.column("stage", "Stage", width: 96),
+    data_table.column("age", "Days old", width: 104, numeric: true),
+    data_table.column("reserves", "Reserves", width: 108, numeric: true),
+    data_table.column("returns", "Returns", width: 96, numeric: true),
   ]
   live members = members_of(game.tank.colony.animals)
   live table = data_table.table(@members, member => member.name, @columns, is_paged: false)
