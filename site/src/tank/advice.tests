@@ -1,4 +1,5 @@
 import ../life/founders { Founder, genes_of }
+import ../playing { well_kept_until }
 
 // Plays three years as a keeper who looks up once a day, and does as the advice says.
 fn play_three_years(seed: Int, founder: Founder) -> Tank {
@@ -31,4 +32,10 @@ test "a thin polyp is to be fed, but not twice, and not just before a hard seaso
   expect advise(tank) == :brace
   for _ in 0..400 { tank.pass_tick() }
   expect advise(tank) == :wait_it_out
+}
+
+test "stirring is advised on the last day before a famine, and not before a heatwave" {
+  expect advise(well_kept_until(34 * 60 + 59)) == :brace
+  expect advise(well_kept_until(35 * 60 + 1)) is :stir(_)
+  expect advise(well_kept_until(11 * 60 + 1)) == :brace
 }

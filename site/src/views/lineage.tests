@@ -1,5 +1,5 @@
 import test_tabs { css, wait }
-import ../playing { start_with_swimmers, summary, wait_days }
+import ../playing { start_with_swimmers, summary, wait_days, well_kept_until }
 
 test "the table lists every animal, and a name in it opens that animal's life" with test_tabs {
   tab = start_with_swimmers()
@@ -13,4 +13,10 @@ test "the table lists every animal, and a name in it opens that animal's life" w
     "Luma", "Nori", "Polyp", "16", "1",
   ]
   expect tab.is_visible("Reserves " + tab.texts(css("tbody tr > :nth-child(5)"))[2])
+}
+
+test "the dead are listed after the living" {
+  colony = well_kept_until(6000).colony
+  stages = members_of(colony.animals).map(member => member.stage)
+  expect stages.size == colony.animals.size and stages.find("Died") == colony.living()
 }

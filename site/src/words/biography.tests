@@ -1,4 +1,5 @@
 import ../life/founders { genes_of }
+import ../playing { well_kept_until }
 
 // The founder gets one meal on day 2, and then the colony is left alone.
 fn left_until(day: Int) -> Tank {
@@ -48,3 +49,12 @@ test "a story ends with the animal's death" {
 }
 
 expect childhood_title(10) == "Tenth childhood" and childhood_title(11) == "Childhood 11"
+
+test "every bud is named just once in its parent's story" {
+  kept = well_kept_until(6000)
+  for id, bud in kept.colony.animals {
+    parent = bud.parent else continue
+    sentences = tell(kept, parent).flat_map(part => part.sentences)
+    expect sentences.count(sentence => sentence.contains(name_of(id))) == 1
+  }
+}
