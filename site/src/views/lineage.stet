@@ -50,7 +50,7 @@ pub view Lineage() {
 
   <section class="panel lineage">
     <h2>"The lineage"</h2>
-    <data_table.Table table={@table} label="The lineage" cards={false} style.max-height="30rem">
+    <data_table.Table table={@table} label="The lineage" style.max-height="30rem">
       view cell(member, field) {
         match field {
           "name" => <NameButton member={member}/>
