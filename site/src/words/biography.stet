@@ -100,8 +100,9 @@ fn death(tank: Tank, subject: Animal) -> Text {
   "It died as {subject.stage.with_article} in {season}, {days(subject.age)} old."
 }
 
-fn season_of(tank: Tank, tick: Size) -> Text {
-  season = sea.season_at(tick)
+// A birth or a death is dated by the end of its tick, when the next season may just have begun.
+fn season_of(tank: Tank, moment: Size) -> Text {
+  season = sea.season_at(max(0, moment - 1))
   "{sea.weather(tank.seed, season).phrase} of year {sea.year_of(season)}"
 }
 

@@ -58,3 +58,27 @@ test "every bud is named just once in its parent's story" {
     expect sentences.count(sentence => sentence.contains(name_of(id))) == 1
   }
 }
+
+// The bloom's last tick takes the clock from 719 to 720, which is when the heatwave begins.
+test "a bud from the last tick of the bloom was born in the bloom" {
+  var tank = Tank(1, genes_of(:rapallo))
+  for tick in 0..800 {
+    if tick == 655 { expect tank.serve_meal(tank.center_of(0)) }
+    tank.pass_tick()
+  }
+
+  expect tank.colony.animals.map(animal => animal.born) == [0, 720]
+  expect tell(tank, 1)[0].sentences[0]
+    == "Pip budded from Nori in the bloom of year 1, with the very same genes."
+}
+
+test "a birth or a death belongs to the season of the tick that brought it about" {
+  tank = Tank(1, genes_of(:rapallo))
+  expect [1, 720, 721, 2880, 2881].map(moment => season_of(tank, moment)) == [
+    "the bloom of year 1",
+    "the bloom of year 1",
+    "the heatwave of year 1",
+    "the famine of year 1",
+    "the bloom of year 2",
+  ]
+}
