@@ -128,7 +128,8 @@ pub fn Animal.pass_tick(edit self, conditions: Conditions, has_room: Bool = true
   if not @is_alive() { return }
   reserves = @reserves_after(conditions)
   stress = @stress_after(conditions)
-  moves_on = reserves > 0 and @is_stage_over(reserves, stress, has_room)
+  is_waiting = @stage == :polyp and not conditions.is_fit_for_swimmers
+  moves_on = reserves > 0 and not is_waiting and @is_stage_over(reserves, stress, has_room)
 
   @age += 1
   @stage_age += 1

@@ -53,7 +53,8 @@ pub fn Colony.pass_tick(edit self, conditions: [Conditions]) {
 
     edit animal = @animals[id]
     animal.pass_tick(conditions[id], has_room: room > 0)
-    if room > 0 and animal.release_bud(id, @age) is some(bud) {
+    may_bud = room > 0 and conditions[id].is_fit_for_swimmers
+    if may_bud and animal.release_bud(id, @age) is some(bud) {
       buds.push(bud)
       room -= 1
     }

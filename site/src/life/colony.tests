@@ -30,3 +30,34 @@ test "a colony fills the tank and no more, and its members go on looping" {
   expect colony.living() == 16
   expect colony.animals.all(animal => animal.returns() >= 3)
 }
+
+const hard_season = Conditions { food: 200, is_fit_for_swimmers: false }
+
+test "a polyp that's ready to swim off as the season turns waits for a mild one" {
+  var colony = Colony(unusual)
+  colony.spend(270, plenty)
+  expect (colony.animals[0].buds, colony.animals[0].ripeness) == (2, 60)
+  colony.spend(100, hard_season)
+  expect colony.animals[0].stage == :polyp
+  colony.spend(1, plenty)
+  expect colony.animals[0].stage == :ephyra
+}
+
+test "a bud that ripened in a full tank waits out a hard season, though a death has made room" {
+  var colony = Colony(unusual)
+  while colony.living() < 16 or colony.animals[0].ripeness != 59 {
+    colony.spend(1, Conditions { food: 200, strain: 200 })
+  }
+
+  // On the last mild tick, the founder's bud ripens and a swimmer starves.
+  swimmer = colony.animals.find_where(it => it.stage.is_swimmer()) else panic("some are swimming")
+  var last_mild = List.filled(16, plenty)
+  last_mild[swimmer] = Conditions { drain: 10_000 }
+  colony.pass_tick(last_mild)
+  expect colony.living() == 15 and colony.animals[0].ripeness == 60
+
+  colony.spend(100, hard_season)
+  expect colony.animals.size == 16
+  colony.spend(1, plenty)
+  expect colony.animals[16..].map(bud => bud.parent) == [some(0)]
+}

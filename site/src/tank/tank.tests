@@ -118,3 +118,18 @@ test "whatever the keeper does, animals stay in the tank and never share a perch
     expect Set.of(perches).size == perches.size
   }
 }
+
+// The meals are timed so that the first bud, the second or the polyp itself is due about tick 720.
+test "no polyp buds or swims off once the heatwave has begun, however near it was" {
+  var tank = new_tank()
+  meal_tick = each(655, 595, 535) + each(-3, 0, 3)
+  while tank.tick() < 720 {
+    if tank.tick() - meal_tick is 0 | 30 { expect tank.serve_meal(tank.center_of(0)) }
+    tank.pass_tick()
+  }
+
+  expect tank.weather() == :heatwave
+  (lives, was_polyp) = (tank.bodies.size, tank.stages()[0] == :polyp)
+  tank.run_to_day(14)
+  expect (tank.bodies.size, tank.stages()[0] == :polyp) == (lives, was_polyp)
+}
