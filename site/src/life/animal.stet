@@ -1,6 +1,7 @@
 // One animal's life. Only this file can change an Animal, so its claims hold for the whole page.
 import json { Json }
 import ./genes { Genes }
+import ./laws { is_lawful_tick, keeps_its_past }
 import ./stage { Stage, may_follow }
 import ./units { Level, full }
 
@@ -80,6 +81,8 @@ pub type Animal {
   claim if @stage == :blob {
     @stage_age < blob_ticks and @reserves >= 1000 + reversal_burn * (blob_ticks - @stage_age)
   }
+  // Nothing that happens to it can rewrite its history.
+  claim every method { keeps_its_past(old self, self) }
 
 pub Animal is Json
 
@@ -103,27 +106,9 @@ pub fn Animal.returns(self) -> Int {
   @chapters[..@chapters.size - 1].count(chapter => chapter.stage == :blob)
 }
 
-// All that the brief asks of one tick in a living animal's life.
-spec fn is_lawful_tick(before: Animal, after: Animal) -> Bool {
-  after.age == before.age + 1
-    and (after.genes, after.parent, after.born) == (before.genes, before.parent, before.born)
-    and (after.stage == before.stage or may_follow(before.stage, after.stage))
-    and (before.stage != :medusa
-      or (after.stage == :shrinking) == (after.stress >= 7000 and after.reserves >= 4000))
-}
-
 // A polyp that has no room for its buds swims off without them.
 pub fn Animal.pass_tick(edit self, conditions: Conditions, has_room: Bool = true) {
-  claim if old @reserves > 0 { is_lawful_tick(old self, self) } else { identical(self, old self) }
-
-  // Nothing can kill an animal in the middle of a reversal, or stall it there.
-  claim if old @stage is :shrinking | :blob {
-    @reserves >= 1000 and (@stage != old @stage or @stage_age == old @stage_age + 1)
-  }
-
-  // Growing young erases none of its past.
-  claim @chapters.size >= old @chapters.size
-  claim every i in 0..old @chapters.size { @chapters[i] == (old @chapters)[i] }
+  claim is_lawful_tick(old self, self)
 
   if not @is_alive() { return }
   reserves = @reserves_after(conditions)
@@ -162,6 +147,14 @@ pub fn Animal.release_bud(edit self, id: Size, now: Size) -> Animal? {
 
   // Budding makes no reserves out of nothing, and never kills the parent.
   claim if result is some(bud) { bud.reserves + @reserves == old @reserves and @reserves > 0 }
+
+  // It changes nothing else about the parent.
+  claim identical(self, Animal {
+    ..old self,
+    reserves: @reserves,
+    ripeness: @ripeness,
+    buds: @buds,
+  })
 
   if not @is_ripe() or @buds >= buds_per_childhood or @reserves < ample_reserves { return none }
   @reserves -= bud_share

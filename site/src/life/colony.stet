@@ -2,7 +2,7 @@
 import json { Json }
 import ./animal { Animal, Conditions }
 import ./genes { Genes }
-import ./stage { may_follow }
+import ./laws { all_live_lawfully, is_lawful_tick }
 
 // The tank has room for this many living animals.
 pub const capacity = 16
@@ -34,8 +34,7 @@ pub fn Colony.returns(self) -> Int { @animals.sum(animal => animal.returns()) }
 // `conditions` has an item for each animal.
 pub fn Colony.pass_tick(edit self, conditions: [Conditions]) {
   require conditions.size == @animals.size
-  claim @age == old @age + 1 and @animals.size >= old @animals.size
-  claim every id in 0..old @animals.size { is_same_life((old @animals)[id], @animals[id]) }
+  claim all_live_lawfully(old self, self)
   claim every id in old @animals.size..@animals.size { @animals[id].stage == :ephyra }
 
   var room = capacity - @living()
@@ -43,7 +42,7 @@ pub fn Colony.pass_tick(edit self, conditions: [Conditions]) {
   @age += 1
   for id in 0..@animals.size {
     invariant room >= 0 and @animals.count(it => it.is_alive()) + buds.size + room <= capacity
-    invariant every done in 0..id { is_same_life((old @animals)[done], @animals[done]) }
+    invariant every done in 0..id { is_lawful_tick((old @animals)[done], @animals[done]) }
     invariant every rest in id..@animals.size { identical(@animals[rest], (old @animals)[rest]) }
     invariant every bud in buds {
       (bud.stage, bud.age, bud.born, bud.genes) == (:ephyra, 0, @age, (old @animals)[0].genes)
@@ -61,12 +60,4 @@ pub fn Colony.pass_tick(edit self, conditions: [Conditions]) {
   }
 
   @animals.append(buds)
-}
-
-// The living are a tick older and at most one stage further on, and the dead stay as they were.
-spec fn is_same_life(before: Animal, after: Animal) -> Bool {
-  if not before.is_alive() { return identical(after, before) }
-  after.age == before.age + 1
-    and (after.genes, after.parent, after.born) == (before.genes, before.parent, before.born)
-    and (after.stage == before.stage or may_follow(before.stage, after.stage))
 }

@@ -10,6 +10,7 @@ import ./water { Water }
 import ../life/animal { Conditions }
 import ../life/colony { Colony, capacity }
 import ../life/genes { Genes }
+import ../life/laws { all_live_lawfully }
 import ../life/units { Level, ticks_per_day }
 
 pub const pantry_size = 5
@@ -28,6 +29,8 @@ pub type Tank {
   pub readonly meals: Int where 0 <= it <= pantry_size = 3,
 }
   claim @bodies.size == @colony.animals.size
+  // Only time changes the animals, so nothing that the keeper does can get round the rules of life.
+  claim every pub method except [pass_tick] { identical(@colony, old @colony) }
 
 pub Tank is Json
 
@@ -74,7 +77,7 @@ pub fn Tank.stroke(edit self, from: Vector, to: Vector) -> Vector { @water.strok
 pub fn Tank.stir_round(edit self, id: Size) { @water.whirl(@center_of(id)) }
 
 pub fn Tank.pass_tick(edit self) {
-  claim @colony.age == old @colony.age + 1
+  claim all_live_lawfully(old @colony, @colony)
 
   weather = @weather()
   @move_water(weather)
@@ -158,7 +161,7 @@ fn Tank.expose(edit self, id: Size, weather: Weather) -> Conditions {
 
 // A new swimmer, whether it's a bud or the polyp itself, sets off from the top of the stalk.
 fn Tank.age_colony(edit self, conditions: [Conditions]) {
-  claim @colony.age == old @colony.age + 1
+  claim all_live_lawfully(old @colony, @colony)
 
   centers = List.filled_by(@bodies.size, id => @center_of(id))
   @colony.pass_tick(conditions)
