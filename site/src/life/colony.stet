@@ -2,7 +2,10 @@
 import json { Json }
 import ./animal { Animal, Conditions }
 import ./genes { Genes }
-import ./laws { all_live_lawfully, is_lawful_tick }
+import ./laws {
+  all_accounted_for, all_bud_lawfully, all_live_lawfully, given_by, is_accounted_for, is_lawful_bud,
+  is_lawful_tick,
+}
 
 // The tank has room for this many living animals.
 pub const capacity = 16
@@ -35,7 +38,8 @@ pub fn Colony.returns(self) -> Int { @animals.sum(animal => animal.returns()) }
 pub fn Colony.pass_tick(edit self, conditions: [Conditions]) {
   require conditions.size == @animals.size
   claim all_live_lawfully(old self, self)
-  claim every id in old @animals.size..@animals.size { @animals[id].stage == :ephyra }
+  claim all_bud_lawfully(old self, self)
+  claim all_accounted_for(old self, self, conditions)
 
   var room = capacity - @living()
   var buds = List<Animal>()
@@ -43,11 +47,18 @@ pub fn Colony.pass_tick(edit self, conditions: [Conditions]) {
   for id in 0..@animals.size {
     invariant room >= 0 and @animals.count(it => it.is_alive()) + buds.size + room <= capacity
     invariant every done in 0..id { is_lawful_tick((old @animals)[done], @animals[done]) }
+    invariant every done in 0..id {
+      gain = conditions[done].food - conditions[done].drain
+      is_accounted_for((old @animals)[done], @animals[done], gain, given_by(done, buds))
+    }
+
+    invariant every rest in id..@animals.size { given_by(rest, buds) == 0 }
     invariant every rest in id..@animals.size { identical(@animals[rest], (old @animals)[rest]) }
     invariant every bud in buds {
-      (bud.stage, bud.age, bud.born, bud.genes) == (:ephyra, 0, @age, (old @animals)[0].genes)
+      bud.born == @age
         and bud.parent is some(parent)
         and parent < id
+        and is_lawful_bud(bud, (old @animals)[parent], @animals[parent])
     }
 
     edit animal = @animals[id]

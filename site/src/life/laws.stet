@@ -1,6 +1,6 @@
 // The rules of life, as the claims of an animal, a colony and a tank all state them. They judge the
 // code, so they have numbers of their own, and call none of its helpers.
-import ./animal { Animal }
+import ./animal { Animal, Conditions }
 import ./colony { Colony }
 import ./stage { may_follow }
 
@@ -53,4 +53,45 @@ pub spec fn all_live_lawfully(before: Colony, after: Colony) -> Bool {
   after.age == before.age + 1
     and after.animals.size >= before.animals.size
     and every id in 0..before.animals.size { is_lawful_tick(before.animals[id], after.animals[id]) }
+}
+
+// A bud is a newborn copy of a polyp that had at least 40% to share, and that's still a living
+// polyp.
+pub spec fn is_lawful_bud(bud: Animal, parent_before: Animal, parent_after: Animal) -> Bool {
+  (parent_before.stage, parent_after.stage) == (:polyp, :polyp)
+    and (bud.genes, bud.stage, bud.age, bud.reserves) == (parent_before.genes, :ephyra, 0, 2500)
+    and parent_after.reserves + bud.reserves >= 4000
+}
+
+// Every newcomer is a bud of an animal that was already there.
+pub spec fn all_bud_lawfully(before: Colony, after: Colony) -> Bool {
+  require after.animals.size >= before.animals.size
+
+  every bud in after.animals[before.animals.size..] {
+    bud.parent is some(id)
+      and id < before.animals.size
+      and is_lawful_bud(bud, before.animals[id], after.animals[id])
+  }
+}
+
+// All the reserves that these buds got from one parent.
+pub spec fn given_by(id: Size, buds: [Animal]) -> Int {
+  buds.sum(bud => if bud.parent == some(id) { bud.reserves } else { 0 })
+}
+
+// What a polyp has left and what it gave away add up to what it would have had without budding.
+// `gain` is its food, less its drain.
+pub spec fn is_accounted_for(before: Animal, after: Animal, gain: Int, given: Int) -> Bool {
+  if before.stage != :polyp or before.reserves == 0 { return given == 0 }
+  after.reserves + given == max(0, min(before.reserves + gain - 2, 10_000))
+}
+
+pub spec fn all_accounted_for(before: Colony, after: Colony, conditions: [Conditions]) -> Bool {
+  require conditions.size == before.animals.size <= after.animals.size
+
+  buds = after.animals[before.animals.size..]
+  every id in 0..before.animals.size {
+    gain = conditions[id].food - conditions[id].drain
+    is_accounted_for(before.animals[id], after.animals[id], gain, given_by(id, buds))
+  }
 }

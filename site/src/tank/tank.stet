@@ -7,10 +7,12 @@ import ./hardship { Surroundings }
 import ./sea { Weather }
 import ./space { Vector }
 import ./water { Water }
-import ../life/animal { Conditions }
+import ../life/animal { Animal, Conditions }
 import ../life/colony { Colony, capacity }
 import ../life/genes { Genes }
-import ../life/laws { all_live_lawfully }
+import ../life/laws {
+  all_accounted_for, all_bud_lawfully, all_live_lawfully, given_by, is_accounted_for,
+}
 import ../life/units { Level, ticks_per_day }
 
 pub const pantry_size = 5
@@ -78,15 +80,35 @@ pub fn Tank.stir_round(edit self, id: Size) { @water.whirl(@center_of(id)) }
 
 pub fn Tank.pass_tick(edit self) {
   claim all_live_lawfully(old @colony, @colony)
+  claim all_bud_lawfully(old @colony, @colony)
+  claim every id in 0..old @bodies.size { loses_what_it_gives(id, old @colony, @colony) }
 
   weather = @weather()
   @move_water(weather)
   for id in @living_ids() { @move_animal(id, weather) }
 
   var conditions = List<Conditions>()
-  for id in 0..@bodies.size { conditions.push(@expose(id, weather)) }
+  for id in 0..@bodies.size {
+    invariant every done in 0..id { may_befall(@colony.animals[done], weather, conditions[done]) }
+
+    conditions.push(@expose(id, weather))
+  }
+
   @age_colony(conditions)
   if @tick() % restock_ticks == 0 and @meals < pantry_size { @meals += 1 }
+}
+
+// Apart from its upkeep, one morsel and one bite from the slug, all that changes a polyp's reserves
+// is what it gives to its bud.
+spec fn loses_what_it_gives(id: Size, before: Colony, after: Colony) -> Bool {
+  require id < before.animals.size <= after.animals.size
+
+  given = given_by(id, after.animals[before.animals.size..])
+  any morsel in [0, 520, 800] {
+    any bite in [0, 45] {
+      is_accounted_for(before.animals[id], after.animals[id], morsel - bite, given)
+    }
+  }
 }
 
 // A storm sloshes the whole tank from side to side.
@@ -146,8 +168,18 @@ fn Tank.free_perch_near(self, place: Vector) -> Perch {
     else panic("there's a perch for every living animal")
 }
 
+// An animal gets one morsel at most, and only the slug drains a polyp.
+spec fn may_befall(animal: Animal, weather: Weather, conditions: Conditions) -> Bool {
+  conditions.food is 0 | 520 | 800
+    and if animal.stage == :polyp {
+      conditions.drain == 0 or (conditions.drain == 45 and weather == :slugs)
+    }
+}
+
 // Lets an animal take a bite, and returns all that happens to it in this tick.
 fn Tank.expose(edit self, id: Size, weather: Weather) -> Conditions {
+  claim may_befall(@colony.animals[id], weather, result)
+
   animal = @colony.animals[id]
   if not animal.is_alive() { return Conditions {} }
   place = @center_of(id)
@@ -161,7 +193,10 @@ fn Tank.expose(edit self, id: Size, weather: Weather) -> Conditions {
 
 // A new swimmer, whether it's a bud or the polyp itself, sets off from the top of the stalk.
 fn Tank.age_colony(edit self, conditions: [Conditions]) {
+  require conditions.size == @bodies.size
   claim all_live_lawfully(old @colony, @colony)
+  claim all_bud_lawfully(old @colony, @colony)
+  claim all_accounted_for(old @colony, @colony, conditions)
 
   centers = List.filled_by(@bodies.size, id => @center_of(id))
   @colony.pass_tick(conditions)
