@@ -4,7 +4,7 @@ import ./animal { Animal, Conditions }
 import ./genes { Genes }
 import ./laws {
   all_accounted_for, all_bud_lawfully, all_live_lawfully, given_by, is_accounted_for, is_lawful_bud,
-  is_lawful_tick,
+  is_lawful_tick, polyps_wait,
 }
 
 // The tank has room for this many living animals.
@@ -40,6 +40,7 @@ pub fn Colony.pass_tick(edit self, conditions: [Conditions]) {
   claim all_live_lawfully(old self, self)
   claim all_bud_lawfully(old self, self)
   claim all_accounted_for(old self, self, conditions)
+  claim if conditions.all(it => not it.is_fit_for_swimmers) { polyps_wait(old self, self) }
 
   var room = capacity - @living()
   var buds = List<Animal>()

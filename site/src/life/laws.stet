@@ -95,3 +95,10 @@ pub spec fn all_accounted_for(before: Colony, after: Colony, conditions: [Condit
     is_accounted_for(before.animals[id], after.animals[id], gain, given_by(id, buds))
   }
 }
+
+// Nobody is born, and every polyp stays on the floor.
+pub spec fn polyps_wait(before: Colony, after: Colony) -> Bool {
+  after.animals.size == before.animals.size and every id in 0..before.animals.size {
+    if before.animals[id].stage == :polyp { after.animals[id].stage == :polyp }
+  }
+}

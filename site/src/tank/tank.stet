@@ -11,7 +11,7 @@ import ../life/animal { Animal, Conditions }
 import ../life/colony { Colony, capacity }
 import ../life/genes { Genes }
 import ../life/laws {
-  all_accounted_for, all_bud_lawfully, all_live_lawfully, given_by, is_accounted_for,
+  all_accounted_for, all_bud_lawfully, all_live_lawfully, given_by, is_accounted_for, polyps_wait,
 }
 import ../life/units { Level, ticks_per_day }
 
@@ -82,6 +82,9 @@ pub fn Tank.pass_tick(edit self) {
   claim all_live_lawfully(old @colony, @colony)
   claim all_bud_lawfully(old @colony, @colony)
   claim every id in 0..old @bodies.size { loses_what_it_gives(id, old @colony, @colony) }
+
+  // A season lasts 720 ticks, and every second one is hard.
+  claim if (old @colony.age / 720) % 2 == 1 { polyps_wait(old @colony, @colony) }
 
   weather = @weather()
   @move_water(weather)
@@ -171,6 +174,7 @@ fn Tank.free_perch_near(self, place: Vector) -> Perch {
 // An animal gets one morsel at most, and only the slug drains a polyp.
 spec fn may_befall(animal: Animal, weather: Weather, conditions: Conditions) -> Bool {
   conditions.food is 0 | 520 | 800
+    and conditions.is_fit_for_swimmers == not weather.is_hard()
     and if animal.stage == :polyp {
       conditions.drain == 0 or (conditions.drain == 45 and weather == :slugs)
     }
@@ -181,7 +185,10 @@ fn Tank.expose(edit self, id: Size, weather: Weather) -> Conditions {
   claim may_befall(@colony.animals[id], weather, result)
 
   animal = @colony.animals[id]
-  if not animal.is_alive() { return Conditions {} }
+  if not animal.is_alive() {
+    return Conditions { is_fit_for_swimmers: not weather.is_hard() }
+  }
+
   place = @center_of(id)
   can_bite = animal.stage.has_mouth()
     and animal.reserves < sated_from
@@ -197,6 +204,7 @@ fn Tank.age_colony(edit self, conditions: [Conditions]) {
   claim all_live_lawfully(old @colony, @colony)
   claim all_bud_lawfully(old @colony, @colony)
   claim all_accounted_for(old @colony, @colony, conditions)
+  claim if conditions.all(it => not it.is_fit_for_swimmers) { polyps_wait(old @colony, @colony) }
 
   centers = List.filled_by(@bodies.size, id => @center_of(id))
   @colony.pass_tick(conditions)
