@@ -18,6 +18,9 @@ pub Morsel is Json
 pub data Food { morsels: List<Morsel> = [] }
 pub Food is Json
 
+// All the nourishment that's in the water.
+pub spec fn Food.total(self) -> Int { @morsels.sum(morsel => morsel.dish.nourishment) }
+
 pub fn Food.add_plankton(edit self, edit rng: Rng) {
   position = Vector(rng.float() * (space.width - 100.0), 60.0 + rng.float() * 320.0)
   @morsels.push(Morsel { dish: :plankton, position })
@@ -55,6 +58,8 @@ pub fn Food.nearest_to(self, place: Vector) -> Vector? {
 
 // Eats one morsel if there's any within reach, and returns its nourishment.
 pub fn Food.bite(edit self, mouth: Vector, reach: F64) -> Int {
+  claim @total() + result == (old self).total()
+
   index = @morsels.find_where(morsel => morsel.position.distance_to(mouth) <= reach) else return 0
   @morsels.remove(index).dish.nourishment
 }

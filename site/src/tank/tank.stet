@@ -67,6 +67,7 @@ pub fn Tank.animal_at(self, place: Vector) -> Size? {
 pub fn Tank.serve_meal(edit self, place: Vector) -> Bool {
   claim result == (old @meals > 0)
   claim if result { @meals == old @meals - 1 } else { identical(self, old self) }
+  claim if result { @food.total() == (old @food).total() + 6400 }
 
   if @meals == 0 { return false }
   @meals -= 1
@@ -85,6 +86,9 @@ pub fn Tank.pass_tick(edit self) {
 
   // A season lasts 720 ticks, and every second one is hard.
   claim if (old @colony.age / 720) % 2 == 1 { polyps_wait(old @colony, @colony) }
+
+  // The pantry gains a meal every three days, up to five.
+  claim @meals == if @colony.age % 180 == 0 { min(old @meals + 1, 5) } else { old @meals }
 
   weather = @weather()
   @move_water(weather)
@@ -183,6 +187,16 @@ spec fn may_befall(animal: Animal, weather: Weather, conditions: Conditions) -> 
 // Lets an animal take a bite, and returns all that happens to it in this tick.
 fn Tank.expose(edit self, id: Size, weather: Weather) -> Conditions {
   claim may_befall(@colony.animals[id], weather, result)
+
+  // It gets just what goes from the water. The sated, the dead and those with no mouth leave it all
+  // for the others.
+  claim @food.total() + result.food == (old @food).total()
+  spec eater = old @colony.animals[id]
+  claim if eater.reserves >= 9500
+      or eater.reserves == 0
+      or eater.stage is :larva | :shrinking | :blob {
+    identical(@food, old @food)
+  }
 
   animal = @colony.animals[id]
   if not animal.is_alive() {

@@ -133,3 +133,45 @@ test "no polyp buds or swims off once the heatwave has begun, however near it wa
   tank.run_to_day(14)
   expect (tank.bodies.size, tank.stages()[0] == :polyp) == (lives, was_polyp)
 }
+
+const middle = Vector { x: 480.0, y: 250.0 }
+
+// Three calm medusae with these reserves, at rest in empty water on tick 402. The founder is in the
+// middle, with the others far to each side.
+fn three_medusae(reserves: [Level]) -> Tank {
+  var grown = Colony(genes_of(:rapallo))
+  for _ in 0..401 {
+    grown.pass_tick(List.filled(grown.animals.size, Conditions { food: 200 }))
+  }
+
+  grown.pass_tick(reserves.map(level => Conditions { drain: 10_000 - 12 - level }))
+  expect grown.animals.map(it => (it.stage, it.reserves))
+    == reserves.map(level => (Stage.medusa, level))
+  bodies = [480.0, 100.0, 860.0].map(x => Body { position: Vector(x, middle.y) })
+  Tank { seed: 1, colony: grown, bodies }
+}
+
+fn Tank.spend(edit self, ticks: Int) {
+  for _ in 0..ticks { @pass_tick() }
+}
+
+fn Tank.shrimp(self) -> Int { @food.morsels.count(morsel => morsel.dish == :shrimp) }
+
+test "an animal bites until it has 95%, and not from then on" {
+  (before, after, shrimp) = each((9499, 10_000, 7), (9500, 9488, 8))
+  var tank = three_medusae([before, 5000, 5000])
+  expect tank.serve_meal(middle)
+  tank.pass_tick()
+  expect (tank.colony.animals[0].reserves, tank.shrimp()) == (after, shrimp)
+}
+
+test "a sated medusa leaves a whole meal to its neighbor, which eats a shrimp every three ticks" {
+  var tank = three_medusae([9988, 1000, 5000])
+  tank.bodies[1].position = middle
+  expect tank.serve_meal(middle)
+  for eaten in 1..=4 {
+    tank.spend(3)
+    expect tank.shrimp() == 8 - eaten
+    expect tank.colony.animals[1].reserves == 1000 + eaten * (800 - 3 * 12)
+  }
+}
