@@ -175,3 +175,96 @@ test "a sated medusa leaves a whole meal to its neighbor, which eats a shrimp ev
     expect tank.colony.animals[1].reserves == 1000 + eaten * (800 - 3 * 12)
   }
 }
+
+test "a current carries a swimmer its own way, without frightening it or moving the others" {
+  way = each(Vector(1.0, 0.0), Vector(-1.0, 0.0), Vector(0.0, 1.0), Vector(0.0, -1.0))
+  var still = three_medusae([9988, 9988, 9988])
+  var swept = copy still
+  _ = swept.stroke(middle - way * 150.0, middle + way * 150.0)
+  still.spend(30)
+  swept.spend(30)
+
+  // The stroke flows at about 4 a tick, and a swimmer soon picks up 70% of that.
+  carried = swept.bodies[0].position - still.bodies[0].position
+  expect carried.distance_to(way * 65.0) < 20.0
+  expect swept.bodies[1..] == still.bodies[1..] and swept.colony.animals[0].stress == 0
+}
+
+test "neither a current nor stirring moves a larva or a polyp" {
+  var still = new_tank()
+  still.spend(each(10, 100))
+  var swept = copy still
+  place = swept.center_of(0)
+  _ = swept.stroke(place - Vector(150.0, 0.0), place + Vector(150.0, 0.0))
+  swept.stir_round(0)
+  still.spend(30)
+  swept.spend(30)
+  expect swept.bodies == still.bodies
+}
+
+test "a storm sloshes swimmers and food sideways" {
+  var calm = three_medusae([9988, 9988, 9988])
+  expect calm.serve_meal(middle)
+  var stormy = copy calm
+  calm.move_water(:freeze)
+  calm.move_animal(0, :freeze)
+  stormy.move_water(:storm)
+  stormy.move_animal(0, :storm)
+
+  // The swell is 1.92 on this tick, and a swimmer picks up 12% of it.
+  food_moved = stormy.food.morsels[0].position - calm.food.morsels[0].position
+  swimmer_moved = stormy.bodies[0].position - calm.bodies[0].position
+  expect food_moved.distance_to(Vector(1.92, 0.0)) < 0.01
+  expect swimmer_moved.distance_to(Vector(0.23, 0.0)) < 0.01
+}
+
+test "a hungry medusa swims to the nearer of two meals" {
+  side = each(1.0, -1.0)
+  var tank = three_medusae([3000, 9988, 9988])
+  expect tank.serve_meal(middle + Vector(-200.0 * side, -60.0))
+  expect tank.serve_meal(middle + Vector(100.0 * side, -60.0))
+  tank.spend(40)
+  expect (tank.bodies[0].position.x - middle.x) * side > 40.0
+  farther =
+    tank.food.morsels.count(it => it.dish == :shrimp and (it.position.x - middle.x) * side < 0.0)
+  expect farther == 8 and tank.shrimp() < 16
+}
+
+test "a medusa doesn't make for food while it's sated, or dazed by stirring" {
+  var tank = three_medusae([9500, 9499, 9499])
+  expect tank.serve_meal(Vector(300.0, 450.0))
+  tank.stir_round(2)
+  is_after_food =
+    List.filled_by(3, id => tank.food.morsels.any(it => it.position == tank.goal_of(id)))
+  expect is_after_food == [false, true, false]
+}
+
+test "swimmers nudge each other apart, but the dead nudge nobody" {
+  (neighbor_reserves, push) = each((5000, -2.0), (0, 0.0))
+  var tank = three_medusae([5000, neighbor_reserves, 5000])
+  tank.bodies[1].position = middle + Vector(48.0, 0.0)
+  expect tank.jostle(0) == Vector(push, 0.0)
+}
+
+test "every bud sets off from the top of its own parent's stalk" {
+  var tank = fed_on_day(2)
+  tank.run_to_day(24)
+  expect tank.stages() == [:polyp, :polyp, :polyp]
+  stalk_tops = tank.bodies.map(it => it.position - Vector(0.0, 46.0))
+  expect tank.serve_meal(stalk_tops[2])
+  while tank.colony.animals.last()?.parent != some(2) {
+    tank.pass_tick()
+    for id, bud in tank.colony.animals {
+      if bud.age == 0 and bud.parent is some(parent) {
+        expect tank.bodies[id] == Body { position: stalk_tops[parent] }
+      }
+    }
+  }
+}
+
+test "a tap finds the nearest living animal, if it's close" {
+  var tank = three_medusae([5000, 5000, 0])
+  tank.bodies[1].position = middle + Vector(30.0, 0.0)
+  found = [441.0, 442.0, 494.0, 496.0, 860.0].map(x => tank.animal_at(Vector(x, middle.y)))
+  expect found == [none, some(0), some(0), some(1), none]
+}
