@@ -1,3 +1,5 @@
+import ./genes { Gift }
+
 const middling = Genes { hue: 190, tentacles: 16, speed: 2, thrift: 2, calm: 2 }
 
 // With these genes, a medusa burns 14 and sheds 10 of its stress on each tick.
@@ -8,7 +10,7 @@ fn medusa() -> Animal {
 }
 
 // A full, calm medusa, after one tick that leaves it with just these levels.
-fn medusa_brought_to(reserves: Level, stress: Level) -> Animal {
+pub fn medusa_brought_to(reserves: Level, stress: Level) -> Animal {
   var animal = medusa()
   animal.pass_tick(Conditions { drain: full - 14 - reserves, strain: stress + 10, worry: :heat })
   expect animal.reserves == reserves and animal.stress == stress
@@ -45,4 +47,52 @@ test "an animal with no reserves is dead, and food doesn't bring it back" {
   age_at_death = animal.age
   animal.pass_tick(Conditions { food: full })
   expect not animal.is_alive() and animal.age == age_at_death
+}
+
+// An animal at the start of this stage, which has been fed to about 50%.
+pub fn grown_to(stage: Stage, genes: Genes = middling) -> Animal {
+  var animal = Animal.larva(genes)
+  while animal.stage != stage {
+    strain: Level = if animal.stage == :medusa { full } else { 0 }
+    animal.pass_tick(Conditions { food: max(0, 5000 - animal.reserves), strain }, has_room: false)
+  }
+
+  animal
+}
+
+// What a tick with 300 of food, 100 of drain and 500 of strain adds to its reserves and its stress.
+fn effect_on(stage: Stage, thrift: Gift, calm: Gift) -> (Int, Int) {
+  before = grown_to(stage, genes: Genes { ..middling, thrift, calm })
+  var after = copy before
+  after.pass_tick(Conditions { food: 300, drain: 100, strain: 500 })
+  (after.reserves - before.reserves, after.stress - before.stress)
+}
+
+test effect_on {
+  :larva, 1, 3     => (-2, 0)
+  :polyp, 1, 3     => (198, 0)
+  :ephyra, 1, 3    => (191, 487)
+  :ephyra, 3, 1    => (193, 493)
+  :medusa, 1, 3    => (184, 487)
+  :medusa, 3, 1    => (188, 493)
+  :shrinking, 1, 3 => (-20, 0)
+  :blob, 1, 3      => (-20, -150)
+}
+
+test "a larva settles after 90 ticks and an ephyra grows up after 120, however frightened" {
+  (stage, ticks) = each((Stage.larva, 90), (Stage.ephyra, 120))
+  var animal = grown_to(stage)
+  for _ in 0..ticks {
+    expect animal.stage == stage
+    animal.pass_tick(Conditions { food: 100, strain: full })
+  }
+
+  expect animal.stage != stage
+}
+
+test "an ephyra that starves on the tick that it would have grown up dies an ephyra" {
+  var animal = grown_to(:ephyra)
+  for _ in 0..119 { animal.pass_tick(Conditions {}) }
+  animal.pass_tick(Conditions { drain: full })
+  expect not animal.is_alive() and animal.stage == :ephyra
 }

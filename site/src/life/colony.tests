@@ -61,3 +61,15 @@ test "a bud that ripened in a full tank waits out a hard season, though a death 
   colony.spend(1, plenty)
   expect colony.animals[16..].map(bud => bud.parent) == [some(0)]
 }
+
+test "each animal meets its own conditions" {
+  var colony = Colony(unusual)
+  colony.spend(400, plenty)
+  colony.pass_tick([
+    Conditions { drain: 1000 },
+    Conditions { strain: 8000 },
+    Conditions { drain: 10_000 },
+  ])
+  expect colony.animals.map(it => (it.stage, it.reserves, it.stress))
+    == [(:medusa, 8984, 0), (:shrinking, 9984, 7990), (:medusa, 0, 0)]
+}

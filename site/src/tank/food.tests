@@ -23,3 +23,11 @@ test "in still water, plankton never comes near the floor" (seed: u8) {
     food.pass_tick(_ => Vector {})
   }
 }
+
+test "a hard season doesn't spoil a meal" {
+  var food = Food {}
+  food.add_meal(Vector(300.0, 50.0))
+  fresh = copy food
+  food.blight()
+  expect food == fresh
+}

@@ -268,3 +268,18 @@ test "a tap finds the nearest living animal, if it's close" {
   found = [441.0, 442.0, 494.0, 496.0, 860.0].map(x => tank.animal_at(Vector(x, middle.y)))
   expect found == [none, some(0), some(0), some(1), none]
 }
+
+test "plankton drifts in at its season's rate, and what's left soon rots in a hard one" {
+  (weather, each_day) = each((Weather.bloom, 22), (Weather.fair, 15), (Weather.famine, 0))
+  var tank = new_tank(), arrived = 0
+  for _ in 0..100 * ticks_per_day {
+    tank.move_water(weather)
+    arrived += tank.food.morsels.count(morsel => morsel.age == 1)
+    tank.colony.pass_tick([Conditions {}])
+  }
+
+  expect (F64(arrived) / 100.0).is_near(F64(each_day), 1.0)
+  expect tank.food.morsels.is_empty() == (each_day == 0)
+  for _ in 0..83 { tank.move_water(:freeze) }
+  expect tank.food.morsels.is_empty()
+}
