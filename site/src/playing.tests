@@ -51,9 +51,12 @@ pub fn start_with_swimmers() -> BrowserTab {
 // The stage, age and origin of the animal that's being followed.
 pub fn summary(tab: BrowserTab) -> Text { tab.texts(css(".summary"))[0] }
 
+// This seed's first three years have every kind of weather. Seas 1 and 2 have no storms.
+pub const varied_sea = 0
+
 // A colony whose keeper has followed the advice once a day.
-pub fn well_kept_until(tick: Int, founder: Founder = :rapallo) -> Tank {
-  var kept = Tank(2, genes_of(founder))
+pub fn well_kept_until(tick: Int, founder: Founder = :rapallo, seed: Int = 2) -> Tank {
+  var kept = Tank(seed, genes_of(founder))
   while kept.tick() < tick {
     kept.pass_tick()
     if kept.tick() % 60 == 0 { advice.follow(edit kept) }

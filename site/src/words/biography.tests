@@ -1,5 +1,5 @@
 import ../life/founders { genes_of }
-import ../playing { well_kept_until }
+import ../playing { varied_sea, well_kept_until }
 
 // The founder gets one meal on day 2, and then the colony is left alone.
 fn left_until(day: Int) -> Tank {
@@ -81,4 +81,51 @@ test "a birth or a death belongs to the season of the tick that brought it about
     "the famine of year 1",
     "the bloom of year 2",
   ]
+}
+
+fn reversal_told(worry: Worry) -> Text {
+  change(Chapter { stage: :shrinking, age: 659, reserves: 4199, stress: 7300, worry }, 1)
+}
+
+test reversal_told {
+  :heat     => "At 10 days, scalded by the heat, it folded its bell with 41% in reserve."
+  :cold     => "At 10 days, numb with cold, it folded its bell with 41% in reserve."
+  :storm    => "At 10 days, battered by storms, it folded its bell with 41% in reserve."
+  :stirring => "At 10 days, tumbled by its keeper's current, it folded its bell with 41% in reserve."
+  :hunger   => "At 10 days, shaken by hunger, it folded its bell with 41% in reserve."
+  :old_age  => "At 10 days, weary of being grown up, it folded its bell with 41% in reserve."
+}
+
+test "over three years, each reversal is put down to the weather, to hunger or to the keeper" {
+  set_time_limit(2m)
+  kept = well_kept_until(144 * 60, seed: varied_sea)
+  var causes = Set<Text>()
+  for id, subject in kept.colony.animals {
+    told =
+      tell(kept, id).flat_map(part => part.sentences).filter(it => it.contains("folded its bell"))
+    reversals = subject.chapters.filter(chapter => chapter.stage == :shrinking)
+    expect told.size == reversals.size
+    for index, chapter in reversals {
+      cause = match sea.weather(kept.seed, (subject.born + chapter.age - 1) / 720) {
+        :heatwave => "heat"
+        :storm => "storms"
+        :freeze => "cold"
+        else => if chapter.worry == :hunger { "hunger" } else { "keeper" }
+      }
+
+      expect told[index].contains(cause)
+      _ = causes.add(cause)
+    }
+  }
+
+  expect causes.size == 5
+}
+
+test "each childhood has a part, which names the buds of that childhood alone" {
+  kept = well_kept_until(44 * 60)
+  parts = tell(kept, 0)
+  expect parts.map(part => part.title) == ["First childhood", "Second childhood", "Third childhood"]
+  expect parts.map(part => part.sentences.filter(it => it.starts_with("It budded")).join(" "))
+    == ["It budded Pip and Luma.", "It budded Wisp and Miso.", ""]
+  expect parts[1].text().contains("it was grown up once more.")
 }
