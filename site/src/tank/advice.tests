@@ -1,5 +1,6 @@
+import ./tank { three_medusae }
 import ../life/founders { Founder, genes_of }
-import ../playing { well_kept_until }
+import ../playing { varied_sea, well_kept_until }
 
 // Plays three years as a keeper who looks up once a day, and does as the advice says.
 fn play_three_years(seed: Int, founder: Founder) -> Tank {
@@ -14,7 +15,10 @@ fn play_three_years(seed: Int, founder: Founder) -> Tank {
 
 test "the advice carries any founder's line through three years" {
   set_time_limit(2m)
-  tank = play_three_years(each(1, 2), each(Founder.rapallo, Founder.shirahama, Founder.bocas))
+  tank = play_three_years(
+    each(1, 2, varied_sea),
+    each(Founder.rapallo, Founder.shirahama, Founder.bocas),
+  )
   expect tank.colony.living() > 0 and tank.colony.returns() >= 6
 }
 
@@ -38,4 +42,24 @@ test "stirring is advised on the last day before a famine, and not before a heat
   expect advise(well_kept_until(34 * 60 + 59)) == :brace
   expect advise(well_kept_until(35 * 60 + 1)) is :stir(_)
   expect advise(well_kept_until(11 * 60 + 1)) == :brace
+}
+
+test "the most urgent need comes first, and the dead have none" {
+  (bloom, heatwave, famine) = (402, 800, 2200)
+  expect advise(three_medusae([699, 3999, 4000], tick: famine)) == :stir(2)
+  expect advise(three_medusae([0, 3999, 699], tick: famine)) == :feed_to_reverse(1)
+  expect advise(three_medusae([4000, 0, 3999], tick: heatwave)) == :feed_to_reverse(2)
+  expect advise(three_medusae([4000, 0, 4000], tick: heatwave)) == :wait_it_out
+  expect advise(three_medusae([700, 0, 699], tick: bloom)) == :feed_starving(2)
+  expect advise(three_medusae([700, 0, 3999], tick: bloom)) == :enjoy
+}
+
+test "feeding isn't advised when the pantry is empty" {
+  var tank = three_medusae([699, 699, 699], tick: 800)
+  for _ in 0..3 {
+    expect advise(tank) == :feed_to_reverse(0)
+    expect tank.serve_meal(tank.center_of(2))
+  }
+
+  expect advise(tank) == :wait_it_out
 }

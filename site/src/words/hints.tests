@@ -1,0 +1,24 @@
+import ../tank/tank { three_medusae }
+
+// The first year's seasons begin on days 0, 12, 24 and 36, and the slug always comes on day 72.
+fn hint_on_day(tip: Advice, day: Int) -> Text {
+  hint(tip, three_medusae([5000, 5000, 5000], tick: 60 * day))
+}
+
+test hint_on_day {
+  :watch_larva, 7         => "Nori is a larva, looking for a place on the floor to settle."
+  :feed_to_bud(1), 7      => "A polyp can't reach the plankton. Feed Pip, and it will bud swimmers that can."
+  :feed_to_bud(2), 72     => "The slug bites about a quarter out of each polyp that it passes. Feed Luma, so that it can bud and swim."
+  :feed_to_reverse(1), 12 => "Pip is too thin to finish a reversal. A meal would give it the chance."
+  :feed_starving(2), 7    => "Luma is starving."
+  :stir(1), 36            => "In a famine, a medusa stays calm until it's too thin to reverse. Frighten Pip while it has the reserves."
+  :brace, 11              => "Heatwave in 1 day. Swimmers will need 40% in reserve to grow young, so keep their gauges green."
+  :brace, 33              => "Famine in 3 days. It won't frighten your swimmers in time, so be ready to stir them into reversing."
+  :wait_it_out, 12        => "Polyps burn almost nothing, and won't bud until the sea is mild again."
+  :enjoy, 7               => "The sea is mild. Swimmers fatten on plankton, and a current can sweep some down to the polyps."
+}
+
+test "the button beside a hint finds the animal that the hint names" {
+  tip = each(Advice.feed_to_bud(2), :feed_to_reverse(2), :feed_starving(2), :stir(2))
+  expect tip.subject() == 2 and hint_on_day(tip, 7).contains("Luma")
+}
