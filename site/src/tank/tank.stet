@@ -31,12 +31,31 @@ pub type Tank {
   pub readonly meals: Int where 0 <= it <= pantry_size = 3,
 }
   claim @bodies.size == @colony.animals.size
+  // Animals never come to share a perch.
+  claim every method {
+    if are_perched_apart(old @colony, old @bodies) { are_perched_apart(@colony, @bodies) }
+  }
   // Only time changes the animals, so nothing that the keeper does can get round the rules of life.
   claim every pub method except [pass_tick] { identical(@colony, old @colony) }
 
 pub Tank is Json
 
+// No two living animals have the same perch.
+spec fn are_perched_apart(colony: Colony, bodies: [Body]) -> Bool {
+  require bodies.size == colony.animals.size
+
+  every id in 0..bodies.size {
+    every other in 0..id {
+      if colony.animals[id].reserves > 0 and colony.animals[other].reserves > 0 {
+        bodies[id].perch is none or bodies[id].perch != bodies[other].perch
+      }
+    }
+  }
+}
+
 pub fn Tank.new(seed: Int, genes: Genes) -> Tank {
+  claim are_perched_apart(result.colony, result.bodies)
+
   Tank { seed, colony: Colony(genes), bodies: [Body { position: Vector(250.0, 150.0), perch: 7 }] }
 }
 
@@ -49,6 +68,8 @@ pub fn Tank.weather(self) -> Weather { sea.weather(@seed, @season()) }
 pub fn Tank.center_of(self, id: Size) -> Vector { @bodies[id].center(@colony.animals[id]) }
 
 pub fn Tank.living_ids(self) -> List<Size> {
+  claim every id in 0..@colony.animals.size { result.has(id) == (@colony.animals[id].reserves > 0) }
+
   var ids = List<Size>()
   for id, animal in @colony.animals {
     if animal.is_alive() { ids.push(id) }
@@ -169,6 +190,10 @@ fn Tank.jostle(self, id: Size) -> Vector {
 }
 
 fn Tank.free_perch_near(self, place: Vector) -> Perch {
+  claim every id in 0..@bodies.size {
+    if @colony.animals[id].is_alive() { @bodies[id].perch != some(result) }
+  }
+
   taken = @living_ids().filter_map(id => @bodies[id].perch)
   free = List.filled_by(capacity, perch => perch).filter(perch => not taken.has(perch))
   free.min_by(perch => body.perch_position(perch).distance_to(place))

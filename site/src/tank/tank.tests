@@ -136,8 +136,8 @@ test "no polyp buds or swims off once the heatwave has begun, however near it wa
 
 const middle = Vector { x: 480.0, y: 250.0 }
 
-// Three calm medusae with these reserves, at rest in empty water. The founder is in the middle, with
-// the others far to each side.
+// Three calm medusae with these reserves, at rest in empty water. The founder is in the middle,
+// with the others far to each side.
 pub fn three_medusae(reserves: [Level], tick: Int = 402) -> Tank {
   var grown = Colony(genes_of(:rapallo))
   for _ in 0..tick - 1 {
