@@ -102,7 +102,9 @@ fn phase_of(kept: Tank) -> Phase {
 }
 
 pub fn keep_going() {
-  if @phase == :won { @phase = :keeping }
+  if @phase != :won { return }
+  @phase = :keeping
+  save()
 }
 
 pub fn toggle_pause() {

@@ -55,3 +55,16 @@ test "a dead animal can be read about, but not fed" {
   tab.click("Follow the next animal")
   expect tab.is_enabled(css(".care .primary"))
 }
+
+test "of two tabs that have both won, only the one that went on last runs" {
+  set_time_limit(2m)
+  first = open_saved(well_kept_until(goal_ticks))
+  second = open_tab("/")
+  second.set_frame_rate(4)
+  first.click("Keep going")
+  wait(1s)
+  second.click("Keep going")
+  wait(3s)
+  expect first.is_visible("Paused") and not second.is_visible("Paused")
+  expect tally(second)[0] == "145"
+}
