@@ -1,7 +1,7 @@
 import test_tabs { css, wait }
 import ./playing {
   color_in_tank, meals, point, start_game, open_saved, summary, well_kept_until, tally,
-  tap_first_polyp, tap_tank, wait_days,
+  tap_first_polyp, tap_tank, varied_sea, wait_days,
 }
 
 with test_tabs
@@ -161,4 +161,19 @@ test "scrubbing over a medusa makes it reverse, and one stroke doesn't" {
 test "random clicks and keys break nothing" {
   set_time_limit(2m)
   start_game().run_random_steps(40)
+}
+
+test "each later kind of weather is forecast, and drawn without a panic" {
+  set_time_limit(2m)
+  (season, label, outlook) = each(
+    (3, "Famine", "No food, and no panic"),
+    (6, "Sea slugs", "Polyps get grazed"),
+    (7, "Freeze", "No food, slow panic"),
+    (9, "Storms", "Swimmers are battered"),
+  )
+  tab = open_saved(well_kept_until(720 * season - 5, seed: varied_sea))
+  expect tab.texts(css("ol strong"))[1] == label
+  tab.click("Resume")
+  wait(1s)
+  expect tab.texts(css(".now strong")) == [label] and tab.texts(css(".now small"))[1] == outlook
 }

@@ -1,8 +1,9 @@
 import test_tabs { css, open_tab, wait }
 import ./playing {
-  open_saved, open_with_storage, start_game, start_with_swimmers, summary, tally, wait_days,
+  meals, open_saved, open_with_storage, start_game, start_with_swimmers, summary, tally, wait_days,
   well_kept_until,
 }
+import ./tank/tank { three_medusae }
 
 with test_tabs
 
@@ -67,4 +68,65 @@ test "of two tabs that have both won, only the one that went on last runs" {
   wait(3s)
   expect first.is_visible("Paused") and not second.is_visible("Paused")
   expect tally(second)[0] == "145"
+}
+
+test "a meal and a fright while the game is paused take effect once it's resumed" {
+  tab = open_saved(three_medusae([3500, 9988, 9988]))
+  expect tab.is_visible("Paused") and tab.is_visible("Too thin to reverse if trouble comes.")
+  tab.click("Feed Nori")
+  tab.click("Frighten")
+  wait(1s)
+  expect meals(tab) == "2 meals" and tab.is_visible("Reserves 35%") and tab.is_visible("Stress 0%")
+  tab.click("Resume")
+  wait_days(1)
+  expect summary(tab) == "Shrinking, 7 days old, the founder"
+}
+
+test "a medusa that's too thin doesn't reverse when it's frightened, and says why" {
+  tab = open_saved(three_medusae([2000, 9988, 9988]))
+  tab.click("Frighten")
+  tab.click("Resume")
+  wait_days(1)
+  expect summary(tab) == "Medusa, 7 days old, the founder"
+  expect tab.texts(css(".doing")) == ["Frightened, but too thin to reverse."]
+}
+
+test "a hint's button finds the animal, which is then the one that's fed and remembered" {
+  tab = open_saved(three_medusae([5000, 5000, 600]))
+  expect tab.texts(css(".hint p")) == ["Luma is starving."]
+  tab.click("Find Luma")
+  tab.click("Feed Luma")
+  tab.click("Resume")
+  wait(1500ms)
+  tab.click("Pause")
+  tab.reload()
+  expect summary(tab).ends_with("bud of Nori") and tab.is_visible("The life of Luma")
+  expect tab.is_visible("It would reverse if it were frightened.") and meals(tab) == "2 meals"
+}
+
+test "the keys and the buttons can't tend a colony whose game is over" {
+  set_time_limit(2m)
+  kept = well_kept_until(goal_ticks)
+  expect kept.meals > 0
+  tab = open_saved(kept, followed: kept.living_ids()[0])
+  before = tab.screen()
+  for key in ["f", "s", "p", "h"] { tab.press(key) }
+  wait_days(1)
+  expect tab.screen() == before and tab.is_disabled(css(".care .primary"))
+}
+
+test "declining to start over keeps the save" {
+  tab = open_saved(well_kept_until(600))
+  tab.click("Start over")
+  tab.click("Cancel")
+  tab.reload()
+  expect tally(tab) == ["10 of 144", "3", "0"]
+}
+
+test "the colony on show while choosing runs by itself, and is never saved" {
+  tab = open_tab("/")
+  tab.set_frame_rate(4)
+  wait_days(2)
+  expect tab.texts(css(".now small"))[0] == "Spring, 6 days left"
+  expect tab.stored(:local, "colony") is none
 }
