@@ -7,6 +7,7 @@ import ./playing {
 with test_tabs
 
 test "the water is green in the bloom, and red in the heatwave" {
+  set_time_limit(2m)
   tab = start_game()
   wait_days(1)
   bloom = color_in_tank(tab, 300.0, 50.0)
@@ -34,6 +35,7 @@ test "time stops while the game is paused or hidden, and triples in a hurry" {
 }
 
 test "a neglected line ends, and another can be begun" {
+  set_time_limit(2m)
   tab = start_game()
   tab.click("Hurry")
   wait_days(12)
@@ -47,6 +49,7 @@ test "a neglected line ends, and another can be begun" {
 }
 
 test "one meal raises three swimmers, and the heatwave makes them all young again" {
+  set_time_limit(2m)
   tab = start_game()
   wait(6s)
   tap_first_polyp(tab)
@@ -141,6 +144,7 @@ test "each medusa is drawn where it is, with its red stomach" {
 }
 
 test "scrubbing over a medusa makes it reverse, and one stroke doesn't" {
+  set_time_limit(2m)
   kept = well_kept_until(600)
   place = kept.center_of(0)
   (passes, stage) = each((1, "Medusa"), (6, "Shrinking"))

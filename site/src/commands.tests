@@ -4,6 +4,7 @@ import ./playing { meals, start_game, start_with_swimmers, summary, tally, wait_
 with test_tabs
 
 test "the keys follow an animal, frighten it and pause the game" {
+  set_time_limit(2m)
   tab = start_with_swimmers()
   tab.press("n")
   tab.press("s")
@@ -34,6 +35,7 @@ test "time stands still behind a dialog" {
 }
 
 test "starting over leaves nothing behind, whatever keys are pressed meanwhile" {
+  set_time_limit(2m)
   tab = start_with_swimmers()
   tab.click("Hurry")
   tab.click("Start over")

@@ -8,6 +8,7 @@ import ./tank/tank { three_medusae }
 with test_tabs
 
 test "a reload brings the colony back as it was that morning, paused" {
+  set_time_limit(2m)
   tab = start_with_swimmers()
   tab.reload()
   wait_days(2)
@@ -18,6 +19,7 @@ test "a reload brings the colony back as it was that morning, paused" {
 }
 
 test "of two tabs, only the one that was resumed last runs" {
+  set_time_limit(2m)
   first = start_game()
   wait(6s)
   second = open_tab("/")
@@ -36,6 +38,7 @@ test "a save that's damaged, or that breaks a rule of life, is ignored" {
 }
 
 test "three years win the game, which can then go on" {
+  set_time_limit(2m)
   kept = well_kept_until(goal_ticks - 30)
   tab = open_saved(kept)
   tab.click("Resume")

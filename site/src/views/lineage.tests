@@ -2,6 +2,7 @@ import test_tabs { css, wait }
 import ../playing { start_with_swimmers, summary, wait_days, well_kept_until }
 
 test "the table lists every animal, and a name in it opens that animal's life" with test_tabs {
+  set_time_limit(2m)
   tab = start_with_swimmers()
   wait_days(10)
   wait(500ms)

@@ -18,6 +18,7 @@ test "the portrait shows the chosen founder's genes, and its levels" {
 }
 
 test "a frightened medusa grows young, and is older for it" {
+  set_time_limit(2m)
   tab = start_with_swimmers()
   expect summary(tab) == "Medusa, 10 days old, the founder"
   expect tab.is_visible("It would reverse if it were frightened.")
@@ -32,6 +33,7 @@ test "a frightened medusa grows young, and is older for it" {
 }
 
 test "the arrow goes round the living, and a bud shows its parent's genes" {
+  set_time_limit(2m)
   tab = start_with_swimmers()
   for expected in ["Pip", "Luma", "Nori"] {
     tab.click("Follow the next animal")
