@@ -73,3 +73,11 @@ test "each animal meets its own conditions" {
   expect colony.animals.map(it => (it.stage, it.reserves, it.stress))
     == [(:medusa, 8984, 0), (:shrinking, 9984, 7990), (:medusa, 0, 0)]
 }
+
+test "a half-grown bud stops growing in a hard season, and goes on from there afterward" {
+  var colony = Colony(unusual)
+  colony.spend(120, plenty)
+  colony.spend(100, hard_season)
+  colony.spend(40, plenty)
+  expect colony.animals.map(animal => animal.born) == [0, 250]
+}

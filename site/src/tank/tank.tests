@@ -242,8 +242,12 @@ test "a medusa doesn't make for food while it's sated, or dazed by stirring" {
 test "swimmers nudge each other apart, but the dead nudge nobody" {
   (neighbor_reserves, push) = each((5000, -2.0), (0, 0.0))
   var tank = three_medusae([5000, neighbor_reserves, 5000])
+  var alone = copy tank
   tank.bodies[1].position = middle + Vector(48.0, 0.0)
   expect tank.jostle(0) == Vector(push, 0.0)
+  tank.pass_tick()
+  alone.pass_tick()
+  expect (tank.bodies[0].position.x - alone.bodies[0].position.x).is_near(0.12 * push, 0.001)
 }
 
 test "every bud sets off from the top of its own parent's stalk" {
@@ -282,4 +286,23 @@ test "plankton drifts in at its season's rate, and what's left soon rots in a ha
   expect tank.food.morsels.is_empty() == (each_day == 0)
   for _ in 0..83 { tank.move_water(:freeze) }
   expect tank.food.morsels.is_empty()
+}
+
+test "a medusa that reverses sinks smoothly to the nearest perch, and later swims from its stalk" {
+  var tank = three_medusae([9988, 0, 0])
+  tank.bodies[0].position = Vector(870.0, 250.0)
+  tank.colony.pass_tick(List.filled(3, Conditions { strain: 8000 }))
+  while tank.stages()[0] == :shrinking {
+    before = tank.bodies[0].position
+    tank.pass_tick()
+    expect tank.bodies[0].position.distance_to(before) < 6.0
+  }
+
+  expect tank.bodies[0].position == Vector(870.0, 508.0)
+  while tank.stages()[0] != :ephyra {
+    _ = tank.serve_meal(tank.center_of(0))
+    tank.pass_tick()
+  }
+
+  expect tank.bodies[0] == Body { position: Vector(870.0, 462.0) }
 }

@@ -32,3 +32,9 @@ test "endless stirring keeps only the newest gusts" {
   water.whirl(middle)
   expect water.gusts.size == 90 and water.churn_at(middle) == 1.0
 }
+
+test "strokes that pile up make a current no faster than three gusts" {
+  var water = Water {}
+  for _ in 0..5 { _ = water.stroke(Vector(300.0, 250.0), Vector(660.0, 250.0)) }
+  expect water.flow_at(middle).x.is_near(5.7, 0.001)
+}

@@ -129,3 +129,14 @@ test "each childhood has a part, which names the buds of that childhood alone" {
     == ["It budded Pip and Luma.", "It budded Wisp and Miso.", ""]
   expect parts[1].text().contains("it was grown up once more.")
 }
+
+// Coral is born on day 25, and nobody stirs it before the famine, which begins on day 36.
+test "a grandchild's story has its own parent, and the season and stage in which it died" {
+  var tank = well_kept_until(30 * 60)
+  while tank.colony.animals[4].is_alive() { tank.pass_tick() }
+  expect tell(tank, 4).flat_map(part => part.sentences) == [
+    "Coral budded from Pip in the fair seas of year 1, with the very same genes.",
+    "By 2 days it was a grown medusa.",
+    "It died as a medusa in the famine of year 1, {tank.tick() / 60 - 25} days old.",
+  ]
+}
