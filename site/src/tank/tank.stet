@@ -54,6 +54,7 @@ spec fn are_perched_apart(colony: Colony, bodies: [Body]) -> Bool {
 }
 
 pub fn Tank.new(seed: Int, genes: Genes) -> Tank {
+  claim result.colony.animals is [founder] and (founder.stage, founder.genes) == (:larva, genes)
   claim are_perched_apart(result.colony, result.bodies)
 
   Tank { seed, colony: Colony(genes), bodies: [Body { position: Vector(250.0, 150.0), perch: 7 }] }
@@ -104,6 +105,7 @@ pub fn Tank.pass_tick(edit self) {
   claim all_live_lawfully(old @colony, @colony)
   claim all_bud_lawfully(old @colony, @colony)
   claim every id in 0..old @bodies.size { loses_what_it_gives(id, old @colony, @colony) }
+  claim @colony.animals.count(animal => animal.reserves > 0) <= 16
 
   // A season lasts 720 ticks, and every second one is hard.
   claim if (old @colony.age / 720) % 2 == 1 { polyps_wait(old @colony, @colony) }
@@ -113,7 +115,12 @@ pub fn Tank.pass_tick(edit self) {
 
   weather = @weather()
   @move_water(weather)
-  for id in @living_ids() { @move_animal(id, weather) }
+  for id in @living_ids() {
+    // Each animal that settles sees the perches that were taken earlier in this tick.
+    invariant if are_perched_apart(old @colony, old @bodies) { are_perched_apart(@colony, @bodies) }
+
+    @move_animal(id, weather)
+  }
 
   var conditions = List<Conditions>()
   for id in 0..@bodies.size {
