@@ -133,3 +133,22 @@ test "the colony on show while choosing runs by itself, and is never saved" {
   expect tab.texts(css(".now small"))[0] == "Spring, 6 days left"
   expect tab.stored(:local, "colony") is none
 }
+
+test "a tab that was left choosing shows the colony that another has begun, and can't replace it" {
+  set_time_limit(2m)
+  idle = open_tab("/")
+  idle.set_frame_rate(4)
+  playing = start_game()
+  wait(6s)
+  expect not idle.is_visible("Release the larva")
+  expect tally(idle) == ["2 of 144", "1", "0"]
+  expect idle.is_visible("Paused") and not playing.is_visible("Paused")
+}
+
+test "the biographies of a line that has ended are only let go after asking" {
+  tab = open_saved(three_medusae([0, 0, 0]))
+  tab.click("Begin again")
+  expect tab.is_visible("This colony and its biographies will be lost.")
+  tab.click("Cancel")
+  expect tab.is_visible("The line has ended") and tab.is_visible("The life of Nori")
+}
