@@ -50,6 +50,10 @@ pub live next_to_follow = next_after(@followed, @tank.living_ids())
 live is_interrupted = @is_paused or @shows_guide or start_over.running
 live is_running = @phase == :choosing or (@phase == :keeping and not @is_interrupted)
 
+// Releasing a larva replaces the save without asking, so it's only offered when there's no colony
+// to lose.
+tested claim if @phase == :choosing { @saved.value.tank is none }
+
 fn showcase(shown: Founder) -> Tank {
   var sample = Tank(1, genes_of(shown))
   for _ in 0..4 * ticks_per_day + 30 { keep_itself(edit sample) }
