@@ -43,6 +43,7 @@ test "a neglected line ends, and another can be begun" {
   wait_days(2)
   expect tab.texts(css(".ending p")) == ["It lasted 33 days, with 1 life and 0 returns to youth."]
   tab.click("Begin again")
+  tab.click("Let it go")
   tab.click("Release the larva")
   wait(3s)
   expect tally(tab) == ["1 of 144", "1", "0"]

@@ -27,8 +27,7 @@ data Saved { tank: Tank? = none, followed: Size = 0, stamp: Int = 0 }
 Saved is Json
 
 // When another tab saves, this one catches up and pauses, so only one of them is ever running.
-live saved =
-  storage.slot("colony", Saved {}, on.outside_change: if @phase != :choosing { restore() })
+live saved = storage.slot("colony", Saved {}, on.outside_change: restore())
 
 pub var phase = Phase.choosing
 pub var founder = Founder.rapallo

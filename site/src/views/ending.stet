@@ -21,7 +21,7 @@ pub view Ending() {
         <button class="primary" on.click={game.keep_going()}>"Keep going"</button>
         <button on.click={game.start_over()}>"Start over"</button>
       } else {
-        <button class="primary" on.click={game.choose(game.founder)}>"Begin again"</button>
+        <button class="primary" on.click={game.start_over()}>"Begin again"</button>
       }
     </div>
   </section>
