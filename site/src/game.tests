@@ -152,3 +152,29 @@ test "the biographies of a line that has ended are only let go after asking" {
   tab.click("Cancel")
   expect tab.is_visible("The line has ended") and tab.is_visible("The life of Nori")
 }
+
+test "a colony that's let go in one tab isn't brought back by another" {
+  set_time_limit(2m)
+  first = open_saved(well_kept_until(600))
+  second = open_tab("/")
+  second.set_frame_rate(4)
+  first.click("Resume")
+  second.click("Start over")
+  second.click("Let it go")
+  wait_days(2)
+  expect first.is_visible("Release the larva") and second.is_visible("Release the larva")
+}
+
+test "a question about one colony is withdrawn when it goes, so a yes can't erase the next" {
+  set_time_limit(2m)
+  first = open_saved(well_kept_until(600))
+  second = open_tab("/")
+  second.set_frame_rate(4)
+  first.click("Start over")
+  expect first.is_visible("Let it go")
+  second.click("Start over")
+  second.click("Let it go")
+  second.click("Release the larva")
+  expect not first.is_visible("Let it go")
+  expect tally(first) == ["0 of 144", "1", "0"]
+}
