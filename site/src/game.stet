@@ -53,6 +53,11 @@ live is_running = @phase == :choosing or (@phase == :keeping and not @is_interru
 // to lose.
 tested claim if @phase == :choosing { @saved.value.tank is none }
 
+// No tab holds on to a lineage that has been let go or replaced, or goes on asking about it.
+tested claim if @saved.found is some(latest) and (@phase != :choosing or start_over.running) {
+  latest.tank?.seed == @tank.seed
+}
+
 fn showcase(shown: Founder) -> Tank {
   var sample = Tank(1, genes_of(shown))
   for _ in 0..4 * ticks_per_day + 30 { keep_itself(edit sample) }
