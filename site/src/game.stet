@@ -93,8 +93,17 @@ fn save() {
 task restore_on_load { restore() }
 
 fn restore() {
-  @tank = @saved.value.tank else return
-  @followed = min(@saved.value.followed, @tank.colony.animals.size - 1)
+  // If the save is missing or damaged, this tab may have the only copy of its colony.
+  latest = @saved.found else return
+
+  // A yes to letting one lineage go mustn't erase another.
+  if latest.tank?.seed != @tank.seed { start_over.stop() }
+  @tank = latest.tank else {
+    if @phase != :choosing { choose(@founder) }
+    return
+  }
+
+  @followed = min(latest.followed, @tank.colony.animals.size - 1)
   @phase = phase_of(@tank)
   @is_paused = @phase == :keeping
 }

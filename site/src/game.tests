@@ -178,3 +178,11 @@ test "a question about one colony is withdrawn when it goes, so a yes can't eras
   expect not first.is_visible("Let it go")
   expect tally(first) == ["0 of 144", "1", "0"]
 }
+
+test "a tab keeps its colony if the save is damaged under it, and saves it again" {
+  tab = open_saved(well_kept_until(600))
+  tab.store(:local, "colony", "damaged")
+  tab.click("Resume")
+  tab.reload()
+  expect tally(tab) == ["10 of 144", "3", "0"]
+}
