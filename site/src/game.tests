@@ -186,3 +186,14 @@ test "a tab keeps its colony if the save is damaged under it, and saves it again
   tab.reload()
   expect tally(tab) == ["10 of 144", "3", "0"]
 }
+
+test "a rescue that's made while the game is paused is still there after a reload" {
+  tab = open_saved(three_medusae([3500, 9988, 9988]))
+  tab.click("Feed Nori")
+  tab.click("Frighten")
+  tab.reload()
+  expect meals(tab) == "2 meals"
+  tab.click("Resume")
+  wait_days(1)
+  expect summary(tab) == "Shrinking, 7 days old, the founder"
+}
