@@ -58,6 +58,9 @@ tested claim if @saved.found is some(latest) and (@phase != :choosing or start_o
   latest.tank?.seed == @tank.seed
 }
 
+// A player can leave a paused game without losing anything.
+tested claim if @is_paused and @saved.found is some(latest) { latest.tank == @tank }
+
 fn showcase(shown: Founder) -> Tank {
   var sample = Tank(1, genes_of(shown))
   for _ in 0..4 * ticks_per_day + 30 { keep_itself(edit sample) }
