@@ -93,6 +93,11 @@ fn save() {
   @saved.set(Saved { tank: @tank, followed: @followed, stamp: @saved.value.stamp +% 1 })
 }
 
+// A running game is saved as each day passes, but a paused one can't wait for that.
+fn save_if_paused() {
+  if @is_paused { save() }
+}
+
 task restore_on_load { restore() }
 
 fn restore() {
@@ -174,11 +179,15 @@ pub fn feed_followed() {
 }
 
 pub fn frighten_followed() {
-  if @can_frighten { @tank.stir_round(@followed) }
+  if not @can_frighten { return }
+  @tank.stir_round(@followed)
+  save_if_paused()
 }
 
 fn feed_at(place: Vector) {
-  if @phase == :keeping and not @tank.serve_meal(place) {
+  if @tank.serve_meal(place) {
+    save_if_paused()
+  } else {
     toasts.show("The pantry is empty. A meal hatches every three days.")
   }
 }
@@ -191,7 +200,10 @@ pub fn tap(place: Vector) {
 
 // Returns the place that the stroke goes on from.
 pub fn stroke(from: Vector, to: Vector) -> Vector {
-  if @phase is :won | :lost { to } else { @tank.stroke(from, to) }
+  if @phase is :won | :lost { return to }
+  reached = @tank.stroke(from, to)
+  if reached != from { save_if_paused() }
+  reached
 }
 
 task keep_time {

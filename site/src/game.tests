@@ -1,7 +1,7 @@
 import test_tabs { css, open_tab, wait }
 import ./playing {
-  meals, open_saved, open_with_storage, start_game, start_with_swimmers, summary, tally, wait_days,
-  well_kept_until,
+  meals, open_saved, open_with_storage, point, start_game, start_with_swimmers, summary, tally,
+  wait_days, well_kept_until,
 }
 import ./tank/tank { three_medusae }
 
@@ -196,4 +196,20 @@ test "a rescue that's made while the game is paused is still there after a reloa
   tab.click("Resume")
   wait_days(1)
   expect summary(tab) == "Shrinking, 7 days old, the founder"
+}
+
+test "a current or a meal in a paused tab stops the other, which would have saved over it" {
+  set_time_limit(2m)
+  first = open_saved(three_medusae([9988, 9988, 9988]))
+  second = open_tab("/")
+  second.set_frame_rate(4)
+  first.click("Resume")
+  point(second, 200.0, 100.0)
+  second.pointer_down()
+  point(second, 200.0, 400.0)
+  second.pointer_up()
+  expect first.is_visible("Paused")
+  first.click("Feed Nori")
+  second.click("Feed Nori")
+  expect meals(first) == "1 meal" and meals(second) == "1 meal"
 }
