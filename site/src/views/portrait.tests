@@ -55,3 +55,10 @@ test "a tap on another animal follows it, and a second tap feeds it" {
   tap_first_polyp(tab)
   expect meals(tab) == "2 meals"
 }
+
+test "a meal that's served to the larva is there for it when it has settled" {
+  tab = start_game()
+  tab.click("Feed Nori")
+  wait(5s)
+  expect meals(tab) == "2 meals" and tab.texts(css(".doing")) == ["Growing a swimmer."]
+}
