@@ -175,7 +175,7 @@ fn next_after(current: Size, ids: [Size]) -> Size? {
 }
 
 pub fn feed_followed() {
-  if @can_tend { feed_at(@tank.center_of(@followed)) }
+  if @can_tend { after_feeding(@tank.feed(@followed)) }
 }
 
 pub fn frighten_followed() {
@@ -184,8 +184,8 @@ pub fn frighten_followed() {
   save_if_paused()
 }
 
-fn feed_at(place: Vector) {
-  if @tank.serve_meal(place) {
+fn after_feeding(was_served: Bool) {
+  if was_served {
     save_if_paused()
   } else {
     toasts.show("The pantry is empty. A meal hatches every three days.")
@@ -195,7 +195,7 @@ fn feed_at(place: Vector) {
 // A tap on another animal follows it, and any other tap serves a meal.
 pub fn tap(place: Vector) {
   if @phase != :keeping { return }
-  if @tank.animal_at(place) is some(id) and id != @followed { follow(id) } else { feed_at(place) }
+  if @tank.animal_at(place) is some(id) and id != @followed { follow(id) } else { after_feeding(@tank.serve_meal(place)) }
 }
 
 // Returns the place that the stroke goes on from.

@@ -37,9 +37,7 @@ pub fn advise(tank: Tank) -> Advice {
 pub fn follow(edit tank: Tank) {
   match advise(tank) {
     :stir(id) => tank.stir_round(id)
-    :feed_to_reverse(id) | :feed_starving(id) | :feed_to_bud(id) => {
-      _ = tank.serve_meal(tank.center_of(id))
-    }
+    :feed_to_reverse(id) | :feed_starving(id) | :feed_to_bud(id) => _ = tank.feed(id)
     else => {}
   }
 }

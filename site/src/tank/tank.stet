@@ -97,6 +97,9 @@ pub fn Tank.serve_meal(edit self, place: Vector) -> Bool {
   true
 }
 
+// Serves a meal to one animal. Returns false if the pantry is empty.
+pub fn Tank.feed(edit self, id: Size) -> Bool { @serve_meal(@center_of(id)) }
+
 pub fn Tank.stroke(edit self, from: Vector, to: Vector) -> Vector { @water.stroke(from, to) }
 
 pub fn Tank.stir_round(edit self, id: Size) { @water.whirl(@center_of(id)) }

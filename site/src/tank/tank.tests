@@ -1,4 +1,4 @@
-import ../life/founders { genes_of }
+import ../life/founders { Founder, genes_of }
 import ../life/stage { Stage }
 
 fn new_tank() -> Tank { Tank(1, genes_of(:rapallo)) }
@@ -305,4 +305,35 @@ test "a medusa that reverses sinks smoothly to the nearest perch, and later swim
   }
 
   expect tank.bodies[0] == Body { position: Vector(870.0, 462.0) }
+}
+
+// The three medusae reverse on the same tick of the heatwave, and so compete for perches.
+test "whenever an animal is fed, the whole meal is in its reach as soon as it has a mouth" {
+  set_time_limit(2m)
+  var tank = Tank(1, genes_of(each(Founder.rapallo, :shirahama, :bocas)))
+  var stages_fed = Set<Stage>()
+  while tank.tick() < 18 * ticks_per_day {
+    if tank.tick() == 120 { expect tank.feed(0) }
+    for id, animal in tank.colony.animals {
+      if animal.stage_age % 40 != 0 { continue }
+      var fed = Tank { ..tank, food: Food {} }
+      expect fed.feed(id) and fed.meals == tank.meals - 1
+
+      // The meal sinks apart from the tank, where no neighbor can take any of it.
+      var meal = replace(edit fed.food, Food {})
+      while not fed.colony.animals[id].stage.has_mouth() {
+        fed.pass_tick()
+        meal.pass_tick(_ => Vector {})
+      }
+
+      reach = body.reach(fed.colony.animals[id])
+      in_reach = meal.morsels.count(it => it.position.distance_to(fed.center_of(id)) <= reach)
+      expect (animal.stage, in_reach) == (animal.stage, 8)
+      _ = stages_fed.add(animal.stage)
+    }
+
+    tank.pass_tick()
+  }
+
+  expect stages_fed.size == 6
 }
