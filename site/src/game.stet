@@ -195,7 +195,11 @@ fn after_feeding(was_served: Bool) {
 // A tap on another animal follows it, and any other tap serves a meal.
 pub fn tap(place: Vector) {
   if @phase != :keeping { return }
-  if @tank.animal_at(place) is some(id) and id != @followed { follow(id) } else { after_feeding(@tank.serve_meal(place)) }
+  if @tank.animal_at(place) is some(id) and id != @followed {
+    follow(id)
+  } else {
+    after_feeding(@tank.serve_meal(place))
+  }
 }
 
 // Returns the place that the stroke goes on from.

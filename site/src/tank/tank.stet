@@ -97,8 +97,15 @@ pub fn Tank.serve_meal(edit self, place: Vector) -> Bool {
   true
 }
 
-// Serves a meal to one animal. Returns false if the pantry is empty.
-pub fn Tank.feed(edit self, id: Size) -> Bool { @serve_meal(@center_of(id)) }
+// Serves a meal to one animal. If it has no mouth yet, the meal waits where it will be a polyp.
+// Returns false if the pantry is empty.
+pub fn Tank.feed(edit self, id: Size) -> Bool {
+  require @colony.animals[id].is_alive()
+
+  if @colony.animals[id].stage.has_mouth() { return @serve_meal(@center_of(id)) }
+  perch = @take_perch(id)
+  @serve_meal(body.perch_position(perch))
+}
 
 pub fn Tank.stroke(edit self, from: Vector, to: Vector) -> Vector { @water.stroke(from, to) }
 
@@ -170,10 +177,16 @@ fn Tank.move_animal(edit self, id: Size, weather: Weather) {
     push = @water.flow_at(place) * 0.7 + @swell(weather) + @jostle(id)
     @bodies[id].swim(animal, @goal_of(id), push)
   } else {
-    perch = @bodies[id].perch else @free_perch_near(place)
-    @bodies[id].perch = perch
+    perch = @take_perch(id)
     @bodies[id].settle(animal, perch)
   }
+}
+
+// An animal keeps the perch that it has, or else takes the nearest that's free.
+fn Tank.take_perch(edit self, id: Size) -> Perch {
+  perch = @bodies[id].perch else @free_perch_near(@bodies[id].position)
+  @bodies[id].perch = perch
+  perch
 }
 
 // A hungry swimmer makes for the nearest food, and any other wanders on a path of its own. In
