@@ -46,3 +46,15 @@ test "starting over leaves nothing behind, whatever keys are pressed meanwhile" 
   wait(3s)
   expect summary(tab) == "Larva, 1 day old, the founder" and meals(tab) == "3 meals"
 }
+
+test "the keys can sweep plankton down to a polyp, as the hint suggests" {
+  set_time_limit(2m)
+  tab = start_game()
+  wait(6s)
+  for _ in 0..9 {
+    tab.press("shift+down")
+    wait_days(1)
+  }
+
+  expect meals(tab) == "5 meals" and tally(tab)[1] != "1"
+}
