@@ -1,5 +1,10 @@
-import test_tabs { wait }
-import ./playing { meals, start_game, start_with_swimmers, summary, tally, wait_days }
+import json { Json }
+import test_tabs { BrowserTab, wait }
+import ./playing {
+  meals, open_saved, point, start_game, start_with_swimmers, summary, tally, wait_days,
+}
+import ./tank/space { Vector }
+import ./tank/tank { Tank, three_medusae }
 
 with test_tabs
 
@@ -57,4 +62,42 @@ test "the keys can sweep plankton down to a polyp, as the hint suggests" {
   }
 
   expect meals(tab) == "5 meals" and tally(tab)[1] != "1"
+}
+
+data Stored { tank: Tank }
+Stored is Json
+
+// The shrimp in the founder's reach, whether its water churns, and the flow there if it doesn't.
+fn effect_on_founder(tab: BrowserTab) -> (Int, Bool, Vector) {
+  tank = json.decode<Stored>(tab.stored(:local, "colony") else "").tank
+  place = tank.center_of(0)
+  shrimp = tank.food.morsels.count(morsel => morsel.position.distance_to(place) <= 38.0)
+  is_churning = tank.water.churn_at(place) > 0.0
+  flow = if is_churning { Vector {} } else { tank.water.flow_at(place) }
+  (shrimp, is_churning, Vector(flow.x.round(), flow.y.round()))
+}
+
+test "for each gesture, there's a key that does the same to the animal" {
+  set_time_limit(2m)
+  gestures: List<(Text, List<(F64, F64)>)> = [
+    ("f", [(480.0, 250.0)]),
+    ("s", List.filled_by(7, turn => (if turn % 2 == 0 { 400.0 } else { 560.0 }, 250.0))),
+    ("shift+left", [(700.0, 250.0), (260.0, 250.0)]),
+    ("shift+right", [(260.0, 250.0), (700.0, 250.0)]),
+    ("shift+up", [(480.0, 400.0), (480.0, 100.0)]),
+    ("shift+down", [(480.0, 100.0), (480.0, 400.0)]),
+  ]
+  (keys, path) = gestures[each(0..6)]
+  untouched = three_medusae([5000, 5000, 5000])
+  tab = open_saved(untouched)
+  point(tab, path[0].0, path[0].1)
+  tab.pointer_down()
+  for (x, y) in path[1..] { point(tab, x, y) }
+  tab.pointer_up()
+  by_pointer = effect_on_founder(tab)
+
+  tab.store(:local, "colony", json.encode(Stored { tank: untouched }))
+  expect effect_on_founder(tab) != by_pointer
+  tab.press(keys)
+  expect effect_on_founder(tab) == by_pointer
 }
