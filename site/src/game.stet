@@ -184,6 +184,14 @@ pub fn frighten_followed() {
   save_if_paused()
 }
 
+// The same as one stroke from edge to edge of the tank, through the animal.
+pub fn sweep_past_followed(direction: Vector) {
+  if not @can_tend { return }
+  center = @tank.center_of(@followed)
+  span = direction * space.width
+  _ = stroke((center - span).kept_in_water(0.0), (center + span).kept_in_water(0.0))
+}
+
 fn after_feeding(was_served: Bool) {
   if was_served {
     save_if_paused()
