@@ -3,8 +3,8 @@ import json { Json }
 import ./animal { Animal, Conditions }
 import ./genes { Genes }
 import ./laws {
-  all_accounted_for, all_bud_lawfully, all_live_lawfully, given_by, is_accounted_for, is_lawful_bud,
-  is_lawful_tick, polyps_wait,
+  all_accounted_for, all_bud_lawfully, all_explained_by, all_live_lawfully, given_by,
+  is_accounted_for, is_explained_by, is_lawful_bud, is_lawful_tick, polyps_wait,
 }
 
 // The tank has room for this many living animals.
@@ -40,6 +40,7 @@ pub fn Colony.pass_tick(edit self, conditions: [Conditions]) {
   claim all_live_lawfully(old self, self)
   claim all_bud_lawfully(old self, self)
   claim all_accounted_for(old self, self, conditions)
+  claim all_explained_by(conditions, old self, self)
   claim if conditions.all(it => not it.is_fit_for_swimmers) { polyps_wait(old self, self) }
 
   var room = capacity - @living()
@@ -51,6 +52,7 @@ pub fn Colony.pass_tick(edit self, conditions: [Conditions]) {
     invariant every done in 0..id {
       gain = conditions[done].food - conditions[done].drain
       is_accounted_for((old @animals)[done], @animals[done], gain, given_by(done, buds))
+        and is_explained_by(conditions[done], (old @animals)[done], @animals[done])
     }
 
     invariant every rest in id..@animals.size { given_by(rest, buds) == 0 }

@@ -96,6 +96,28 @@ pub spec fn all_accounted_for(before: Colony, after: Colony, conditions: [Condit
   }
 }
 
+// Nothing comes from nowhere: stress rises by no more than the strain, and reserves by no more than
+// the food. Apart from a polyp's bud, they only go to the drain and an upkeep of 0.2% at most.
+pub spec fn is_explained_by(conditions: Conditions, before: Animal, after: Animal) -> Bool {
+  after.stress <= before.stress + conditions.strain
+    and after.reserves <= before.reserves + conditions.food
+    and if before.stage != :polyp { after.reserves >= before.reserves - conditions.drain - 20 }
+}
+
+pub spec fn all_explained_by(conditions: [Conditions], before: Colony, after: Colony) -> Bool {
+  require conditions.size == before.animals.size <= after.animals.size
+
+  every id in 0..before.animals.size {
+    is_explained_by(conditions[id], before.animals[id], after.animals[id])
+  }
+}
+
+// The keeper can see trouble coming. Stress climbs by 5% a tick at most, and nobody dies with more
+// than 1.2% in reserve, however old.
+pub spec fn gives_warning(before: Animal, after: Animal) -> Bool {
+  after.stress <= before.stress + 500 and if before.reserves > 120 { after.reserves > 0 }
+}
+
 // Nobody is born, and every polyp stays on the floor.
 pub spec fn polyps_wait(before: Colony, after: Colony) -> Bool {
   after.animals.size == before.animals.size and every id in 0..before.animals.size {

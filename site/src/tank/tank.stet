@@ -11,7 +11,8 @@ import ../life/animal { Animal, Conditions }
 import ../life/colony { Colony, capacity }
 import ../life/genes { Genes }
 import ../life/laws {
-  all_accounted_for, all_bud_lawfully, all_live_lawfully, given_by, is_accounted_for, polyps_wait,
+  all_accounted_for, all_bud_lawfully, all_explained_by, all_live_lawfully, given_by, gives_warning,
+  is_accounted_for, polyps_wait,
 }
 import ../life/units { Level, ticks_per_day }
 
@@ -37,6 +38,8 @@ pub type Tank {
   }
   // Only time changes the animals, so nothing that the keeper does can get round the rules of life.
   claim every pub method except [pass_tick] { identical(@colony, old @colony) }
+  // Only feeding costs a meal.
+  claim every pub method except [pass_tick, serve_meal, feed] { @meals == old @meals }
 
 pub Tank is Json
 
@@ -101,6 +104,12 @@ pub fn Tank.serve_meal(edit self, place: Vector) -> Bool {
 // Returns false if the pantry is empty.
 pub fn Tank.feed(edit self, id: Size) -> Bool {
   require @colony.animals[id].is_alive()
+  claim result == (old @meals > 0)
+  claim if result {
+    @meals == old @meals - 1 and @food.total() == (old @food).total() + 6400
+  } else {
+    @meals == 0 and identical(@food, old @food)
+  }
 
   if @colony.animals[id].stage.has_mouth() { return @serve_meal(@center_of(id)) }
   perch = @take_perch(id)
@@ -115,6 +124,10 @@ pub fn Tank.pass_tick(edit self) {
   claim all_live_lawfully(old @colony, @colony)
   claim all_bud_lawfully(old @colony, @colony)
   claim every id in 0..old @bodies.size { loses_what_it_gives(id, old @colony, @colony) }
+  claim every id in 0..old @bodies.size {
+    gives_warning((old @colony).animals[id], @colony.animals[id])
+  }
+
   claim @colony.animals.count(animal => animal.reserves > 0) <= 16
 
   // A season lasts 720 ticks, and every second one is hard.
@@ -223,9 +236,11 @@ fn Tank.free_perch_near(self, place: Vector) -> Perch {
     else panic("there's a perch for every living animal")
 }
 
-// An animal gets one morsel at most, and only the slug drains a polyp.
+// An animal gets one morsel at most, and no great shock. Only the slug drains a polyp.
 spec fn may_befall(animal: Animal, weather: Weather, conditions: Conditions) -> Bool {
   conditions.food is 0 | 520 | 800
+    and conditions.drain <= 100
+    and conditions.strain <= 500
     and conditions.is_fit_for_swimmers == not weather.is_hard()
     and if animal.stage == :polyp {
       conditions.drain == 0 or (conditions.drain == 45 and weather == :slugs)
@@ -266,6 +281,7 @@ fn Tank.age_colony(edit self, conditions: [Conditions]) {
   claim all_live_lawfully(old @colony, @colony)
   claim all_bud_lawfully(old @colony, @colony)
   claim all_accounted_for(old @colony, @colony, conditions)
+  claim all_explained_by(conditions, old @colony, @colony)
   claim if conditions.all(it => not it.is_fit_for_swimmers) { polyps_wait(old @colony, @colony) }
 
   centers = List.filled_by(@bodies.size, id => @center_of(id))
