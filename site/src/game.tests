@@ -213,3 +213,16 @@ test "a current or a meal in a paused tab stops the other, which would have save
   second.click("Feed Nori")
   expect meals(first) == "1 meal" and meals(second) == "1 meal"
 }
+
+test "whatever is done in two tabs by turns, at most one runs, and both or neither has a colony" {
+  set_time_limit(2m)
+  first = start_game()
+  second = open_tab("/")
+  second.set_frame_rate(4)
+  for _ in 0..8 {
+    first.run_random_steps(5)
+    second.run_random_steps(5)
+    expect first.texts(css(".pause")) + second.texts(css(".pause")) != ["Pause", "Pause"]
+    expect tally(first).is_empty() == tally(second).is_empty()
+  }
+}
