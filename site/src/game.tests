@@ -1,7 +1,7 @@
 import test_tabs { css, open_tab, wait }
 import ./playing {
-  meals, open_saved, open_with_storage, point, start_game, start_with_swimmers, summary, tally,
-  wait_days, well_kept_until,
+  meals, old_tanks, open_saved, open_with_storage, point, start_game, start_with_swimmers, summary,
+  tally, wait_days, well_kept_until,
 }
 import ./tank/tank { three_medusae }
 
@@ -35,6 +35,16 @@ test "a save that's damaged, or that breaks a rule of life, is ignored" {
   expect text.contains(`"ephyra"`)
   tab = open_with_storage(each(text.replace("}", ""), text.replace(`"ephyra"`, `"blob"`)))
   expect tab.is_visible("Release the larva")
+}
+
+test "a colony that an earlier version saved still opens, and plays on" {
+  (_, text) = old_tanks[each(0..old_tanks.size)]
+  kept = json.decode<Tank>(text)
+  tab = open_with_storage(`{"tank":` + text + `,"followed":0}`)
+  expect tally(tab)[..2] == ["{kept.tick() / 60} of 144", "{kept.colony.living()}"]
+  tab.click("Resume")
+  wait_days(1)
+  expect tally(tab)[0] == "{kept.tick() / 60 + 1} of 144"
 }
 
 test "three years win the game, which can then go on" {

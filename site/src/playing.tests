@@ -65,6 +65,17 @@ pub fn well_kept_until(tick: Int, founder: Founder = :rapallo, seed: Int = 2) ->
   kept
 }
 
+// What `well_kept_until` gave under earlier hints and an earlier fright, in the form that the page
+// saved then. Don't make these again, since they also show that old saves still open.
+pub const old_tanks: [(Str, Str)] = embed "old_tanks/"
+
+pub fn old_tank(founder: Founder, seed: Int, tick: Int) -> Tank {
+  file = "{founder.name}-sea-{seed}-tick-{tick}.json"
+  json.decode<Tank>(
+    old_tanks.first_where(((name, _)) => name == file)?.1 else panic("no such tank")
+  )
+}
+
 pub fn open_saved(kept: Tank, followed: Size = 0) -> BrowserTab {
   open_with_storage(`{"tank":` + json.encode(kept) + `,"followed":` + "{followed}}")
 }
