@@ -2,7 +2,7 @@
 import test_tabs { css }
 import ./life/founders { Founder }
 import ./playing { old_tank, open_saved, summary, wait_days }
-import ./tank/tank { Tank }
+import ./tank/tank { Tank, drawn_tank }
 import ./words/status
 
 const promise = "It would reverse if it were frightened."
@@ -34,4 +34,16 @@ test "the button and the key each keep the promise on the page" with test_tabs {
   tab.click("Resume")
   wait_days(1)
   expect summary(tab).starts_with("Shrinking")
+}
+
+test "in the first three years, any medusa with 55% has the promise, and one press keeps it" (
+  draw: u32,
+) {
+  set_time_limit(2m)
+  tank = drawn_tank(draw, 3)
+  for id, medusa in tank.colony.animals {
+    if medusa.reserves < 5500 { continue }
+    expect status_of(tank, id) == promise
+    expect one_press_reverses(tank, id)
+  }
 }

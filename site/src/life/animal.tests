@@ -1,3 +1,4 @@
+import random { Rng }
 import ./genes { Gift }
 
 const middling = Genes { hue: 190, tentacles: 16, speed: 2, thrift: 2, calm: 2 }
@@ -95,4 +96,21 @@ test "an ephyra that starves on the tick that it would have grown up dies an eph
   for _ in 0..119 { animal.pass_tick(Conditions {}) }
   animal.pass_tick(Conditions { drain: full })
   expect not animal.is_alive() and animal.stage == :ephyra
+}
+
+// A medusa of any age and with any levels, in a colony that's `now` ticks old. It's the founder, or
+// else the founder's bud.
+pub fn drawn_medusa(edit rng: Rng, genes: Genes, now: Size, is_founder: Bool) -> Animal {
+  grown = grown_to(:medusa, genes: genes)
+  stage_age = rng.below(min(1500, now - grown.age))
+  Animal {
+    ..grown,
+    parent: if is_founder { none } else { some(0) },
+    born: now - grown.age - stage_age,
+    age: grown.age + stage_age,
+    stage_age,
+    // Many are near the 40% that a reversal needs.
+    reserves: if rng.chance(0.5) { 3900 + rng.below(1700) } else { 1 + rng.below(full) },
+    stress: if rng.chance(0.5) { 0 } else { rng.below(high_stress) },
+  }
 }

@@ -1,3 +1,6 @@
+import random { Rng }
+import ./animal { drawn_medusa }
+
 const unusual = Genes { hue: 7, tentacles: 9, speed: 3, thrift: 1, calm: 2 }
 const plenty = Conditions { food: 200 }
 
@@ -80,4 +83,10 @@ test "a half-grown bud stops growing in a hard season, and goes on from there af
   colony.spend(100, hard_season)
   colony.spend(40, plenty)
   expect colony.animals.map(animal => animal.born) == [0, 250]
+}
+
+// From one medusa to a tankful.
+pub fn drawn_colony(edit rng: Rng, genes: Genes, age: Size) -> Colony {
+  size = 1 + rng.below(capacity)
+  Colony { animals: List.filled_by(size, id => drawn_medusa(edit rng, genes, age, id == 0)), age }
 }

@@ -1,3 +1,4 @@
+import ../life/colony { drawn_colony }
 import ../life/founders { Founder, genes_of }
 import ../life/stage { Stage }
 
@@ -149,6 +150,29 @@ pub fn three_medusae(reserves: [Level], tick: Int = 402) -> Tank {
     == reserves.map(level => (Stage.medusa, level))
   bodies = [480.0, 100.0, 860.0].map(x => Body { position: Vector(x, middle.y) })
   Tank { seed: 1, colony: grown, bodies }
+}
+
+// Any founder's medusae in any sea, packed together or spread out, with currents running through
+// them and perhaps a meal in the water. A third of these tanks are about to change season.
+pub fn drawn_tank(draw: Int, years: Int) -> Tank {
+  var rng = random.new(draw)
+  season_end = sea.season_ticks * (1 + rng.below(4 * years))
+  tick = max(400, season_end - 1 - rng.below(if rng.below(3) == 0 { 60 } else { 720 }))
+  grown = drawn_colony(edit rng, genes_of(Founder.all[rng.below(3)]), tick)
+  spread = 1 + rng.below(256)
+  bodies = List.filled_by(grown.animals.size, _ => {
+    Body { position: somewhere(u8(rng.below(spread)), u8(rng.below(spread))).kept_in_water(30.0) }
+  })
+
+  var tank = Tank { seed: rng.below(1000), colony: grown, bodies, meals: rng.below(4) }
+  for _ in 0..rng.below(4) {
+    place = tank.center_of(rng.below(bodies.size))
+    span = Vector(rng.normal(), rng.normal()).with_length(300.0)
+    _ = tank.stroke(place - span, place + span)
+  }
+
+  if rng.below(4) == 0 { _ = tank.feed(rng.below(bodies.size)) }
+  tank
 }
 
 fn Tank.spend(edit self, ticks: Int) {
