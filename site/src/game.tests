@@ -119,7 +119,10 @@ test "a hint's button finds the animal, which is then the one that's fed and rem
 
 test "the keys and the buttons can't tend a colony whose game is over" {
   set_time_limit(2m)
-  kept = well_kept_until(goal_ticks)
+
+  // A meal hatches on the last tick, and the keeper gets no turn to spend it.
+  var kept = well_kept_until(goal_ticks - 1)
+  kept.pass_tick()
   expect kept.meals > 0
   tab = open_saved(kept, followed: kept.living_ids()[0])
   before = tab.screen()

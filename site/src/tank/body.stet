@@ -20,6 +20,8 @@ pub data Body {
   lean: F64 = 0.0,
   // Where it stands or is settling. A swimmer has none.
   perch: Perch? = none,
+  // Until this tick, the water churns round it wherever it goes.
+  frightened_until: Size = 0,
 }
 
 pub Body is Json

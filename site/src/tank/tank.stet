@@ -22,6 +22,9 @@ pub const restock_ticks = 3 * ticks_per_day
 const sated_from = 9500
 const chewing_ticks = 3
 
+// This is long enough to take the calmest medusa from no stress to 70%.
+const fright_ticks = 30
+
 pub type Tank {
   pub readonly seed: Int,
   pub readonly colony: Colony,
@@ -118,7 +121,13 @@ pub fn Tank.feed(edit self, id: Size) -> Bool {
 
 pub fn Tank.stroke(edit self, from: Vector, to: Vector) -> Vector { @water.stroke(from, to) }
 
-pub fn Tank.stir_round(edit self, id: Size) { @water.whirl(@center_of(id)) }
+// A current or a neighbor can push a swimmer out of the whirl, so its fright goes with it.
+pub fn Tank.stir_round(edit self, id: Size) {
+  @water.whirl(@center_of(id))
+  if @colony.animals[id].stage.is_swimmer() {
+    @bodies[id].frightened_until = @tick() + fright_ticks
+  }
+}
 
 pub fn Tank.pass_tick(edit self) {
   claim all_live_lawfully(old @colony, @colony)
@@ -271,8 +280,8 @@ fn Tank.expose(edit self, id: Size, weather: Weather) -> Conditions {
     and animal.reserves < sated_from
     and (@tick() + id) % chewing_ticks == 0
   eaten: Level = if can_bite { @food.bite(place, body.reach(animal)) } else { 0 }
-  around = Surroundings { weather, tick: @tick(), place, churn: @water.churn_at(place) }
-  hardship.conditions(animal, around, eaten)
+  churn = if @tick() < @bodies[id].frightened_until { 1.0 } else { @water.churn_at(place) }
+  hardship.conditions(animal, Surroundings { weather, tick: @tick(), place, churn }, eaten)
 }
 
 // A new swimmer, whether it's a bud or the polyp itself, sets off from the top of the stalk.

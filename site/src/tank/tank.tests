@@ -226,6 +226,19 @@ test "neither a current nor stirring moves a larva or a polyp" {
   expect swept.bodies == still.bodies
 }
 
+test "a fright adds 2.5% on each of 30 ticks, even far from the whirl, and then fades" {
+  var tank = three_medusae([3000, 9988, 9988])
+  tank.stir_round(0)
+  tank.water = Water {}
+  for ticks in 1..=30 {
+    tank.pass_tick()
+    expect tank.colony.animals.map(it => it.stress) == [250 * ticks, 0, 0]
+  }
+
+  tank.pass_tick()
+  expect tank.colony.animals[0].stress == 7490
+}
+
 test "a storm sloshes swimmers and food sideways" {
   var calm = three_medusae([9988, 9988, 9988])
   expect calm.serve_meal(middle)
