@@ -2,14 +2,19 @@
 import test_tabs { css }
 import ./life/founders { Founder }
 import ./playing { old_tank, open_saved, summary, wait_days }
-import ./tank/tank { Tank, drawn_tank }
+import ./tank/advice { advise }
+import ./tank/tank { Tank, drawn_tank, with_empty_pantry }
+import ./words/hints
 import ./words/status
 
 const promise = "It would reverse if it were frightened."
+const warning = "It may be too thin by the time a fright takes hold."
 
 fn status_of(tank: Tank, id: Size) -> Str {
   status.describe(tank.colony.animals[id], tank.weather())
 }
+
+fn hint_of(tank: Tank) -> Text { hints.hint(advise(tank), tank) }
 
 fn one_press_reverses(take tank: Tank, id: Size) -> Bool {
   tank.stir_round(id)
@@ -46,4 +51,24 @@ test "in the first three years, any medusa with 55% has the promise, and one pre
     expect status_of(tank, id) == promise
     expect one_press_reverses(tank, id)
   }
+}
+
+const miso = 5
+
+test "Miso is too near 40% for the promise, until it has had the meal that the hint advises" {
+  var tank = old_tank(:rapallo, 1, 2370)
+  expect (tank.colony.animals[miso].reserves / 100, tank.meals) == (44, 5)
+  expect status_of(tank, miso) == warning
+  expect hint_of(tank)
+    == "Miso is nearly too thin to finish a reversal. A meal would give it some to spare."
+  expect tank.feed(miso)
+  for _ in 0..30 { tank.pass_tick() }
+  expect status_of(tank, miso) == promise and one_press_reverses(tank, miso)
+}
+
+test "with an empty pantry, Miso can still be frightened, but no hint says to" with test_tabs {
+  tab = open_saved(with_empty_pantry(old_tank(:rapallo, 1, 2370)), followed: miso)
+  expect tab.texts(css(".doing")) == [warning] and tab.is_enabled("Frighten")
+  expect tab.texts(css(".hint p"))
+    == ["Polyps burn almost nothing, and won't bud until the sea is mild again."]
 }

@@ -175,6 +175,8 @@ pub fn drawn_tank(draw: Int, years: Int) -> Tank {
   tank
 }
 
+pub fn with_empty_pantry(tank: Tank) -> Tank { Tank { ..tank, meals: 0 } }
+
 fn Tank.spend(edit self, ticks: Int) {
   for _ in 0..ticks { @pass_tick() }
 }
