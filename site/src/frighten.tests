@@ -5,6 +5,7 @@ import ./playing { old_tank, open_saved, summary, wait_days }
 import ./tank/advice { advise }
 import ./tank/tank { Tank, drawn_tank, with_empty_pantry }
 import ./words/hints
+import ./words/names { name_of }
 import ./words/status
 
 const promise = "It would reverse if it were frightened."
@@ -71,4 +72,20 @@ test "with an empty pantry, Miso can still be frightened, but no hint says to" w
   expect tab.texts(css(".doing")) == [warning] and tab.is_enabled("Frighten")
   expect tab.texts(css(".hint p"))
     == ["Polyps burn almost nothing, and won't bud until the sea is mild again."]
+}
+
+// The drain stops growing in year 34.
+test "in any year, one press keeps any promise, and no hint says to frighten without one" (
+  draw: u32,
+) {
+  set_time_limit(2m)
+  tank = drawn_tank(draw, if draw % 2 == 0 { 3 } else { 40 })
+  for id, medusa in tank.colony.animals {
+    if status_of(tank, id) == promise {
+      expect one_press_reverses(tank, id)
+    } else {
+      expect (status_of(tank, id) == warning) == (medusa.reserves >= 4000)
+      expect not hint_of(tank).lower_ascii().contains("frighten {name_of(id).lower_ascii()}")
+    }
+  }
 }
