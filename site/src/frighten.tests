@@ -12,7 +12,7 @@ const promise = "It would reverse if it were frightened."
 const warning = "It may be too thin by the time a fright takes hold."
 
 fn status_of(tank: Tank, id: Size) -> Str {
-  status.describe(tank.colony.animals[id], tank.weather())
+  status.describe(tank.colony.animals[id], tank.seed, tank.tick())
 }
 
 fn hint_of(tank: Tank) -> Text { hints.hint(advise(tank), tank) }

@@ -171,7 +171,7 @@ fn Animal.reserves_after(self, conditions: Conditions) -> Level {
     :larva => -2
     :polyp => gain - 2
     :ephyra => gain - (10 - @genes.thrift)
-    :medusa => gain - (18 - 2 * @genes.thrift)
+    :medusa => gain - @genes.medusa_upkeep()
     :shrinking | :blob => -reversal_burn
   }
 
@@ -180,7 +180,7 @@ fn Animal.reserves_after(self, conditions: Conditions) -> Level {
 
 fn Animal.stress_after(self, conditions: Conditions) -> Level {
   change = match @stage {
-    :ephyra | :medusa => conditions.strain - (4 + 3 * @genes.calm)
+    :ephyra | :medusa => conditions.strain - @genes.calming()
     :shrinking => 0
     :larva | :polyp | :blob => -150
   }

@@ -16,3 +16,9 @@ pub data Genes {
 }
 
 pub Genes is Json
+
+// What a medusa burns on each tick, in the mildest sea.
+pub fn Genes.medusa_upkeep(self) -> Int { 18 - 2 * @thrift }
+
+// How much of a swimmer's stress fades on each tick.
+pub fn Genes.calming(self) -> Int { 4 + 3 * @calm }

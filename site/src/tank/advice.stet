@@ -1,4 +1,5 @@
 // What an experienced keeper would do next.
+import ./fright
 import ./sea
 import ./tank { Tank }
 import ../life/animal { Animal }
@@ -7,6 +8,7 @@ import ../life/animal { Animal }
 pub type Advice =
   | watch_larva
   | feed_to_reverse(Size)
+  | feed_to_stir(Size)
   | stir(Size)
   | feed_starving(Size)
   | feed_to_bud(Size)
@@ -26,7 +28,7 @@ pub fn advise(tank: Tank) -> Advice {
   is_famine_near = tank.weather() == :famine
     or (days_left == 1 and sea.weather(tank.seed, tank.season() + 1) == :famine)
 
-  if is_famine_near and first_living(tank, is_ready_but_calm) is some(id) { return :stir(id) }
+  if is_famine_near and rescue_from_famine(tank) is some(rescue) { return rescue }
   if is_hard and first_to_feed(tank, is_too_thin) is some(id) { return :feed_to_reverse(id) }
   if first_to_feed(tank, is_starving) is some(id) { return :feed_starving(id) }
   if is_hard { return :wait_it_out }
@@ -37,7 +39,8 @@ pub fn advise(tank: Tank) -> Advice {
 pub fn follow(edit tank: Tank) {
   match advise(tank) {
     :stir(id) => tank.stir_round(id)
-    :feed_to_reverse(id) | :feed_starving(id) | :feed_to_bud(id) => _ = tank.feed(id)
+    :feed_to_reverse(id) | :feed_to_stir(id) | :feed_starving(id) | :feed_to_bud(id) =>
+      _ = tank.feed(id)
     else => {}
   }
 }
@@ -45,21 +48,28 @@ pub fn follow(edit tank: Tank) {
 // The animal that the advice is about, if there is one.
 pub fn Advice.subject(self) -> Size? {
   match self {
-    :feed_to_reverse(id) | :stir(id) | :feed_starving(id) | :feed_to_bud(id) => id
+    :feed_to_reverse(id) | :feed_to_stir(id) | :stir(id) | :feed_starving(id) | :feed_to_bud(id) =>
+      id
     else => none
   }
 }
 
-fn first_living(tank: Tank, is_wanted: fn(Animal) -> Bool) -> Size? {
-  tank.living_ids().first_where(id => is_wanted(tank.colony.animals[id]))
+// A famine frightens nobody in time, so every medusa that could reverse needs the keeper.
+fn rescue_from_famine(tank: Tank) -> Advice? {
+  for id, animal in tank.colony.animals {
+    if fright.would_reverse(animal, tank.seed, tank.tick()) { return :stir(id) }
+    if is_ready_but_calm(animal) and can_feed(tank, id) { return :feed_to_stir(id) }
+  }
+
+  none
+}
+
+fn first_to_feed(tank: Tank, is_wanted: fn(Animal) -> Bool) -> Size? {
+  tank.living_ids().first_where(id => is_wanted(tank.colony.animals[id]) and can_feed(tank, id))
 }
 
 // This passes over an animal that already has a meal in front of it.
-fn first_to_feed(tank: Tank, is_wanted: fn(Animal) -> Bool) -> Size? {
-  if tank.meals == 0 { return none }
-  tank.living_ids()
-    .first_where(id => is_wanted(tank.colony.animals[id]) and not is_served(tank, id))
-}
+fn can_feed(tank: Tank, id: Size) -> Bool { tank.meals > 0 and not is_served(tank, id) }
 
 fn is_served(tank: Tank, id: Size) -> Bool {
   mouth = tank.center_of(id)

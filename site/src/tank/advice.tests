@@ -1,4 +1,4 @@
-import ./tank { three_medusae }
+import ./tank { three_medusae, with_empty_pantry }
 import ../life/founders { Founder, genes_of }
 import ../playing { varied_sea, well_kept_until }
 
@@ -46,7 +46,8 @@ test "stirring is advised on the last day before a famine, and not before a heat
 
 test "the most urgent need comes first, and the dead have none" {
   (bloom, heatwave, famine) = (402, 800, 2200)
-  expect advise(three_medusae([699, 3999, 4000], tick: famine)) == :stir(2)
+  expect advise(three_medusae([699, 3999, 5500], tick: famine)) == :stir(2)
+  expect advise(three_medusae([699, 3999, 4000], tick: famine)) == :feed_to_stir(2)
   expect advise(three_medusae([0, 3999, 699], tick: famine)) == :feed_to_reverse(1)
   expect advise(three_medusae([4000, 0, 3999], tick: heatwave)) == :feed_to_reverse(2)
   expect advise(three_medusae([4000, 0, 4000], tick: heatwave)) == :wait_it_out
@@ -62,4 +63,12 @@ test "feeding isn't advised when the pantry is empty" {
   }
 
   expect advise(tank) == :wait_it_out
+}
+
+test "a medusa that's too near 40% to stir is fed in its turn, and then passed over" {
+  var tank = three_medusae([4300, 9000, 3000], tick: each(2101, 2200))
+  expect advise(tank) == :feed_to_stir(0)
+  expect advise(with_empty_pantry(tank)) == :stir(1)
+  follow(edit tank)
+  expect tank.meals == 2 and advise(tank) == :stir(1)
 }

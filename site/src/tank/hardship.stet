@@ -7,7 +7,7 @@ import ../life/units { Level, ticks_per_day }
 // This is far less than a reversal takes, so a medusa that waits for hunger has left it too late.
 const hungry_below = 1200
 const medusa_prime_ticks = 20 * ticks_per_day
-const worst_churn_strain = 260.0
+pub const worst_churn_strain = 260
 const slug_reach = 45.0
 const slug_bite = 45
 

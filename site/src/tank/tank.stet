@@ -3,6 +3,7 @@ import json { Json }
 import random
 import ./body { Body, Perch }
 import ./food { Food }
+import ./fright { fright_ticks }
 import ./hardship { Surroundings }
 import ./sea { Weather }
 import ./space { Vector }
@@ -21,9 +22,6 @@ pub const restock_ticks = 3 * ticks_per_day
 
 const sated_from = 9500
 const chewing_ticks = 3
-
-// This is long enough to take the calmest medusa from no stress to 70%.
-const fright_ticks = 30
 
 pub type Tank {
   pub readonly seed: Int,

@@ -15,7 +15,7 @@ pub view Portrait() {
   <section class="panel portrait" aria-label="The animal that you're following">
     <Heading/>
     <LifeDial subject={@subject}/>
-    <p class="doing">{status.describe(@subject, game.tank.weather())}</p>
+    <p class="doing">{status.describe(@subject, game.tank.seed, game.tank.tick())}</p>
     <Meter
       label="Reserves"
       level={@subject.reserves}

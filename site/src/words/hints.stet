@@ -24,6 +24,8 @@ pub fn hint(tip: Advice, tank: Tank) -> Text {
     }
     :feed_to_reverse(id) =>
       "{name_of(id)} is too thin to finish a reversal. A meal would give it the chance."
+    :feed_to_stir(id) =>
+      "{name_of(id)} is nearly too thin to finish a reversal. A meal would give it some to spare."
     :feed_starving(id) => "{name_of(id)} is starving."
     :stir(id) => "In a famine, a medusa stays calm until it's too thin to reverse. Frighten {name_of(id)} while it has the reserves."
     :brace => warning(tank)

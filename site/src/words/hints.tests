@@ -10,6 +10,7 @@ test hint_on_day {
   :feed_to_bud(1), 7      => "A polyp can't reach the plankton. Feed Pip, and it will bud swimmers that can."
   :feed_to_bud(2), 72     => "The slug bites about a quarter out of each polyp that it passes. Feed Luma, so that it can bud and swim."
   :feed_to_reverse(1), 12 => "Pip is too thin to finish a reversal. A meal would give it the chance."
+  :feed_to_stir(1), 36    => "Pip is nearly too thin to finish a reversal. A meal would give it some to spare."
   :feed_starving(2), 7    => "Luma is starving."
   :stir(1), 36            => "In a famine, a medusa stays calm until it's too thin to reverse. Frighten Pip while it has the reserves."
   :brace, 11              => "Heatwave in 1 day. Swimmers will need 40% in reserve to grow young, so keep their gauges green."
@@ -19,6 +20,12 @@ test hint_on_day {
 }
 
 test "the button beside a hint finds the animal that the hint names" {
-  tip = each(Advice.feed_to_bud(2), :feed_to_reverse(2), :feed_starving(2), :stir(2))
+  tip = each(
+    Advice.feed_to_bud(2),
+    :feed_to_reverse(2),
+    :feed_to_stir(2),
+    :feed_starving(2),
+    :stir(2),
+  )
   expect tip.subject() == 2 and hint_on_day(tip, 7).contains("Luma")
 }

@@ -1,14 +1,19 @@
 // What an animal is doing now, and what it's waiting for.
 import ../life/animal { Animal }
-import ../tank/sea { Weather }
+import ../tank/fright
+import ../tank/sea
 
-pub fn describe(animal: Animal, weather: Weather) -> Str {
+pub fn describe(animal: Animal, seed: Int, tick: Size) -> Str {
   if not animal.is_alive() { return "Its reserves ran out." }
   match animal.stage {
     :larva => "Sinking toward a place to settle."
-    :polyp => polyp_status(weather.is_hard(), animal.is_well_fed())
+    :polyp => polyp_status(sea.weather(seed, sea.season_at(tick)).is_hard(), animal.is_well_fed())
     :ephyra => "A young swimmer. It can't reverse yet."
-    :medusa => medusa_status(animal.is_stressed(), animal.is_well_fed())
+    :medusa => medusa_status(
+      fright.would_reverse(animal, seed, tick),
+      animal.is_stressed(),
+      animal.is_well_fed(),
+    )
     :shrinking => "Growing young. Nothing can stop it now."
     :blob => "Remaking itself, cell by cell."
   }
@@ -20,8 +25,9 @@ table polyp_status(is_hard_season: Bool, is_fed: Bool) -> Str {
   false | false => "Too thin to bud. It needs a meal."
 }
 
-table medusa_status(is_stressed: Bool, is_fed: Bool) -> Str {
-  _     | true  => "It would reverse if it were frightened."
-  true  | false => "Frightened, but too thin to reverse."
-  false | false => "Too thin to reverse if trouble comes."
+table medusa_status(would_reverse: Bool, is_stressed: Bool, is_fed: Bool) -> Str {
+  true  | _     | _     => "It would reverse if it were frightened."
+  false | _     | true  => "It may be too thin by the time a fright takes hold."
+  false | true  | false => "Frightened, but too thin to reverse."
+  false | false | false => "Too thin to reverse if trouble comes."
 }
