@@ -89,3 +89,22 @@ test "in any year, one press keeps any promise, and no hint says to frighten wit
     }
   }
 }
+
+test "in a freeze, the hint says to frighten a full medusa that the cold would reverse too late" {
+  var tank = old_tank(:bocas, 1, 5050)
+  (pearl, nell) = (14, 18)
+  expect (tank.weather(), tank.meals, tank.colony.animals[nell].reserves / 100) == (:freeze, 0, 82)
+  expect hint_of(tank)
+    == "In this cold, a medusa can get too thin to reverse before it panics. Frighten Pearl while it has the reserves."
+  expect status_of(tank, pearl) == promise and one_press_reverses(tank, nell)
+}
+
+test "no hint says to frighten medusae that the first heatwave will reverse in time" {
+  var tank = old_tank(:rapallo, 2, 720)
+  while tank.weather() == :heatwave {
+    expect not hint_of(tank).lower_ascii().contains("frighten")
+    tank.pass_tick()
+  }
+
+  expect tank.tick() == 1440 and tank.colony.animals.map(it => it.stage) == [:polyp, :polyp, :polyp]
+}
