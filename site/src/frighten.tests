@@ -3,7 +3,7 @@ import test_tabs { css }
 import ./life/founders { Founder }
 import ./playing { old_tank, open_saved, summary, wait_days }
 import ./tank/advice { advise }
-import ./tank/tank { Tank, drawn_tank, with_empty_pantry }
+import ./tank/tank { Tank, drawn_tank, with_empty_pantry, worn_down_unfed }
 import ./words/hints
 import ./words/names { name_of }
 import ./words/status
@@ -107,4 +107,27 @@ test "no hint says to frighten medusae that the first heatwave will reverse in t
   }
 
   expect tank.tick() == 1440 and tank.colony.animals.map(it => it.stage) == [:polyp, :polyp, :polyp]
+}
+
+test "in heat, cold and storms, the hints name each medusa that needs a fright, and no other" (
+  draw: u32,
+) {
+  set_time_limit(2m)
+  var next_draw = Int(draw), tank = drawn_tank(draw, 3)
+  while tank.weather() is not :heatwave | :freeze | :storm {
+    next_draw += 1 << 32
+    tank = drawn_tank(next_draw, if draw % 4 == 0 { 40 } else { 3 })
+  }
+
+  worn_down = worn_down_unfed(tank)
+  in_need = tank.living_ids().filter(id => worn_down.has(id) and status_of(tank, id) == promise)
+  for id in in_need {
+    expect hint_of(tank).contains("Frighten {name_of(id)} ")
+      and not hint_of(tank).contains("famine")
+    tank.stir_round(id)
+  }
+
+  expect not hint_of(tank).contains("Frighten")
+  still_worn_down = worn_down_unfed(tank)
+  expect not in_need.any(id => still_worn_down.has(id))
 }

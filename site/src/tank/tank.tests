@@ -177,6 +177,28 @@ pub fn drawn_tank(draw: Int, years: Int) -> Tank {
 
 pub fn with_empty_pantry(tank: Tank) -> Tank { Tank { ..tank, meals: 0 } }
 
+// The rest of the season, with nothing to eat and no currents. Returns the medusae that fell under
+// 40% before they reversed.
+pub fn worn_down_unfed(take tank: Tank) -> Set<Size> {
+  (weather, season) = (tank.weather(), tank.season())
+  tank.food = Food {}
+  tank.water = Water {}
+  var worn_down = Set<Size>()
+  var racing = tank.living_ids().filter(id => tank.colony.animals[id].reserves >= 4000)
+  while tank.season() == season and not racing.is_empty() {
+    conditions = List.filled_by(tank.bodies.size, id => tank.expose(id, weather))
+    tank.age_colony(conditions)
+    racing.retain(id => tank.colony.animals[id].stage == :medusa)
+    for id in racing {
+      if tank.colony.animals[id].reserves < 4000 { _ = worn_down.add(id) }
+    }
+
+    racing.retain(id => not worn_down.has(id))
+  }
+
+  worn_down
+}
+
 fn Tank.spend(edit self, ticks: Int) {
   for _ in 0..ticks { @pass_tick() }
 }
