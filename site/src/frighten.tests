@@ -123,7 +123,12 @@ test "in heat, cold and storms, the hints name each medusa that needs a fright, 
   in_need = tank.living_ids().filter(id => worn_down.has(id) and status_of(tank, id) == promise)
   for id in in_need {
     expect hint_of(tank).contains("Frighten {name_of(id)} ")
-      and not hint_of(tank).contains("famine")
+    expect hint_of(tank).starts_with(match tank.weather() {
+      :heatwave => "In this heat,"
+      :storm => "In these storms,"
+      else => "In this cold,"
+    })
+
     tank.stir_round(id)
   }
 

@@ -1,5 +1,6 @@
 // What an experienced keeper would do next.
 import ./fright
+import ./hardship { Surroundings }
 import ./sea
 import ./tank { Tank }
 import ../life/animal { Animal }
@@ -29,6 +30,10 @@ pub fn advise(tank: Tank) -> Advice {
     or (days_left == 1 and sea.weather(tank.seed, tank.season() + 1) == :famine)
 
   if is_famine_near and rescue_from_famine(tank) is some(rescue) { return rescue }
+  if tank.weather() is :heatwave | :storm | :freeze and rescue_from_weather(tank) is some(rescue) {
+    return rescue
+  }
+
   if is_hard and first_to_feed(tank, is_too_thin) is some(id) { return :feed_to_reverse(id) }
   if first_to_feed(tank, is_starving) is some(id) { return :feed_starving(id) }
   if is_hard { return :wait_it_out }
@@ -62,6 +67,36 @@ fn rescue_from_famine(tank: Tank) -> Advice? {
   }
 
   none
+}
+
+// Heat, cold and storms frighten a medusa themselves, so it only needs the keeper if they're too
+// slow.
+fn rescue_from_weather(tank: Tank) -> Advice? {
+  var to_feed: Size? = none
+  for id, animal in tank.colony.animals {
+    if not (is_ready_but_calm(animal) and would_be_worn_down(tank, id)) { continue }
+    if fright.would_reverse(animal, tank.seed, tank.tick()) { return :stir(id) }
+    if to_feed is none and can_feed(tank, id) { to_feed = id }
+  }
+
+  :feed_to_stir(try to_feed)
+}
+
+// Whether a medusa that ate nothing more would fall under 40% before it reversed or the season
+// ended. A fright that's under way counts, but churning water doesn't, since it may drift out of
+// that.
+fn would_be_worn_down(tank: Tank, id: Size) -> Bool {
+  (weather, body) = (tank.weather(), tank.bodies[id])
+  var medusa = copy tank.colony.animals[id]
+  for tick in tank.tick()..(tank.season() + 1) * sea.season_ticks {
+    churn = if body.is_frightened_at(tick) { 1.0 } else { 0.0 }
+    around = Surroundings { weather, tick, place: body.position, churn }
+    medusa.pass_tick(hardship.conditions(medusa, around, 0))
+    if medusa.stage != :medusa { return false }
+    if not medusa.is_well_fed() { return true }
+  }
+
+  false
 }
 
 fn first_to_feed(tank: Tank, is_wanted: fn(Animal) -> Bool) -> Size? {

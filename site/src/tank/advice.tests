@@ -1,5 +1,6 @@
 import ./tank { three_medusae, with_empty_pantry }
 import ../life/founders { Founder, genes_of }
+import ../life/units { Level }
 import ../playing { varied_sea, well_kept_until }
 
 // Plays three years as a keeper who looks up once a day, and does as the advice says.
@@ -49,8 +50,10 @@ test "the most urgent need comes first, and the dead have none" {
   expect advise(three_medusae([699, 3999, 5500], tick: famine)) == :stir(2)
   expect advise(three_medusae([699, 3999, 4000], tick: famine)) == :feed_to_stir(2)
   expect advise(three_medusae([0, 3999, 699], tick: famine)) == :feed_to_reverse(1)
-  expect advise(three_medusae([4000, 0, 3999], tick: heatwave)) == :feed_to_reverse(2)
-  expect advise(three_medusae([4000, 0, 4000], tick: heatwave)) == :wait_it_out
+  expect advise(three_medusae([3999, 4000, 5000], tick: heatwave)) == :stir(2)
+  expect advise(three_medusae([3999, 4000, 4000], tick: heatwave)) == :feed_to_stir(1)
+  expect advise(three_medusae([9000, 0, 3999], tick: heatwave)) == :feed_to_reverse(2)
+  expect advise(three_medusae([9000, 0, 9000], tick: heatwave)) == :wait_it_out
   expect advise(three_medusae([700, 0, 699], tick: bloom)) == :feed_starving(2)
   expect advise(three_medusae([700, 0, 3999], tick: bloom)) == :enjoy
 }
@@ -71,4 +74,19 @@ test "a medusa that's too near 40% to stir is fed in its turn, and then passed o
   expect advise(with_empty_pantry(tank)) == :stir(1)
   follow(edit tank)
   expect tank.meals == 2 and advise(tank) == :stir(1)
+}
+
+// The first heatwave costs these medusae 20 a tick, and takes 146 ticks to frighten them.
+fn advice_in_heat(reserves: Level, tick: Int) -> Advice {
+  advise(with_empty_pantry(three_medusae([0, reserves, 0], tick: tick)))
+}
+
+test advice_in_heat {
+  6920, 800  => :wait_it_out
+  6919, 800  => :stir(1)
+  4560, 800  => :stir(1)
+  4559, 800  => :wait_it_out
+  // The season ends 40 ticks later.
+  4800, 1400 => :wait_it_out
+  4799, 1400 => :stir(1)
 }

@@ -26,6 +26,8 @@ pub data Body {
 
 pub Body is Json
 
+pub fn Body.is_frightened_at(self, tick: Size) -> Bool { tick < @frightened_until }
+
 // How tightly a bell is squeezed at this age, from 0 to 1. It closes quickly and opens slowly.
 pub fn pulse(age: F64) -> F64 {
   phase = age.floor_mod(pulse_ticks) / pulse_ticks

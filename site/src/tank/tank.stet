@@ -278,7 +278,7 @@ fn Tank.expose(edit self, id: Size, weather: Weather) -> Conditions {
     and animal.reserves < sated_from
     and (@tick() + id) % chewing_ticks == 0
   eaten: Level = if can_bite { @food.bite(place, body.reach(animal)) } else { 0 }
-  churn = if @tick() < @bodies[id].frightened_until { 1.0 } else { @water.churn_at(place) }
+  churn = if @bodies[id].is_frightened_at(@tick()) { 1.0 } else { @water.churn_at(place) }
   hardship.conditions(animal, Surroundings { weather, tick: @tick(), place, churn }, eaten)
 }
 

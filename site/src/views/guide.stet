@@ -9,7 +9,7 @@ table explanation(stage: Stage) -> Str {
   :larva     => "Only the founder starts here. It settles on the floor."
   :polyp     => "Burns almost nothing. With 40% in reserve and a mild sea, it buds two exact copies and then swims off itself."
   :ephyra    => "A baby swimmer, which grows up in two days."
-  :medusa    => "Fattens on plankton, but starves in a hard season. It reverses once its stress is 70%, if it has 40% in reserve."
+  :medusa    => "Fattens on plankton, but starves in a hard season. It reverses once its stress is 70%, if it still has 40% in reserve by then. A hard season can wear even a full one down before it panics, so watch the hints."
   :shrinking => "Draws in its tentacles and sinks. The whole reversal costs 30%."
   :blob      => "Lies on the floor for a day, and becomes a polyp again."
 }

@@ -1,5 +1,6 @@
 import ../life/founders { genes_of }
-import ../playing { varied_sea, well_kept_until }
+import ../playing { old_tank, varied_sea, well_kept_until }
+import ../tank/advice
 
 // The founder gets one meal on day 2, and then the colony is left alone.
 fn left_until(day: Int) -> Tank {
@@ -98,7 +99,16 @@ test reversal_told {
 
 test "over three years, each reversal is put down to the weather, to hunger or to the keeper" {
   set_time_limit(2m)
-  kept = well_kept_until(144 * 60, seed: varied_sea)
+
+  // This keeper follows the hints, but leaves heat, cold and storms to do their own frightening.
+  var kept = well_kept_until(0, seed: varied_sea)
+  for _ in 0..144 {
+    for _ in 0..60 { kept.pass_tick() }
+    if kept.weather().strain == 0 or advice.advise(kept) is not :stir(_) {
+      advice.follow(edit kept)
+    }
+  }
+
   var causes = Set<Text>()
   for id, subject in kept.colony.animals {
     told =
@@ -119,6 +129,14 @@ test "over three years, each reversal is put down to the weather, to hunger or t
   }
 
   expect causes.size == 5
+}
+
+test "a reversal that the keeper brings on in a freeze is put down to the keeper" {
+  var kept = old_tank(:bocas, 1, 5050)
+  kept.stir_round(18)
+  for _ in 0..60 { kept.pass_tick() }
+  told = tell(kept, 18).flat_map(part => part.sentences).last() else ""
+  expect told.contains("tumbled by its keeper's current, it folded its bell")
 }
 
 test "each childhood has a part, which names the buds of that childhood alone" {

@@ -27,11 +27,19 @@ pub fn hint(tip: Advice, tank: Tank) -> Text {
     :feed_to_stir(id) =>
       "{name_of(id)} is nearly too thin to finish a reversal. A meal would give it some to spare."
     :feed_starving(id) => "{name_of(id)} is starving."
-    :stir(id) => "In a famine, a medusa stays calm until it's too thin to reverse. Frighten {name_of(id)} while it has the reserves."
+    :stir(id) => "{danger(tank.weather())} Frighten {name_of(id)} while it has the reserves."
     :brace => warning(tank)
     :wait_it_out => "Polyps burn almost nothing, and won't bud until the sea is mild again."
     :enjoy => "The sea is mild. Swimmers fatten on plankton, and a current can sweep some down to the polyps."
   }
+}
+
+// In a mild season, the only danger is a famine that's a day away.
+table danger(weather: Weather) -> Str {
+  :heatwave => "In this heat, a medusa can get too thin to reverse before it panics."
+  :storm    => "In these storms, a medusa can get too thin to reverse before it panics."
+  :freeze   => "In this cold, a medusa can get too thin to reverse before it panics."
+  else      => "In a famine, a medusa stays calm until it's too thin to reverse."
 }
 
 fn warning(tank: Tank) -> Text {
@@ -40,7 +48,7 @@ fn warning(tank: Tank) -> Text {
   plan = if coming == :famine {
     "It won't frighten your swimmers in time, so be ready to stir them into reversing."
   } else {
-    "Swimmers will need 40% in reserve to grow young, so keep their gauges green."
+    "Swimmers must still have 40% by the time they panic, so even a full one may need your help."
   }
 
   "{coming.label} in {days}. {plan}"

@@ -13,7 +13,9 @@ test hint_on_day {
   :feed_to_stir(1), 36    => "Pip is nearly too thin to finish a reversal. A meal would give it some to spare."
   :feed_starving(2), 7    => "Luma is starving."
   :stir(1), 36            => "In a famine, a medusa stays calm until it's too thin to reverse. Frighten Pip while it has the reserves."
-  :brace, 11              => "Heatwave in 1 day. Swimmers will need 40% in reserve to grow young, so keep their gauges green."
+  :stir(1), 35            => "In a famine, a medusa stays calm until it's too thin to reverse. Frighten Pip while it has the reserves."
+  :stir(1), 12            => "In this heat, a medusa can get too thin to reverse before it panics. Frighten Pip while it has the reserves."
+  :brace, 11              => "Heatwave in 1 day. Swimmers must still have 40% by the time they panic, so even a full one may need your help."
   :brace, 33              => "Famine in 3 days. It won't frighten your swimmers in time, so be ready to stir them into reversing."
   :wait_it_out, 12        => "Polyps burn almost nothing, and won't bud until the sea is mild again."
   :enjoy, 7               => "The sea is mild. Swimmers fatten on plankton, and a current can sweep some down to the polyps."
