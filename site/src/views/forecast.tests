@@ -1,5 +1,5 @@
 import test_tabs { BrowserTab, css }
-import ../playing { old_tank, open_saved }
+import ../playing { old_tank, open_saved, varied_sea, well_kept_until }
 
 with test_tabs
 
@@ -13,4 +13,16 @@ test "the storms' outlook fits its cell at 900 px, and the heatwave's name at 32
   tab = open_saved(old_tank(:rapallo, seed, tick))
   tab.resize(width, 800)
   expect tab.is_visible(words) and words_fit(tab)
+}
+
+// Between them, these forecasts have every weather, and the longest lines about the days left. A
+// short window narrows the page too.
+test "every weather's words fit their cell, at any width from 320 px up" {
+  set_time_limit(2m)
+  tab = open_saved(well_kept_until(720 * each(1, 6), seed: varied_sea))
+  height = each(500, 1200)
+  for width in 320..=1440 by 16 {
+    tab.resize(width, height)
+    expect (width, words_fit(tab)) == (width, true)
+  }
 }
