@@ -3,7 +3,7 @@ import test_tabs { css }
 import ./life/founders { Founder }
 import ./playing { old_tank, open_saved, summary, wait_days }
 import ./tank/advice { advise }
-import ./tank/tank { Tank, drawn_tank, with_empty_pantry, worn_down_unfed }
+import ./tank/tank { Tank, drawn_tank, three_medusae, with_empty_pantry, worn_down_unfed }
 import ./words/hints
 import ./words/names { name_of }
 import ./words/status
@@ -135,4 +135,14 @@ test "in heat, cold and storms, the hints name each medusa that needs a fright, 
   expect not hint_of(tank).contains("Frighten")
   still_worn_down = worn_down_unfed(tank)
   expect not in_need.any(id => still_worn_down.has(id))
+}
+
+test "on the narrowest phone, the buttons stay put as the promise turns to the warning"
+    with test_tabs {
+  tab = open_saved(three_medusae([9000, 4100, 9000]))
+  tab.resize(320, 900)
+  before = tab.bounding_box(css(".care"))
+  expect tab.texts(css(".doing")) == [promise]
+  tab.click("Follow the next animal")
+  expect tab.texts(css(".doing")) == [warning] and tab.bounding_box(css(".care")) == before
 }

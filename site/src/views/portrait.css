@@ -9,3 +9,8 @@ header { display: flex; align-items: start; justify-content: space-between }
 .notch { position: absolute; inset-block: -3px; width: 2px; background: #fff }
 .care { display: grid; grid-template-columns: 1fr 1fr; gap: 0.5rem; margin-top: 0.3rem }
 .care button { min-height: 2.6rem }
+
+/* The longest status takes two lines here, and the buttons mustn't move under a finger. */
+@media (width < 24rem) {
+  .doing { min-height: 2lh }
+}
