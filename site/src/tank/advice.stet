@@ -23,6 +23,12 @@ const starving_below = 700
 const days_to_raise_a_bud = 6
 
 pub fn advise(tank: Tank) -> Advice {
+  // It never says to frighten a medusa that doesn't have the promise.
+  claim if result is :stir(id) {
+    id < tank.colony.animals.size
+      and fright.would_reverse(tank.colony.animals[id], tank.seed, tank.tick())
+  }
+
   if tank.colony.animals[0].stage == :larva { return :watch_larva }
   is_hard = tank.weather().is_hard()
   days_left = sea.days_left_in_season(tank.tick())

@@ -9,6 +9,9 @@ pub const fright_ticks = 30
 // Whether a fright that began on this tick would be sure to reverse it. That counts on no food, and
 // on no strain but the fright's own.
 pub fn would_reverse(animal: Animal, seed: Int, tick: Size) -> Bool {
+  // In the first three years, 55% is always enough.
+  claim if animal.stage == :medusa and animal.reserves >= 5500 and tick < 144 * 60 { result }
+
   if animal.stage != :medusa { return false }
   ticks = ticks_to_take_hold(animal)
 

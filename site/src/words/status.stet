@@ -4,6 +4,11 @@ import ../tank/fright
 import ../tank/sea
 
 pub fn describe(animal: Animal, seed: Int, tick: Size) -> Str {
+  spec is_promised = fright.would_reverse(animal, seed, tick)
+  claim (result == "It would reverse if it were frightened.") == is_promised
+  claim (result == "It may be too thin by the time a fright takes hold.")
+    == (animal.stage == :medusa and animal.reserves >= 4000 and not is_promised)
+
   if not animal.is_alive() { return "Its reserves ran out." }
   match animal.stage {
     :larva => "Sinking toward a place to settle."
