@@ -102,6 +102,16 @@ pub spec fn is_explained_by(conditions: Conditions, before: Animal, after: Anima
   after.stress <= before.stress + conditions.strain
     and after.reserves <= before.reserves + conditions.food
     and if before.stage != :polyp { after.reserves >= before.reserves - conditions.drain - 20 }
+    and if before.stage == :medusa and before.reserves > 0 {
+      bears_it_all(conditions, before, after)
+    }
+}
+
+// A medusa takes all of the strain but what its calm sheds, and burns no more than its thrift
+// allows.
+spec fn bears_it_all(conditions: Conditions, before: Animal, after: Animal) -> Bool {
+  after.stress >= min(before.stress + conditions.strain - (4 + 3 * before.genes.calm), 10_000)
+    and after.reserves >= before.reserves - conditions.drain - (18 - 2 * before.genes.thrift)
 }
 
 pub spec fn all_explained_by(conditions: [Conditions], before: Colony, after: Colony) -> Bool {

@@ -20,10 +20,37 @@ pub fn would_reverse(animal: Animal, seed: Int, tick: Size) -> Bool {
   animal.reserves - ticks * (animal.genes.medusa_upkeep() + drain) >= ample_reserves
 }
 
-fn ticks_to_take_hold(animal: Animal) -> Int {
+pub fn ticks_to_take_hold(animal: Animal) -> Int {
   max(1, (high_stress - animal.stress).ceil_div(worst_churn_strain - animal.genes.calming()))
 }
 
 fn drain_at(seed: Int, tick: Size) -> Int {
   sea.drain(sea.weather(seed, sea.season_at(tick)), tick)
+}
+
+// After a tick of fright, a medusa that had the promise still has 40%. If it hasn't reversed, it
+// still has the promise too, and is nearer to its end.
+pub proof fn promise_outlasts_a_tick(before: Animal, after: Animal, seed: Int, tick: Size) {
+  require would_reverse(before, seed, tick)
+    and after.genes == before.genes
+    and tick < Size.largest()
+  require after.stress >= min(before.stress + 260 - before.genes.calming(), 10_000)
+  require after.reserves >= before.reserves - before.genes.medusa_upkeep() - drain_at(seed, tick)
+  claim after.reserves >= 4000
+  claim if after.stage == :medusa and after.stress < 7000 {
+    ticks_to_take_hold(after) < ticks_to_take_hold(before) and would_reverse(after, seed, tick + 1)
+  }
+
+  ticks = ticks_to_take_hold(before)
+  prove 1 <= ticks <= 29
+  worst = max(drain_at(seed, tick), drain_at(seed, tick + ticks - 1))
+  prove every later in tick..tick + ticks { drain_at(seed, later) <= worst }
+  if after.stage == :medusa and after.stress < 7000 {
+    left = ticks_to_take_hold(after)
+    prove left < ticks by { cases before.genes.calm }
+    worst_left = max(drain_at(seed, tick + 1), drain_at(seed, tick + left))
+    prove worst_left <= worst
+    upkeep = before.genes.medusa_upkeep()
+    prove left * (upkeep + worst_left) <= (ticks - 1) * (upkeep + worst)
+  }
 }

@@ -3,7 +3,7 @@ import json { Json }
 import random
 import ./body { Body, Perch }
 import ./food { Food }
-import ./fright { fright_ticks }
+import ./fright { fright_ticks, ticks_to_take_hold, would_reverse }
 import ./hardship { Surroundings }
 import ./sea { Weather }
 import ./space { Vector }
@@ -41,6 +41,14 @@ pub type Tank {
   claim every pub method except [pass_tick] { identical(@colony, old @colony) }
   // Only feeding costs a meal.
   claim every pub method except [pass_tick, serve_meal, feed] { @meals == old @meals }
+  // Nothing else that the keeper does can spoil a fright.
+  claim every pub method except [pass_tick] {
+    every id in 0..old @bodies.size {
+      every ticks in 0..=60 {
+        if is_shrinking_in(ticks, old self, id) { is_shrinking_in(ticks, self, id) }
+      }
+    }
+  }
 
 pub Tank is Json
 
@@ -55,6 +63,34 @@ spec fn are_perched_apart(colony: Colony, bodies: [Body]) -> Bool {
       }
     }
   }
+}
+
+// It's sure to be shrinking after this many ticks. Either it is already, or it's in a fright that
+// it can pay for, and that will last until it takes hold.
+spec fn is_shrinking_in(ticks: Int, tank: Tank, id: Size) -> Bool {
+  require id < tank.bodies.size
+
+  animal = tank.colony.animals[id]
+  if animal.stage == :shrinking { return animal.stage_age + ticks < 90 }
+  would_reverse(animal, tank.seed, tank.tick())
+    and ticks_to_take_hold(animal) <= ticks
+    and tank.tick() + ticks_to_take_hold(animal) <= tank.bodies[id].frightened_until
+}
+
+// A medusa that has the promise is shrinking a day after one press, whatever else is in the tank.
+// The page never calls this, which is here for its claim.
+pub fn a_day_after_one_press(take tank: Tank, id: Size) -> Tank {
+  require id < tank.bodies.size and would_reverse(tank.colony.animals[id], tank.seed, tank.tick())
+  claim id < result.bodies.size and result.colony.animals[id].stage == :shrinking
+
+  tank.stir_round(id)
+  for passed in 0..60 {
+    invariant id < tank.bodies.size and is_shrinking_in(60 - passed, tank, id)
+
+    tank.pass_tick()
+  }
+
+  tank
 }
 
 pub fn Tank.new(seed: Int, genes: Genes) -> Tank {
@@ -121,6 +157,8 @@ pub fn Tank.stroke(edit self, from: Vector, to: Vector) -> Vector { @water.strok
 
 // A current or a neighbor can push a swimmer out of the whirl, so its fright goes with it.
 pub fn Tank.stir_round(edit self, id: Size) {
+  claim if would_reverse(@colony.animals[id], @seed, @tick()) { is_shrinking_in(60, self, id) }
+
   @water.whirl(@center_of(id))
   if @colony.animals[id].stage.is_swimmer() {
     @bodies[id].frightened_until = @tick() + fright_ticks
@@ -133,6 +171,13 @@ pub fn Tank.pass_tick(edit self) {
   claim every id in 0..old @bodies.size { loses_what_it_gives(id, old @colony, @colony) }
   claim every id in 0..old @bodies.size {
     gives_warning((old @colony).animals[id], @colony.animals[id])
+  }
+
+  // A fright that's sure to work comes a tick nearer to it.
+  claim every id in 0..old @bodies.size {
+    every ticks in 1..=60 {
+      if is_shrinking_in(ticks, old self, id) { is_shrinking_in(ticks - 1, self, id) }
+    }
   }
 
   claim @colony.animals.count(animal => animal.reserves > 0) <= 16
@@ -148,6 +193,9 @@ pub fn Tank.pass_tick(edit self) {
   for id in @living_ids() {
     // Each animal that settles sees the perches that were taken earlier in this tick.
     invariant if are_perched_apart(old @colony, old @bodies) { are_perched_apart(@colony, @bodies) }
+    invariant every other in 0..@bodies.size {
+      @bodies[other].frightened_until == (old @bodies)[other].frightened_until
+    }
 
     @move_animal(id, weather)
   }
@@ -155,11 +203,26 @@ pub fn Tank.pass_tick(edit self) {
   var conditions = List<Conditions>()
   for id in 0..@bodies.size {
     invariant every done in 0..id { may_befall(@colony.animals[done], weather, conditions[done]) }
+    invariant every done in 0..id {
+      is_felt(@colony.animals[done], @bodies[done], weather, @tick(), conditions[done])
+    }
 
     conditions.push(@expose(id, weather))
   }
 
+  spec before = self
   @age_colony(conditions)
+  prove every id in 0..before.bodies.size {
+    every ticks in 1..=60 {
+      if is_shrinking_in(ticks, before, id) { is_shrinking_in(ticks - 1, self, id) }
+    }
+  } by {
+    animal = before.colony.animals[id]
+    if animal.stage == :medusa and is_shrinking_in(60, before, id) {
+      fright.promise_outlasts_a_tick(animal, @colony.animals[id], @seed, before.tick())
+    }
+  }
+
   if @tick() % restock_ticks == 0 and @meals < pantry_size { @meals += 1 }
 }
 
@@ -254,9 +317,23 @@ spec fn may_befall(animal: Animal, weather: Weather, conditions: Conditions) -> 
     }
 }
 
+// A frightened medusa gets the fright's whole strain, and no drain but the season's.
+spec fn is_felt(
+  animal: Animal,
+  its_body: Body,
+  weather: Weather,
+  tick: Size,
+  conditions: Conditions,
+) -> Bool {
+  if animal.stage == :medusa and animal.reserves > 0 and tick < its_body.frightened_until {
+    conditions.strain >= 260 and conditions.drain == sea.drain(weather, tick)
+  }
+}
+
 // Lets an animal take a bite, and returns all that happens to it in this tick.
 fn Tank.expose(edit self, id: Size, weather: Weather) -> Conditions {
   claim may_befall(@colony.animals[id], weather, result)
+  claim is_felt(@colony.animals[id], @bodies[id], weather, @tick(), result)
 
   // It gets just what goes from the water. The sated, the dead and those with no mouth leave it all
   // for the others.
@@ -290,6 +367,11 @@ fn Tank.age_colony(edit self, conditions: [Conditions]) {
   claim all_accounted_for(old @colony, @colony, conditions)
   claim all_explained_by(conditions, old @colony, @colony)
   claim if conditions.all(it => not it.is_fit_for_swimmers) { polyps_wait(old @colony, @colony) }
+  claim every id in 0..old @bodies.size {
+    if @colony.animals[id].stage == :medusa {
+      @bodies[id].frightened_until == (old @bodies)[id].frightened_until
+    }
+  }
 
   centers = List.filled_by(@bodies.size, id => @center_of(id))
   @colony.pass_tick(conditions)
@@ -297,7 +379,7 @@ fn Tank.age_colony(edit self, conditions: [Conditions]) {
     animal = @colony.animals[id]
     if id >= centers.size {
       Body { position: centers[animal.parent else panic("a bud has a parent")] }
-    } else if animal.stage.is_swimmer() and @bodies[id].perch is not none {
+    } else if animal.stage == :ephyra and @bodies[id].perch is not none {
       Body { position: centers[id] }
     } else {
       @bodies[id]
