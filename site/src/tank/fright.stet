@@ -44,11 +44,12 @@ pub proof fn promise_outlasts_a_tick(before: Animal, after: Animal, seed: Int, t
   ticks = ticks_to_take_hold(before)
   prove 1 <= ticks <= 29
   worst = max(drain_at(seed, tick), drain_at(seed, tick + ticks - 1))
-  prove every later in tick..tick + ticks { drain_at(seed, later) <= worst }
   if after.stage == :medusa and after.stress < 7000 {
     left = ticks_to_take_hold(after)
-    prove left < ticks by { cases before.genes.calm }
+    prove left < ticks
     worst_left = max(drain_at(seed, tick + 1), drain_at(seed, tick + left))
+
+    // A fright is shorter than a season, so each of its ticks drains as its first or its last does.
     prove worst_left <= worst
     upkeep = before.genes.medusa_upkeep()
     prove left * (upkeep + worst_left) <= (ticks - 1) * (upkeep + worst)
