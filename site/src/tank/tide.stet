@@ -1,0 +1,1 @@
+// The high tides, on which a medusa can ride out to sea.
