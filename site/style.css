@@ -14,6 +14,7 @@
   --gold: #ffd479;
   --coral: #ff8585;
   --mint: #8fe8b4;
+  --tide: #9ff4ff;
 }
 
 h1, h2, h3 { font-family: var(--font-heading); font-weight: 400; letter-spacing: 0 }
@@ -23,7 +24,7 @@ main {
   display: grid;
   grid-template-columns: minmax(0, 1fr);
   gap: 0.75rem;
-  max-width: clamp(64rem, (100dvh - 15rem) * 960 / 560 + 25rem, 110rem);
+  max-width: clamp(64rem, (100dvh - 16.5rem) * 960 / 560 + 25rem, 110rem);
   margin: 0 auto;
   padding: 0.75rem 1rem 2rem;
 }

@@ -25,6 +25,21 @@ li + li { border-left: 1px solid var(--line) }
 strong { display: flex; align-items: center; gap: 0.35rem; color: var(--tone) }
 small { color: var(--muted-foreground); font-size: 0.76rem }
 .elapsed { position: absolute; bottom: 0; left: 0; height: 3px; background: var(--tone) }
+.days-left { white-space: nowrap }
+
+.tide {
+  display: flex;
+  align-items: center;
+  justify-content: center;
+  gap: 0.35rem;
+  margin: 0;
+  padding: 0.15rem 0;
+  border-top: 1px solid var(--line);
+  color: var(--muted-foreground);
+  font-size: 0.76rem;
+}
+
+.high { background: color-mix(in srgb, var(--tide) 16%, transparent); color: var(--tide); font-weight: 600 }
 
 @container (width < 46rem) {
   li { padding-inline: 0.45rem }
@@ -38,7 +53,6 @@ small { color: var(--muted-foreground); font-size: 0.76rem }
 
 @media (width < 38rem) {
   .detail { display: none }
-  small { min-height: 0 }
   strong { gap: 0.2rem; font-size: 0.76rem }
 }
 

@@ -1,7 +1,8 @@
-// This season and the next three.
+// This season and the next three, and the tide.
 import icons { Icon }
 import ../game
 import ../tank/sea { Weather }
+import ../tank/tide
 import ../words/hints
 
 pub view Forecast() {
@@ -10,6 +11,9 @@ pub view Forecast() {
   <ol aria-label="Forecast">
     for season in @current..@current + 4 { <Season season={season} is_now={season == @current}/> }
   </ol>
+  <p class="tide" class.high={tide.is_high(game.tank.tick())}>
+    <Icon name={icons.waves}/>{hints.tide_outlook(game.tank.tick())}
+  </p>
 }
 
 view Season(season: Size, is_now: Bool) {
@@ -19,13 +23,11 @@ view Season(season: Size, is_now: Bool) {
   <li class.hard={@weather.is_hard()} class.risky={@weather == :slugs} class.now={is_now}>
     <small>
       "{sea.season_name(season)}"
-      <span class="detail">
-        if is_now {
-          ", {@days_left.with_noun("day", "days")} left"
-        } else {
-          ", year {sea.year_of(season)}"
-        }
-      </span>
+      if is_now {
+        ", " <span class="days-left">"{@days_left.with_noun("day", "days")} left"</span>
+      } else {
+        <span class="detail">", year {sea.year_of(season)}"</span>
+      }
     </small>
     <strong><WeatherIcon weather={@weather}/>{@weather.label}</strong>
     <small class="detail">{hints.outlook(@weather)}</small>

@@ -3,6 +3,7 @@ import ./names { name_of }
 import ../tank/advice { Advice }
 import ../tank/sea { Weather }
 import ../tank/tank { Tank }
+import ../tank/tide
 
 pub table outlook(weather: Weather) -> Str {
   :bloom    => "Thick with plankton"
@@ -12,6 +13,12 @@ pub table outlook(weather: Weather) -> Str {
   :storm    => "Swimmers are battered"
   :freeze   => "No food, slow panic"
   :famine   => "No food, and no panic"
+}
+
+pub fn tide_outlook(tick: Size) -> Text {
+  next = tide.days_until_next(tick).with_noun("day", "days")
+  if not tide.is_high(tick) { return "High tide in {next}" }
+  "High tide now, {sea.days_left_in_season(tick).with_noun("day", "days")} left. Next in {next}"
 }
 
 pub fn hint(tip: Advice, tank: Tank) -> Text {

@@ -31,3 +31,17 @@ test "the button beside a hint finds the animal that the hint names" {
   )
   expect tip.subject() == 2 and hint_on_day(tip, 7).contains("Luma")
 }
+
+test tide_outlook {
+  0    => "High tide in 8 days"
+  479  => "High tide in 1 day"
+  480  => "High tide now, 4 days left. Next in 24 days"
+  719  => "High tide now, 1 day left. Next in 21 days"
+  720  => "High tide in 20 days"
+  1919 => "High tide in 1 day"
+  1920 => "High tide now, 4 days left. Next in 24 days"
+  7919 => "High tide now, 1 day left. Next in 21 days"
+  7920 => "High tide in 20 days"
+  9119 => "High tide in 1 day"
+  9120 => "High tide now, 4 days left. Next in 24 days"
+}
