@@ -1,7 +1,7 @@
 // One animal's life. Only this file can change an Animal, so its claims hold for the whole page.
 import json { Json }
 import ./genes { Genes }
-import ./laws { is_lawful_tick, keeps_its_past }
+import ./laws { is_lawful_tick, is_living, keeps_its_past, returns_of }
 import ./stage { Stage, may_follow }
 import ./units { Level, full }
 
@@ -9,6 +9,9 @@ pub const high_stress = 7000
 
 // A medusa needs these reserves to reverse, and a polyp needs them to bud.
 pub const ample_reserves = 4000
+
+// A medusa needs these to go to sea.
+pub const seagoing_reserves = 6000
 
 pub const larva_ticks = 90
 pub const ephyra_ticks = 120
@@ -27,6 +30,9 @@ pub const buds_per_childhood = 2
 
 pub type Worry = heat | cold | storm | stirring | hunger | old_age
 pub Worry is Json
+
+// The lineage lists them in this order.
+pub type Fate = living | at_sea | dead
 
 // What the world does to an animal during one tick.
 pub data Conditions {
@@ -60,6 +66,7 @@ pub type Animal {
   pub readonly ripeness: Size = 0,
   pub readonly buds: Size = 0,
   pub readonly chapters: List<Chapter>,
+  pub readonly is_at_sea: Bool = false,
 }
   // Its history follows the allowed order, at ever greater ages, and ends in its present stage.
   claim @chapters.size > 0
@@ -81,6 +88,10 @@ pub type Animal {
   claim if @stage == :blob {
     @stage_age < blob_ticks and @reserves >= 1000 + reversal_burn * (blob_ticks - @stage_age)
   }
+  // Only a medusa with 60% and a return to youth is ever at sea.
+  claim if @is_at_sea {
+    @stage == :medusa and @reserves >= 6000 and returns_of(self) >= 1
+  }
   // Nothing that happens to it can rewrite its history.
   claim every method { keeps_its_past(old self, self) }
 
@@ -95,7 +106,16 @@ fn newborn(genes: Genes, stage: Stage, reserves: Level, parent: Size?, born: Siz
   Animal { genes, parent, born, stage, reserves, chapters: [first] }
 }
 
-pub fn Animal.is_alive(self) -> Bool { @reserves > 0 }
+// Whether it's living in the tank. One that isn't may be dead, or at sea.
+pub fn Animal.is_alive(self) -> Bool { @reserves > 0 and not @is_at_sea }
+
+pub fn Animal.fate(self) -> Fate {
+  claim (result == :living) == is_living(self)
+  claim (result == :at_sea) == @is_at_sea
+  claim (result == :dead) == (@reserves == 0)
+
+  if @is_at_sea { :at_sea } else if @reserves > 0 { :living } else { :dead }
+}
 
 pub fn Animal.is_stressed(self) -> Bool { @stress >= high_stress }
 
@@ -103,12 +123,30 @@ pub fn Animal.is_well_fed(self) -> Bool { @reserves >= ample_reserves }
 
 // How many reversals it has finished.
 pub fn Animal.returns(self) -> Int {
+  claim result == returns_of(self)
+
   @chapters[..@chapters.size - 1].count(chapter => chapter.stage == :blob)
+}
+
+pub fn Animal.is_fit_for_sea(self) -> Bool {
+  @is_alive() and @stage == :medusa and @reserves >= seagoing_reserves and @returns() > 0
+}
+
+// It's at sea, and that's all that has changed.
+pub spec fn has_only_left(before: Animal, after: Animal) -> Bool {
+  identical(after, Animal { ..before, is_at_sea: true })
+}
+
+pub fn Animal.go_to_sea(edit self) {
+  proved require @is_fit_for_sea()
+  claim has_only_left(old self, self)
+
+  @is_at_sea = true
 }
 
 // A polyp that has no room for its buds swims off without them.
 pub fn Animal.pass_tick(edit self, conditions: Conditions, has_room: Bool = true) {
-  claim is_lawful_tick(old self, self)
+  claim is_lawful_tick(old self, self) and @is_at_sea == old @is_at_sea
 
   if not @is_alive() { return }
   reserves = @reserves_after(conditions)

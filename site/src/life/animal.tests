@@ -114,3 +114,34 @@ pub fn drawn_medusa(edit rng: Rng, genes: Genes, now: Size, is_founder: Bool) ->
     stress: if rng.chance(0.5) { 0 } else { rng.below(high_stress) },
   }
 }
+
+// A calm medusa that has returned to youth this often, and has just these reserves.
+pub fn returned_medusa(returns: Int, reserves: Level, genes: Genes = middling) -> Animal {
+  var animal = Animal.larva(genes)
+  while animal.stage != :medusa or animal.returns() < returns {
+    strain: Level = if animal.stage == :medusa { full } else { 0 }
+    animal.pass_tick(Conditions { food: full, strain }, has_room: false)
+  }
+
+  Animal { ..animal, reserves }
+}
+
+fn is_fit(returns: Int, reserves: Level) -> Bool {
+  returned_medusa(returns, reserves).is_fit_for_sea()
+}
+
+test is_fit {
+  1, 6000   => true
+  1, 5999   => false
+  0, 10_000 => false
+  3, 10_000 => true
+}
+
+test "nothing changes an animal that's at sea, which is neither living nor dead" {
+  var animal = returned_medusa(1, 6000)
+  animal.go_to_sea()
+  as_it_left = copy animal
+  animal.pass_tick(each(Conditions { food: full }, Conditions { drain: full, strain: full }))
+  expect animal == as_it_left and animal.fate() == :at_sea
+  expect not animal.is_alive() and not animal.is_fit_for_sea()
+}

@@ -1,10 +1,12 @@
-// A founder and all of its descendants, living and dead. An animal's id is its place in the list.
+// A founder and all of its descendants, living, dead and at sea. An animal's id is its place in the
+// list.
 import json { Json }
-import ./animal { Animal, Conditions }
+import ./animal { Animal, Conditions, has_only_left }
 import ./genes { Genes }
 import ./laws {
-  all_accounted_for, all_bud_lawfully, all_explained_by, all_live_lawfully, given_by,
-  is_accounted_for, is_explained_by, is_lawful_bud, is_lawful_tick, polyps_wait,
+  all_accounted_for, all_bud_lawfully, all_explained_by, all_live_lawfully, all_stay, given_by,
+  is_accounted_for, is_explained_by, is_lawful_bud, is_lawful_tick, is_living, polyps_wait,
+  returns_of,
 }
 
 // The tank has room for this many living animals.
@@ -34,11 +36,39 @@ pub fn Colony.living(self) -> Size { @animals.count(animal => animal.is_alive())
 
 pub fn Colony.returns(self) -> Int { @animals.sum(animal => animal.returns()) }
 
+pub fn Colony.at_sea(self) -> Size {
+  // Every animal that was ever born is exactly one of living, dead or at sea.
+  claim @living() + @animals.count(animal => animal.reserves == 0) + result == @animals.size
+
+  @animals.count(animal => animal.is_at_sea)
+}
+
+pub fn Colony.points(self) -> Int {
+  claim result == @animals.sum(animal => if animal.is_at_sea { returns_of(animal) } else { 0 })
+
+  @animals.sum(animal => if animal.is_at_sea { animal.returns() } else { 0 })
+}
+
+// The last living animal can't be sent.
+pub fn Colony.send_to_sea(edit self, id: Size) {
+  proved require id < @animals.size and @animals[id].is_fit_for_sea() and @living() > 1
+  claim @age == old @age and @animals.size == old @animals.size
+  claim has_only_left((old @animals)[id], @animals[id])
+  claim every other in 0..@animals.size {
+    if other != id { identical(@animals[other], (old @animals)[other]) }
+  }
+
+  claim @living() == old @living() - 1
+
+  @animals[id].go_to_sea()
+}
+
 // `conditions` has an item for each animal.
 pub fn Colony.pass_tick(edit self, conditions: [Conditions]) {
   require conditions.size == @animals.size
   claim all_live_lawfully(old self, self)
   claim all_bud_lawfully(old self, self)
+  claim all_stay(old self, self)
   claim all_accounted_for(old self, self, conditions)
   claim all_explained_by(conditions, old self, self)
   claim if conditions.all(it => not it.is_fit_for_swimmers) { polyps_wait(old self, self) }
@@ -49,6 +79,7 @@ pub fn Colony.pass_tick(edit self, conditions: [Conditions]) {
   for id in 0..@animals.size {
     invariant room >= 0 and @animals.count(it => it.is_alive()) + buds.size + room <= capacity
     invariant every done in 0..id { is_lawful_tick((old @animals)[done], @animals[done]) }
+    invariant every done in 0..id { @animals[done].is_at_sea == (old @animals)[done].is_at_sea }
     invariant every done in 0..id {
       gain = conditions[done].food - conditions[done].drain
       is_accounted_for((old @animals)[done], @animals[done], gain, given_by(done, buds))

@@ -90,3 +90,17 @@ pub fn drawn_colony(edit rng: Rng, genes: Genes, age: Size) -> Colony {
   size = 1 + rng.below(capacity)
   Colony { animals: List.filled_by(size, id => drawn_medusa(edit rng, genes, age, id == 0)), age }
 }
+
+test "one that goes to sea scores its returns, and a bud takes its room" {
+  var colony = Colony(unusual)
+  colony.spend(3000, Conditions { food: 200, strain: 200 })
+  while not colony.animals[0].is_fit_for_sea() { colony.spend(1, plenty) }
+  expect (colony.living(), colony.at_sea(), colony.points()) == (16, 0, 0)
+
+  returns = colony.returns()
+  colony.send_to_sea(0)
+  expect (colony.living(), colony.at_sea(), colony.returns()) == (15, 1, returns)
+  colony.spend(600, Conditions { food: 200, strain: 200 })
+  expect (colony.living(), colony.animals.size) == (16, 17)
+  expect colony.points() == colony.animals[0].returns() and colony.points() >= 3
+}

@@ -4,8 +4,18 @@ import ./animal { Animal, Conditions }
 import ./colony { Colony }
 import ./stage { may_follow }
 
-// It's the same animal, no younger, and every chapter that it had is still there, unchanged.
+// It's neither dead nor at sea.
+pub spec fn is_living(animal: Animal) -> Bool { animal.reserves > 0 and not animal.is_at_sea }
+
+// Each time that it has been a blob and moved on is a return to youth.
+pub spec fn returns_of(animal: Animal) -> Int {
+  animal.chapters.count(chapter => chapter.stage == :blob) - if animal.stage == :blob { 1 } else { 0 }
+}
+
+// It's the same animal, no younger, and every chapter that it had is still there, unchanged. Once
+// it's at sea, nothing about it changes.
 pub spec fn keeps_its_past(before: Animal, after: Animal) -> Bool {
+  if before.is_at_sea { return identical(after, before) }
   (after.genes, after.parent, after.born) == (before.genes, before.parent, before.born)
     and after.age >= before.age
     and after.chapters.size >= before.chapters.size
@@ -39,9 +49,9 @@ spec fn goes_on_reversing(before: Animal, after: Animal, stage_ticks: Int) -> Bo
     and (after.stage != before.stage) == (before.stage_age + 1 == stage_ticks)
 }
 
-// The living are a tick older, by all those rules, and the dead stay as they were.
+// The living are a tick older, by all those rules, and the dead and those at sea stay as they were.
 pub spec fn is_lawful_tick(before: Animal, after: Animal) -> Bool {
-  if before.reserves == 0 { return identical(after, before) }
+  if not is_living(before) { return identical(after, before) }
   after.age == before.age + 1
     and keeps_its_past(before, after)
     and follows_the_order(before, after)
@@ -53,6 +63,15 @@ pub spec fn all_live_lawfully(before: Colony, after: Colony) -> Bool {
   after.age == before.age + 1
     and after.animals.size >= before.animals.size
     and every id in 0..before.animals.size { is_lawful_tick(before.animals[id], after.animals[id]) }
+}
+
+// Nobody has gone to sea meanwhile.
+pub spec fn all_stay(before: Colony, after: Colony) -> Bool {
+  require after.animals.size >= before.animals.size
+
+  every id in 0..after.animals.size {
+    after.animals[id].is_at_sea == (id < before.animals.size and before.animals[id].is_at_sea)
+  }
 }
 
 // A bud is a newborn copy of a polyp that had at least 40% to share, and that's still a living
@@ -102,7 +121,7 @@ pub spec fn is_explained_by(conditions: Conditions, before: Animal, after: Anima
   after.stress <= before.stress + conditions.strain
     and after.reserves <= before.reserves + conditions.food
     and if before.stage != :polyp { after.reserves >= before.reserves - conditions.drain - 20 }
-    and if before.stage == :medusa and before.reserves > 0 {
+    and if before.stage == :medusa and is_living(before) {
       bears_it_all(conditions, before, after)
     }
 }
