@@ -251,7 +251,7 @@ fn pass_tick() {
 // A death is easy to miss in a busy tank, so the followed animal's is announced.
 fn mourn() {
   subject = @tank.colony.animals[@followed]
-  if not subject.is_alive() and subject.born + subject.age == @tank.tick() {
+  if subject.fate() == :dead and subject.born + subject.age == @tank.tick() {
     toasts.show("{name_of(@followed)} has died.")
   }
 }

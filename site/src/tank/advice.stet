@@ -4,6 +4,7 @@ import ./hardship { Surroundings }
 import ./sea
 import ./tank { Tank }
 import ../life/animal { Animal }
+import ../life/laws { is_living }
 
 // Each case that names an animal holds its id.
 pub type Advice =
@@ -27,6 +28,11 @@ pub fn advise(tank: Tank) -> Advice {
   claim if result is :stir(id) {
     id < tank.colony.animals.size
       and fright.would_reverse(tank.colony.animals[id], tank.seed, tank.tick())
+  }
+
+  // Nor does it ever name one that's dead or at sea.
+  claim if result.subject() is some(id) {
+    id < tank.colony.animals.size and is_living(tank.colony.animals[id])
   }
 
   if tank.colony.animals[0].stage == :larva { return :watch_larva }
@@ -69,7 +75,7 @@ pub fn Advice.subject(self) -> Size? {
 fn rescue_from_famine(tank: Tank) -> Advice? {
   for id, animal in tank.colony.animals {
     if fright.would_reverse(animal, tank.seed, tank.tick()) { return :stir(id) }
-    if is_ready_but_calm(animal) and can_feed(tank, id) { return :feed_to_stir(id) }
+    if is_fed_but_calm(animal) and can_feed(tank, id) { return :feed_to_stir(id) }
   }
 
   none
@@ -80,7 +86,7 @@ fn rescue_from_famine(tank: Tank) -> Advice? {
 fn rescue_from_weather(tank: Tank) -> Advice? {
   var to_feed: Size? = none
   for id, animal in tank.colony.animals {
-    if not (is_ready_but_calm(animal) and would_be_worn_down(tank, id)) { continue }
+    if not (is_fed_but_calm(animal) and would_be_worn_down(tank, id)) { continue }
     if fright.would_reverse(animal, tank.seed, tank.tick()) { return :stir(id) }
     if to_feed is none and can_feed(tank, id) { to_feed = id }
   }
@@ -119,7 +125,9 @@ fn is_served(tank: Tank, id: Size) -> Bool {
   )
 }
 
-fn is_ready_but_calm(animal: Animal) -> Bool { animal.stage == :medusa and animal.is_well_fed() }
+fn is_fed_but_calm(animal: Animal) -> Bool {
+  animal.is_alive() and animal.stage == :medusa and animal.is_well_fed()
+}
 
 fn is_too_thin(animal: Animal) -> Bool { animal.stage == :medusa and not animal.is_well_fed() }
 

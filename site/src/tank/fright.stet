@@ -10,9 +10,10 @@ pub const fright_ticks = 30
 // on no strain but the fright's own.
 pub fn would_reverse(animal: Animal, seed: Int, tick: Size) -> Bool {
   // In the first three years, 55% is always enough.
-  claim if animal.stage == :medusa and animal.reserves >= 5500 and tick < 144 * 60 { result }
+  spec is_tended = animal.stage == :medusa and not animal.is_at_sea
+  claim if is_tended and animal.reserves >= 5500 and tick < 144 * 60 { result }
 
-  if animal.stage != :medusa { return false }
+  if animal.stage != :medusa or animal.is_at_sea { return false }
   ticks = ticks_to_take_hold(animal)
 
   // The season may turn meanwhile.
@@ -33,6 +34,7 @@ fn drain_at(seed: Int, tick: Size) -> Int {
 pub proof fn promise_outlasts_a_tick(before: Animal, after: Animal, seed: Int, tick: Size) {
   require would_reverse(before, seed, tick)
     and after.genes == before.genes
+    and not after.is_at_sea
     and tick < Size.largest()
   require after.stress >= min(before.stress + 260 - before.genes.calming(), 10_000)
   require after.reserves >= before.reserves - before.genes.medusa_upkeep() - drain_at(seed, tick)

@@ -13,7 +13,7 @@ import ../life/colony { Colony, capacity }
 import ../life/genes { Genes }
 import ../life/laws {
   all_accounted_for, all_bud_lawfully, all_explained_by, all_live_lawfully, given_by, gives_warning,
-  is_accounted_for, polyps_wait,
+  is_accounted_for, is_living, polyps_wait,
 }
 import ../life/units { Level, ticks_per_day }
 
@@ -58,7 +58,7 @@ spec fn are_perched_apart(colony: Colony, bodies: [Body]) -> Bool {
 
   every id in 0..bodies.size {
     every other in 0..id {
-      if colony.animals[id].reserves > 0 and colony.animals[other].reserves > 0 {
+      if is_living(colony.animals[id]) and is_living(colony.animals[other]) {
         bodies[id].perch is none or bodies[id].perch != bodies[other].perch
       }
     }
@@ -109,7 +109,7 @@ pub fn Tank.weather(self) -> Weather { sea.weather(@seed, @season()) }
 pub fn Tank.center_of(self, id: Size) -> Vector { @bodies[id].center(@colony.animals[id]) }
 
 pub fn Tank.living_ids(self) -> List<Size> {
-  claim every id in 0..@colony.animals.size { result.has(id) == (@colony.animals[id].reserves > 0) }
+  claim every id in 0..@colony.animals.size { result.has(id) == is_living(@colony.animals[id]) }
 
   var ids = List<Size>()
   for id, animal in @colony.animals {
@@ -180,7 +180,7 @@ pub fn Tank.pass_tick(edit self) {
     }
   }
 
-  claim @colony.animals.count(animal => animal.reserves > 0) <= 16
+  claim @colony.animals.count(animal => is_living(animal)) <= 16
 
   // A season lasts 720 ticks, and every second one is hard.
   claim if (old @colony.age / 720) % 2 == 1 { polyps_wait(old @colony, @colony) }
@@ -325,7 +325,7 @@ spec fn is_felt(
   tick: Size,
   conditions: Conditions,
 ) -> Bool {
-  if animal.stage == :medusa and animal.reserves > 0 and tick < its_body.frightened_until {
+  if animal.stage == :medusa and is_living(animal) and tick < its_body.frightened_until {
     conditions.strain >= 260 and conditions.drain == sea.drain(weather, tick)
   }
 }
@@ -335,12 +335,12 @@ fn Tank.expose(edit self, id: Size, weather: Weather) -> Conditions {
   claim may_befall(@colony.animals[id], weather, result)
   claim is_felt(@colony.animals[id], @bodies[id], weather, @tick(), result)
 
-  // It gets just what goes from the water. The sated, the dead and those with no mouth leave it all
-  // for the others.
+  // It gets just what goes from the water. The sated, the dead, those at sea and those with no
+  // mouth leave it all for the others.
   claim @food.total() + result.food == (old @food).total()
   spec eater = old @colony.animals[id]
   claim if eater.reserves >= 9500
-      or eater.reserves == 0
+      or not is_living(eater)
       or eater.stage is :larva | :shrinking | :blob {
     identical(@food, old @food)
   }

@@ -175,6 +175,12 @@ pub fn drawn_tank(draw: Int, years: Int) -> Tank {
   tank
 }
 
+pub fn with_one_at_sea(take tank: Tank, id: Size) -> Tank {
+  if not tank.colony.animals[id].is_fit_for_sea() or tank.colony.living() < 2 { panic("it can't go") }
+  tank.colony.send_to_sea(id)
+  tank
+}
+
 pub fn with_empty_pantry(tank: Tank) -> Tank { Tank { ..tank, meals: 0 } }
 
 // The rest of the season, with nothing to eat and no currents. Returns the medusae that fell under

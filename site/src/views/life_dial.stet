@@ -23,7 +23,7 @@ pub view LifeDial(subject: Animal) {
         <polyline class="stage-{arc.stage.name}" points={coordinates(arc.points)}/>
       }
       if @arcs.last()?.points.last() is some(tip) {
-        <circle class="tip" class.ended={not subject.is_alive()} cx={tip.x} cy={tip.y} r="3.5"/>
+        <circle class="tip" class.ended={subject.fate() == :dead} cx={tip.x} cy={tip.y} r="3.5"/>
       }
     </svg>
     <figcaption>"Its stages go round. Its age only goes outward."</figcaption>

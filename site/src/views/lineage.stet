@@ -5,6 +5,7 @@ import ../game
 import ../life/animal { Animal }
 import ../life/units { percent, whole_days }
 import ../words/names { name_of }
+import ../words/status
 
 data Member {
   id: Size,
@@ -23,17 +24,17 @@ fn member_of(id: Size, animal: Animal) -> Member {
     id,
     name: name_of(id),
     parent: animal.parent.map(name_of) else "The sea",
-    stage: if animal.is_alive() { animal.stage.label } else { "Died" },
+    stage: status.standing(animal),
     age: whole_days(animal.age),
     reserves: percent(animal.reserves),
     returns: animal.returns(),
   }
 }
 
-// The living come first, and then the dead, each in the order of their birth.
+// The living come first, then those at sea and then the dead, each in the order of their birth.
 fn members_of(animals: [Animal]) -> List<Member> {
   members = List.filled_by(animals.size, id => member_of(id, animals[id]))
-  members.sorted_by(member => not animals[member.id].is_alive())
+  members.sorted_by(member => Int(animals[member.id].fate()))
 }
 
 pub view Lineage() {

@@ -47,13 +47,11 @@ view Heading() {
     "the founder"
   }
 
-  live stage = if @subject.is_alive() { @subject.stage.label } else { "Died" }
-
   <header>
     <div>
       <h2>{@name}</h2>
       <p class="muted summary">
-        "{@stage}, {whole_days(@subject.age).with_noun("day", "days")} old, {@origin}"
+        "{status.standing(@subject)}, {whole_days(@subject.age).with_noun("day", "days")} old, {@origin}"
       </p>
       <GeneChart genes={@subject.genes}/>
     </div>

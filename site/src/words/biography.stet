@@ -30,7 +30,7 @@ pub fn tell(tank: Tank, id: Size) -> List<Part> {
     if budding(tank, id, index) is some(sentence) { sentences.push(sentence) }
   }
 
-  if not subject.is_alive() { parts[parts.size - 1].sentences.push(death(tank, subject)) }
+  if ending(tank, subject) is some(sentence) { parts[parts.size - 1].sentences.push(sentence) }
   parts
 }
 
@@ -95,12 +95,16 @@ fn budding(tank: Tank, id: Size, index: Size) -> Text? {
   if buds.is_empty() { none } else { "It budded {buds.join(" and ")}." }
 }
 
-fn death(tank: Tank, subject: Animal) -> Text {
+fn ending(tank: Tank, subject: Animal) -> Text? {
   season = season_of(tank, subject.born + subject.age)
-  "It died as {subject.stage.with_article} in {season}, {days(subject.age)} old."
+  match subject.fate() {
+    :living => none
+    :at_sea => "At {days(subject.age)} old, in {season}, it rode the tide out to sea."
+    :dead => "It died as {subject.stage.with_article} in {season}, {days(subject.age)} old."
+  }
 }
 
-// A birth or a death is dated by the end of its tick, when the next season may just have begun.
+// A birth or an ending is dated by the end of its tick, when the next season may just have begun.
 fn season_of(tank: Tank, moment: Size) -> Text {
   season = sea.season_at(max(0, moment - 1))
   "{sea.weather(tank.seed, season).phrase} of year {sea.year_of(season)}"

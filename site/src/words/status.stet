@@ -3,12 +3,25 @@ import ../life/animal { Animal }
 import ../tank/fright
 import ../tank/sea
 
+// Its stage while it's living in the tank, and after that what became of it.
+pub fn standing(animal: Animal) -> Str {
+  match animal.fate() {
+    :living => animal.stage.label
+    :at_sea => "At sea"
+    :dead => "Died"
+  }
+}
+
 pub fn describe(animal: Animal, seed: Int, tick: Size) -> Str {
   spec is_promised = fright.would_reverse(animal, seed, tick)
   claim (result == "It would reverse if it were frightened.") == is_promised
   claim (result == "It may be too thin by the time a fright takes hold.")
-    == (animal.stage == :medusa and animal.reserves >= 4000 and not is_promised)
+    == (animal.stage == :medusa
+      and not animal.is_at_sea
+      and animal.reserves >= 4000
+      and not is_promised)
 
+  if animal.is_at_sea { return "Swimming free in the open sea." }
   if not animal.is_alive() { return "Its reserves ran out." }
   match animal.stage {
     :larva => "Sinking toward a place to settle."
