@@ -126,6 +126,17 @@ pub fn returned_medusa(returns: Int, reserves: Level, genes: Genes = middling) -
   Animal { ..animal, reserves }
 }
 
+// The same medusa, grown older. It's the founder, or else the founder's bud.
+pub fn born_at(medusa: Animal, born: Size, now: Size) -> Animal {
+  Animal {
+    ..medusa,
+    parent: if born == 0 { none } else { some(0) },
+    born,
+    age: now - born,
+    stage_age: medusa.stage_age + now - born - medusa.age,
+  }
+}
+
 fn is_fit(returns: Int, reserves: Level) -> Bool {
   returned_medusa(returns, reserves).is_fit_for_sea()
 }

@@ -1,5 +1,6 @@
 import random { Rng }
-import ./animal { drawn_medusa }
+import ./animal { born_at, drawn_medusa, returned_medusa }
+import ./units { Level }
 
 const unusual = Genes { hue: 7, tentacles: 9, speed: 3, thrift: 1, calm: 2 }
 const plenty = Conditions { food: 200 }
@@ -103,4 +104,13 @@ test "one that goes to sea scores its returns, and a bud takes its room" {
   colony.spend(600, Conditions { food: 200, strain: 200 })
   expect (colony.living(), colony.animals.size) == (16, 17)
   expect colony.points() == colony.animals[0].returns() and colony.points() >= 3
+}
+
+// Medusae with these returns and reserves, each 100 ticks younger than the one before.
+pub fn returned_colony(medusae: [(Int, Level)], genes: Genes, age: Size) -> Colony {
+  animals = List.filled_by(medusae.size, id => {
+    born_at(returned_medusa(medusae[id].0, medusae[id].1, genes: genes), 100 * id, age)
+  })
+
+  Colony { animals, age }
 }

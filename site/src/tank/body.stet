@@ -50,13 +50,20 @@ pub fn reach(animal: Animal) -> F64 {
   }
 }
 
+// How near a swimmer's center can come to the edge of the water.
+fn clearance(animal: Animal) -> F64 { reach(animal) - 8.0 }
+
+pub fn Body.touches_surface(self, animal: Animal) -> Bool {
+  @position.y <= space.surface_y + clearance(animal)
+}
+
 pub fn Body.swim(edit self, animal: Animal, goal: Vector, push: Vector) {
   top_speed = (1.6 + 0.6 * F64(animal.genes.speed))
     * if animal.stage == :medusa { 1.0 } else { 0.8 }
   effort = (goal - @position).with_length(top_speed * (0.25 + pulse(F64(animal.age))))
   @velocity += (effort + push - @velocity) * 0.12
   @lean += ((@velocity.x * 0.36).clamp(-0.9, 0.9) - @lean) * 0.06
-  @position = (@position + @velocity).kept_in_water(reach(animal) - 8.0)
+  @position = (@position + @velocity).kept_in_water(clearance(animal))
 }
 
 // Sinks toward its perch, and gets there as the stage ends.

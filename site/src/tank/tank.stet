@@ -7,13 +7,14 @@ import ./fright { fright_ticks, ticks_to_take_hold, would_reverse }
 import ./hardship { Surroundings }
 import ./sea { Weather }
 import ./space { Vector }
+import ./tide
 import ./water { Water }
-import ../life/animal { Animal, Conditions }
+import ../life/animal { Animal, Conditions, has_only_left }
 import ../life/colony { Colony, capacity }
 import ../life/genes { Genes }
 import ../life/laws {
   all_accounted_for, all_bud_lawfully, all_explained_by, all_live_lawfully, given_by, gives_warning,
-  is_accounted_for, is_living, polyps_wait,
+  is_accounted_for, is_living, polyps_wait, returns_of,
 }
 import ../life/units { Level, ticks_per_day }
 
@@ -119,6 +120,13 @@ pub fn Tank.living_ids(self) -> List<Size> {
   ids
 }
 
+// Whether it could ride a high tide out to sea.
+pub fn Tank.is_ready(self, id: Size) -> Bool {
+  claim result == (is_living(@colony.animals[id]) and is_seaworthy(self, id))
+
+  @colony.animals[id].is_fit_for_sea() and not @bodies[id].is_frightened_at(@tick())
+}
+
 // The living animal nearest to a place, if any is close enough to have been pointed at.
 pub fn Tank.animal_at(self, place: Vector) -> Size? {
   nearest = try @living_ids().min_by(id => @center_of(id).distance_to(place))
@@ -182,13 +190,28 @@ pub fn Tank.pass_tick(edit self) {
 
   claim @colony.animals.count(animal => is_living(animal)) <= 16
 
+  // An animal leaves only if it's ready, at high tide, in the keeper's own current, and with
+  // another left alive in the tank.
+  claim every id in 0..@bodies.size {
+    if has_left(id, old @colony, @colony) {
+      could_go(self, id, old @tick()) and @colony.animals.count(animal => is_living(animal)) >= 1
+    }
+  }
+
+  // One that could go only stays if it's the last, and then none that went was younger.
+  claim every id in 0..@bodies.size {
+    if is_living(@colony.animals[id]) and could_go(self, id, old @tick()) {
+      is_last_and_youngest(id, old @colony, @colony)
+    }
+  }
+
   // A season lasts 720 ticks, and every second one is hard.
   claim if (old @colony.age / 720) % 2 == 1 { polyps_wait(old @colony, @colony) }
 
   // The pantry gains a meal every three days, up to five.
   claim @meals == if @colony.age % 180 == 0 { min(old @meals + 1, 5) } else { old @meals }
 
-  weather = @weather()
+  (weather, is_high_tide) = (@weather(), tide.is_high(@tick()))
   @move_water(weather)
   for id in @living_ids() {
     // Each animal that settles sees the perches that were taken earlier in this tick.
@@ -223,7 +246,55 @@ pub fn Tank.pass_tick(edit self) {
     }
   }
 
+  if is_high_tide { @let_out_to_sea() }
   if @tick() % restock_ticks == 0 and @meals < pantry_size { @meals += 1 }
+}
+
+// It's a medusa with a return to youth and 60% in reserve, and no press of Frighten is working on
+// it.
+spec fn is_seaworthy(tank: Tank, id: Size) -> Bool {
+  require id < tank.bodies.size
+
+  animal = tank.colony.animals[id]
+  animal.stage == :medusa
+    and returns_of(animal) >= 1
+    and animal.reserves >= 6000
+    and tank.bodies[id].frightened_until <= tank.colony.age
+}
+
+// It's judged as the tick has left it. The tick belongs to the tide in which it started.
+spec fn could_go(tank: Tank, id: Size, start: Size) -> Bool {
+  require id < tank.bodies.size
+
+  (start / 720) % 2 == 0 and start % 720 >= 480 and is_seaworthy(tank, id) and tank.is_lifted(id)
+}
+
+spec fn has_left(id: Size, before: Colony, after: Colony) -> Bool {
+  require id < after.animals.size
+
+  after.animals[id].is_at_sea and not (id < before.animals.size and before.animals[id].is_at_sea)
+}
+
+spec fn is_last_and_youngest(id: Size, before: Colony, after: Colony) -> Bool {
+  require id < after.animals.size
+
+  after.animals.count(animal => is_living(animal)) == 1 and every other in 0..after.animals.size {
+    if has_left(other, before, after) { after.animals[other].age >= after.animals[id].age }
+  }
+}
+
+fn Tank.is_lifted(self, id: Size) -> Bool {
+  @bodies[id].touches_surface(@colony.animals[id]) and @water.lifts_at(@bodies[id].position)
+}
+
+fn Tank.let_out_to_sea(edit self) {
+  while @colony.living() > 1 and @oldest_to_go() is some(id) { @colony.send_to_sea(id) }
+}
+
+fn Tank.oldest_to_go(self) -> Size? {
+  @living_ids()
+    .filter(id => @is_ready(id) and @is_lifted(id))
+    .min_by(id => -@colony.animals[id].age)
 }
 
 // Apart from its upkeep, one morsel and one bite from the slug, all that changes a polyp's reserves

@@ -1,4 +1,4 @@
-import ../life/colony { drawn_colony }
+import ../life/colony { drawn_colony, returned_colony }
 import ../life/founders { Founder, genes_of }
 import ../life/stage { Stage }
 
@@ -175,8 +175,39 @@ pub fn drawn_tank(draw: Int, years: Int) -> Tank {
   tank
 }
 
+// Medusae with these returns and reserves, from the oldest to the youngest, all rising against
+// the surface. A mild tick costs each of them 16.
+pub fn at_the_surface(medusae: [(Int, Level)], tick: Size = 2000) -> Tank {
+  bodies = List.filled_by(medusae.size, id => {
+    x = 100.0 + 760.0 * F64(id) / F64(max(4, medusae.size - 1))
+    Body { position: Vector(x, 60.0), velocity: Vector(0.0, -3.0) }
+  })
+
+  Tank { seed: 1, colony: returned_colony(medusae, genes_of(:bocas), tick), bodies }
+}
+
+// The same as Shift and Up.
+pub fn lift(edit tank: Tank, id: Size) {
+  x = tank.center_of(id).x
+  _ = tank.stroke(Vector(x, space.floor_y), Vector(x, space.surface_y))
+}
+
+pub fn with_body_at(take tank: Tank, id: Size, position: Vector) -> Tank {
+  tank.bodies[id].position = position
+  tank
+}
+
+// One tick gives each of these calm Bocas medusae this much stress.
+pub fn with_stress(take tank: Tank, stress: Level) -> Tank {
+  tank.colony.pass_tick(List.filled(tank.bodies.size, Conditions { strain: stress + 13 }))
+  tank
+}
+
 pub fn with_one_at_sea(take tank: Tank, id: Size) -> Tank {
-  if not tank.colony.animals[id].is_fit_for_sea() or tank.colony.living() < 2 { panic("it can't go") }
+  if not tank.colony.animals[id].is_fit_for_sea() or tank.colony.living() < 2 {
+    panic("it can't go")
+  }
+
   tank.colony.send_to_sea(id)
   tank
 }

@@ -1,5 +1,8 @@
 import json
-import ./tank { Tank }
+import ./space { Vector }
+import ./tank { Tank, at_the_surface, lift, with_body_at, with_stress }
+import ../life/stage { Stage }
+import ../life/units { Level }
 import ../playing { old_tank }
 
 // What the last version without tides made of the tank below. Don't make this again.
@@ -9,4 +12,162 @@ test "with nothing pressed, every animal lives through a tide just as it did bef
   var tank = old_tank(:bocas, 3, 1970)
   while tank.tick() < 2880 { tank.pass_tick() }
   expect tank == json.decode<Tank>(left_alone)
+}
+
+const luma = 2
+const kai = 8
+
+fn gone(tank: Tank) -> List<Size> {
+  List.filled_by(tank.bodies.size, id => Size(id)).filter(id => tank.colony.animals[id].is_at_sea)
+}
+
+fn is_at_surface(tank: Tank, id: Size) -> Bool { tank.bodies[id].position.y <= 60.0 }
+
+// Presses Shift and Up on an animal every 25 ticks, for as long as it's in the tank.
+fn keep_lifting(edit tank: Tank, id: Size, ticks: Int) {
+  for tick in 0..ticks {
+    if tick % 25 == 0 and tank.colony.animals[id].is_alive() { lift(edit tank, id) }
+    tank.pass_tick()
+  }
+}
+
+fn lift_all_for_a_tick(take tank: Tank) -> Tank {
+  for id in tank.living_ids() { lift(edit tank, id) }
+  tank.pass_tick()
+  tank
+}
+
+test "of nine medusae, only Nori and Luma have both a return and 60%" {
+  tank = old_tank(:bocas, 3, 1970)
+  expect tank.living_ids().filter(id => tank.is_ready(id)) == [0, luma]
+  expect (tank.colony.living(), tank.colony.points()) == (9, 0)
+}
+
+test "Luma leaves within 120 ticks of lifting, and Kai gets to the surface first but stays" {
+  var tank = old_tank(:bocas, 3, 1970), has_kai_surfaced = false
+  for tick in 0..120 {
+    if not gone(tank).is_empty() { break }
+    has_kai_surfaced = has_kai_surfaced or is_at_surface(tank, kai)
+    if tick % 25 == 0 { lift(edit tank, luma) }
+    tank.pass_tick()
+  }
+
+  expect has_kai_surfaced and gone(tank) == [luma]
+  expect (tank.colony.living(), tank.colony.points(), tank.colony.returns()) == (8, 1, 3)
+}
+
+test "a medusa that's frightened and then lifted reverses, and scores nothing" {
+  var tank = old_tank(:bocas, 3, 1970)
+  tank.stir_round(luma)
+  keep_lifting(edit tank, luma, 60)
+  expect tank.colony.animals[luma].stage == :shrinking and tank.colony.points() == 0
+}
+
+test "a press of Frighten holds back one that's already at the surface, until it reverses" {
+  var tank = at_the_surface([(1, 9000), (0, 9000)])
+  tank.stir_round(0)
+  expect not tank.is_ready(0)
+  keep_lifting(edit tank, 0, 60)
+  expect tank.colony.animals[0].stage == :shrinking and gone(tank).is_empty()
+}
+
+test "no current sends anyone at high tide if nobody has had a return" {
+  var tank = old_tank(:rapallo, 0, 700)
+  expect is_high(tank.tick()) and not tank.living_ids().any(id => tank.is_ready(id))
+  keep_lifting(edit tank, each(0..3), 200)
+  expect gone(tank).is_empty()
+}
+
+test "once the tide is out, no current sends anyone until the next" {
+  var tank = old_tank(:rapallo, 0, 7910)
+  while tank.tick() < 7920 { tank.pass_tick() }
+  dot = 9
+  var surfaced_ready = 0
+  while tank.tick() < 9120 {
+    if tank.tick() % 25 == 0 and tank.colony.animals[dot].is_alive() { lift(edit tank, dot) }
+    tank.pass_tick()
+    if tank.is_ready(dot) and is_at_surface(tank, dot) { surfaced_ready += 1 }
+  }
+
+  expect surfaced_ready > 0 and gone(tank).is_empty()
+}
+
+fn leaves_on(tick: Size) -> Bool {
+  tank = lift_all_for_a_tick(at_the_surface([(1, 9000), (0, 9000)], tick: tick))
+  expect is_at_surface(tank, 0)
+  gone(tank) == [0]
+}
+
+test leaves_on {
+  1919 => false
+  1920 => true
+  2159 => true
+  2160 => false
+  2700 => false
+  7919 => true
+  7920 => false
+  9119 => false
+  9120 => true
+}
+
+test "of the last two, the older leaves if the tick leaves it 60%, and the other then stays" {
+  (left_with, leaver, points) = each((6000, 0, 1), (5999, 1, 3))
+  var tank = lift_all_for_a_tick(at_the_surface([(1, left_with + 16), (3, 9016)]))
+  expect tank.colony.animals.map(it => it.reserves) == [left_with, 9000]
+  expect gone(tank) == [leaver] and tank.colony.points() == points
+  keep_lifting(edit tank, 1 - leaver, 120)
+  expect gone(tank) == [leaver] and tank.colony.living() == 1
+}
+
+fn who_goes(medusae: [(Int, Level)]) -> List<Size> {
+  gone(lift_all_for_a_tick(at_the_surface(medusae)))
+}
+
+test who_goes {
+  [(1, 9000)]                       => []
+  [(1, 9000), (2, 9000), (3, 9000)] => [0, 1]
+  [(0, 9000), (2, 9000), (3, 9000)] => [1, 2]
+  // The other starves on that very tick.
+  [(1, 9000), (0, 16)]              => []
+  [(1, 9000), (0, 17)]              => [0]
+}
+
+test "swimming, a whirl, and a current that goes down or sideways send nobody" {
+  var tank = at_the_surface([(1, 9000), (0, 9000)])
+  place = tank.center_of(0)
+  match each(0..4) {
+    0 => expect tank.serve_meal(Vector(place.x, 30.0))
+    1 => _ = tank.stroke(Vector(place.x, 30.0), Vector(place.x, 500.0))
+    2 => _ = tank.stroke(Vector(0.0, place.y), Vector(500.0, place.y))
+    else => {
+      tank = with_body_at(tank, 1, place + Vector(90.0, 0.0))
+      tank.stir_round(1)
+      expect tank.water.flow_at(place).y < -1.0
+    }
+  }
+
+  tank.pass_tick()
+  expect is_at_surface(tank, 0) and tank.is_ready(0)
+  for _ in 0..70 { tank.pass_tick() }
+  expect gone(tank).is_empty()
+}
+
+test "too much haste frightens it, and one that begins to reverse as it touches the surface stays" {
+  (stress, stage, leavers) = each((6721, Stage.shrinking, 0), (6720, Stage.medusa, 1))
+  var tank = with_stress(at_the_surface([(1, 9000), (0, 9000)]), stress)
+  for _ in 0..4 { lift(edit tank, 0) }
+  tank.pass_tick()
+
+  // The churn adds 260 and old age 32, and its calm sheds 13.
+  expect is_at_surface(tank, 0) and tank.colony.animals[0].stress == stress + 279
+  expect (tank.colony.animals[0].stage, gone(tank).size) == (stage, leavers)
+}
+
+test "a current in a save from before the tides sends nobody, since it may be a whirl" {
+  var tank = at_the_surface([(1, 9000), (0, 9000)])
+  lift(edit tank, 0)
+  (dropped, leavers) = each((`,"is_from_stroke":true`, 0), ("nothing", 1))
+  var loaded = json.decode<Tank>(json.encode(tank).replace(dropped, ""))
+  loaded.pass_tick()
+  expect gone(loaded).size == leavers
 }

@@ -13,7 +13,18 @@ const most_gusts = 90
 // One straight stroke piles its gusts a little under three deep.
 const harmless_depth = 3.0
 
-pub data Gust { position: Vector, direction: Vector, ticks_left: Int = gust_ticks }
+// A fresh stroke flows at about 5. This leaves out the wobble in a sideways one, and the last of
+// one that's fading.
+const least_rise = 0.5
+
+pub data Gust {
+  position: Vector,
+  direction: Vector,
+  ticks_left: Int = gust_ticks,
+  // It's false in a whirl, and in a save from before there were tides, which doesn't say.
+  is_from_stroke: Bool = false,
+}
+
 pub Gust is Json
 
 // From 1 when it's new to 0 when it's gone.
@@ -35,7 +46,7 @@ pub fn Water.stroke(edit self, from: Vector, to: Vector) -> Vector {
   var position = from
   while position.distance_to(to) >= gust_spacing {
     position += direction * gust_spacing
-    @add(Gust { position, direction })
+    @add(Gust { position, direction, is_from_stroke: true })
   }
 
   position
@@ -68,6 +79,14 @@ pub fn Water.flow_at(self, place: Vector) -> Vector {
   }
 
   flow.with_length(min(flow.length(), harmless_depth) * gust_speed)
+}
+
+// Whether the keeper's own strokes make a rising current here, whatever a whirl is doing.
+pub fn Water.lifts_at(self, place: Vector) -> Bool {
+  claim if result { @gusts.any(gust => gust.is_from_stroke) }
+
+  strokes = Water { gusts: @gusts.filter(gust => gust.is_from_stroke) }
+  not strokes.gusts.is_empty() and strokes.flow_at(place).y <= -least_rise
 }
 
 // From 0 in water that's harmless to 1 in the worst.

@@ -38,3 +38,27 @@ test "strokes that pile up make a current no faster than three gusts" {
   for _ in 0..5 { _ = water.stroke(Vector(300.0, 250.0), Vector(660.0, 250.0)) }
   expect water.flow_at(middle).x.is_near(5.7, 0.001)
 }
+
+fn lifts_after(from: Vector, to: Vector, ticks: Int) -> Bool {
+  var water = Water {}
+  _ = water.stroke(middle + from, middle + to)
+  for _ in 0..ticks { water.pass_tick() }
+  water.lifts_at(middle)
+}
+
+test lifts_after {
+  Vector(0.0, 150.0), Vector(0.0, -150.0), 0     => true
+  Vector(0.0, 150.0), Vector(0.0, -150.0), 60    => true
+  Vector(0.0, 150.0), Vector(0.0, -150.0), 69    => false
+  Vector(0.0, -150.0), Vector(0.0, 150.0), 0     => false
+  Vector(100.0, 150.0), Vector(100.0, -150.0), 0 => false
+  Vector(-150.0, 40.0), Vector(150.0, -40.0), 0  => true
+  Vector(-150.0, 5.0), Vector(150.0, -5.0), 0    => false
+}
+
+test "a whirl rises on one side, but isn't the keeper's own current" {
+  var water = Water {}
+  water.whirl(middle)
+  side = middle - Vector(50.0, 0.0)
+  expect water.flow_at(side).y < -4.0 and not water.lifts_at(side)
+}
