@@ -10,6 +10,7 @@ import ./tank/sea
 import ./tank/space { Vector }
 import ./tank/tank { Tank }
 import ./words/names { name_of }
+import ./words/voyage
 
 pub const goal_ticks = 3 * sea.year_ticks
 
@@ -241,8 +242,12 @@ fn pass_tick() {
     :keeping => {
       @tank.pass_tick()
       mourn()
+      farewell = voyage.news(@tank)
+      if farewell is some(text) { toasts.show(text, kind: :success) }
       @phase = phase_of(@tank)
-      if @phase != :keeping or @tank.tick() % ticks_per_day == 0 { save() }
+
+      // A reload mustn't bring back one that has gone to sea.
+      if @phase != :keeping or farewell is not none or @tank.tick() % ticks_per_day == 0 { save() }
     }
     :won | :lost => {}
   }

@@ -1,6 +1,8 @@
 .portrait { justify-content: space-between }
 header { display: flex; align-items: start; justify-content: space-between }
 .doing { font: italic 1rem var(--font-heading); text-align: center }
+.prospect { min-height: 2lh; color: var(--muted-foreground); font-size: 0.82rem; line-height: 1.125rem; text-align: center }
+.ready { color: var(--tide) }
 .reading { display: flex; justify-content: space-between; font-size: 0.85rem; font-variant-numeric: tabular-nums }
 .track { position: relative; height: 7px; margin-top: 0.3rem; border-radius: 4px; background: var(--line) }
 .fill { display: block; height: 100%; border-radius: 4px; background: var(--gold) }

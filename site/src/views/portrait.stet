@@ -7,6 +7,7 @@ import ../life/animal { ample_reserves, high_stress }
 import ../life/units { Level, percent, whole_days }
 import ../words/names { name_of }
 import ../words/status
+import ../words/voyage
 
 live subject = game.tank.colony.animals[game.followed]
 live name = name_of(game.followed)
@@ -15,7 +16,12 @@ pub view Portrait() {
   <section class="panel portrait" aria-label="The animal that you're following">
     <Heading/>
     <LifeDial subject={@subject}/>
-    <p class="doing">{status.describe(@subject, game.tank.seed, game.tank.tick())}</p>
+    <div>
+      <p class="doing">{status.describe(@subject, game.tank.seed, game.tank.tick())}</p>
+      <p class="prospect" class.ready={game.tank.is_ready(game.followed)}>
+        {voyage.prospect(game.tank, game.followed) else ""}
+      </p>
+    </div>
     <Meter
       label="Reserves"
       level={@subject.reserves}

@@ -1,0 +1,40 @@
+import ../life/units { Level }
+import ../playing { old_tank }
+import ../tank/tank { at_the_surface, lift }
+
+fn prospect_of(returns: Int, reserves: Level, is_frightened: Bool) -> Text? {
+  var tank = at_the_surface([(returns, reserves), (0, 9000)])
+  if is_frightened { tank.stir_round(0) }
+  prospect(tank, 0)
+}
+
+test prospect_of {
+  1, 6000, false => "Ready for the tide. It would score 1 point."
+  3, 9000, false => "Ready for the tide. It would score 3 points."
+  1, 5999, false => "To go to sea, it needs 60% in reserve."
+  0, 6000, false => "To go to sea, it needs a return to youth."
+  1, 6000, true  => "To go to sea, it needs its fright to pass."
+  0, 5999, false => "To go to sea, it needs a return to youth and 60% in reserve."
+  0, 5999, true  => "To go to sea, it needs a return to youth, 60% in reserve and its fright to pass."
+  1, 0, false    => none
+}
+
+test "Dot would score 3 and Juno 1, whether the tide is in or out" {
+  var tank = old_tank(:rapallo, 0, 7910)
+  for _ in 0..each(0, 10) { tank.pass_tick() }
+  expect prospect(tank, 9) == "Ready for the tide. It would score 3 points."
+  expect prospect(tank, 25) == "Ready for the tide. It would score 1 point."
+}
+
+test "all who leave on one tick are in its news, and the one that's left is told that it stays" {
+  var tank = at_the_surface([(1, 9000), (2, 9000), (3, 9000)])
+  for id in 0..3 { lift(edit tank, id) }
+  expect news(tank) is none
+  tank.pass_tick()
+  expect news(tank)
+    == "Nori rode the tide out to sea, for 1 point. Pip rode the tide out to sea, for 2 points."
+  expect prospect(tank, 1) == "It scored 2 points."
+  expect prospect(tank, 2) == "The last living animal never leaves."
+  tank.pass_tick()
+  expect news(tank) is none
+}
