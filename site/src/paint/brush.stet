@@ -29,6 +29,14 @@ pub fn oval(pen: Pen, x: F64, y: F64, x_radius: F64, y_radius: F64, turn: F64 = 
 
 pub fn dot(pen: Pen, x: F64, y: F64, radius: F64) { oval(pen, x, y, radius, radius) }
 
+// Traces an arrowhead that points up, with its tip at (x, y).
+pub fn chevron(pen: Pen, x: F64, y: F64) {
+  pen.begin_path()
+  pen.move_to(x - 9.0, y + 8.0)
+  pen.line_to(x, y)
+  pen.line_to(x + 9.0, y + 8.0)
+}
+
 pub fn glow(pen: Pen, x: F64, y: F64, radius: F64, hue: F64, alpha: F64) {
   light = pen.create_radial_gradient(x, y, 0, x, y, radius)
   light.add_color_stop(0, hsl(hue, 95, 68, alpha: alpha))

@@ -1,18 +1,20 @@
 // An animal at any stage of its life, in its place in the tank.
 import browser
 import math { tau }
-import ./brush { Pen, dot, ease, glow, hsl, oval, scatter, stroke }
+import ./brush { Pen, dot, ease, glow, hsl, mix, oval, scatter, stroke }
 import ./polyp
+import ./scenery { tide_hue }
 import ./swimmer { Pose }
 import ../life/animal { Animal, ephyra_ticks, shrinking_ticks }
 import ../tank/body { Body, pulse }
+import ../tank/space
 
 const sprouting_ticks = 30.0
 const fading_ticks = 70.0
 const gold = 44.0
 
 pub fn paint(pen: Pen, animal: Animal, body: Body, time: F64) {
-  // For the living this is part of a tick, and for the dead it's the time since they died.
+  // For the living this is part of a tick, and for the others it's the time since they died or left.
   lead = time - F64(animal.born + animal.age)
   if lead >= fading_ticks { return }
 
@@ -25,6 +27,9 @@ pub fn paint(pen: Pen, animal: Animal, body: Body, time: F64) {
     pen.rotate(body.lean)
     pen.global_alpha = 0.55 + 0.45 * ease(F64(animal.reserves) / 2500.0)
     figure(pen, animal, lead)
+  } else if animal.is_at_sea {
+    swim_away(pen, body, lead / fading_ticks)
+    figure(pen, animal, lead)
   } else {
     pen.translate(body.position.x, body.position.y)
     pen.rotate(body.lean)
@@ -33,6 +38,18 @@ pub fn paint(pen: Pen, animal: Animal, body: Body, time: F64) {
   }
 
   pen.restore()
+}
+
+// It rides up and along the open surface, and dwindles into the distance. It heads for the farther
+// side, so that it stays in sight.
+fn swim_away(pen: Pen, body: Body, progress: F64) {
+  side = if body.position.x < space.width / 2.0 { 1.0 } else { -1.0 }
+  size = 1.0 - 0.65 * progress
+  pen.translate(body.position.x + 220.0 * side * ease(progress), body.position.y - 60.0 * progress)
+  pen.rotate(mix(body.lean, 1.1 * side, ease(3.0 * progress)))
+  pen.scale(size, size)
+  pen.global_alpha = ease(4.0 * (1.0 - progress))
+  glow(pen, 0.0, 0.0, 110.0, tide_hue, 0.5)
 }
 
 fn figure(pen: Pen, animal: Animal, lead: F64) {

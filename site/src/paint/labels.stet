@@ -1,6 +1,8 @@
-// The gauges beside each animal, and the name of the one that's being followed.
+// The gauges beside each animal, the mark on a ready one, and the name of the one that's being followed.
 import browser
-import ./brush { Pen, stroke }
+import math { tau }
+import ./brush { Pen, chevron, hsl, stroke }
+import ./scenery { tide_hue }
 import ../life/units { Level, full }
 import ../tank/space { Vector }
 import ../tank/tank { Tank }
@@ -20,6 +22,20 @@ pub fn paint_gauges(pen: Pen, tank: Tank, id: Size, lead: F64) {
   gauge(pen, x, y, animal.reserves, if animal.is_well_fed() { mint } else { gold })
   if animal.stage.is_swimmer() and animal.stress > 0 {
     gauge(pen, x, y + 6.0, animal.stress, coral)
+  }
+}
+
+// A ring round the bell, with an arrow rising on each side.
+pub fn paint_ready_mark(pen: Pen, tank: Tank, id: Size, lead: F64) {
+  body = tank.bodies[id]
+  Vector { x, y } = body.position + body.velocity * lead
+  color = hsl(tide_hue, 100, 81)
+  pen.begin_path()
+  pen.arc(x, y, 38, 0, tau)
+  stroke(pen, color, 3.5)
+  for side in [-52.0, 52.0] {
+    chevron(pen, x + side, y - 4.0)
+    stroke(pen, color, 3.5)
   }
 }
 

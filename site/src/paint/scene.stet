@@ -9,6 +9,7 @@ import ./seasons
 import ../tank/sea
 import ../tank/space
 import ../tank/tank { Tank }
+import ../tank/tide
 
 const weather_fade_ticks = 50.0
 
@@ -27,11 +28,12 @@ pub fn paint(pen: Pen, tank: Tank, lead: F64) {
   drift.paint_currents(pen, tank.water)
   for morsel in tank.food.morsels { drift.paint_morsel(pen, morsel, lead) }
   for id, animal in tank.colony.animals { creature.paint(pen, animal, tank.bodies[id], time) }
-  seasons.paint(pen, weather, time)
+  seasons.paint(pen, weather, tide.is_high(tank.tick()), time)
 }
 
 pub fn paint_labels(pen: Pen, tank: Tank, followed: Size, lead: F64) {
   for id in tank.living_ids() {
+    if tide.is_high(tank.tick()) and tank.is_ready(id) { labels.paint_ready_mark(pen, tank, id, lead) }
     labels.paint_gauges(pen, tank, id, lead)
     if id == followed { labels.paint_name(pen, tank, id, lead) }
   }

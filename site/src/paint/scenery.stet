@@ -1,8 +1,11 @@
 // The water, the light and the floor. Times are in ticks.
 import browser
-import ./brush { Pen, dot, hsl, mix, oval, scatter, stroke }
+import ./brush { Pen, chevron, dot, hsl, mix, oval, scatter, stroke }
 import ../tank/sea { Weather }
 import ../tank/space { floor_y, height, surface_y, width }
+
+// This matches the tide's color in style.css.
+pub const tide_hue = 187.0
 
 // The color of the sunlit water, and how strong the sunbeams are.
 pub data Light { red: F64, green: F64, blue: F64, beams: F64 }
@@ -130,4 +133,20 @@ pub fn surface(pen: Pen, choppiness: F64, time: F64) {
   pen.fill_style = "rgb(225 248 255 / 0.16)"
   pen.fill()
   stroke(pen, "rgb(225 248 255 / 0.45)", 1.2)
+}
+
+// At high tide, bright water floods over the top of the tank, and arrows rise through where the
+// surface was.
+pub fn open_surface(pen: Pen, time: F64) {
+  flood = pen.create_linear_gradient(0, 0, 0, 3.0 * surface_y)
+  flood.add_color_stop(0, hsl(tide_hue, 100, 84, alpha: 0.85))
+  flood.add_color_stop(0.35, hsl(tide_hue, 100, 70, alpha: 0.35))
+  flood.add_color_stop(1, hsl(tide_hue, 100, 70, alpha: 0.0))
+  pen.fill_style = flood
+  pen.fill_rect(0, 0, width, 3.0 * surface_y)
+  for index in 0..24 {
+    rise = (time / 50.0 + 0.5 * F64(index % 2)).floor_mod(1.0)
+    chevron(pen, 20.0 + 40.0 * F64(index), 56.0 * (1.0 - rise))
+    stroke(pen, hsl(tide_hue, 100, 96, alpha: 3.2 * rise * (1.0 - rise)), 2.4)
+  }
 }

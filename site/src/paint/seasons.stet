@@ -1,4 +1,4 @@
-// What each kind of weather adds to the picture.
+// What the tide and each kind of weather add to the picture.
 import browser
 import ./brush { Pen, dot, ease, glow, hsl, oval, scatter, stroke }
 import ./scenery
@@ -6,10 +6,14 @@ import ../tank/hardship
 import ../tank/sea { Weather }
 import ../tank/space { floor_y, width }
 
-pub fn paint(pen: Pen, weather: Weather, time: F64) {
+pub fn paint(pen: Pen, weather: Weather, is_high_tide: Bool, time: F64) {
   progress = (time / F64(sea.season_ticks)).floor_mod(1.0)
   presence = ease(min(progress, 1.0 - progress) * 16.0)
-  scenery.surface(pen, 2.0 + if weather == :storm { 6.0 * presence } else { 0.0 }, time)
+  if is_high_tide {
+    scenery.open_surface(pen, time)
+  } else {
+    scenery.surface(pen, 2.0 + if weather == :storm { 6.0 * presence } else { 0.0 }, time)
+  }
 
   pen.save()
   pen.global_alpha = presence
