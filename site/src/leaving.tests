@@ -123,3 +123,18 @@ test "one that has left is seen swimming away, and is then out of sight" {
   expect has_medusa_at(tab, start.x, start.y - 8.0) == (ticks == 0)
   expect has_medusa_at(tab, start.x + 114.0, start.y - 32.0) == (ticks == 35)
 }
+
+test "the hint names the older of two that are ready, and moves on when it's frightened" {
+  tab = open_saved(old_tank(:bocas, 3, 1970), followed: luma)
+  expect tab.texts(css(".hint p")) == [
+    "Nori would score 1 point at sea. Lift it to the surface: drag up through it, or follow it and press Shift and Up.",
+  ]
+  tab.click("Find Nori")
+  tab.click("Frighten")
+  expect tab.has_text(css(".hint p"), "Luma would score 1 point at sea.")
+}
+
+test "at high tide, the hint still says to frighten Dot, or warns of the heatwave if none is ready" {
+  (tick, words) = each((7910, "Frighten Dot while it has the reserves."), (700, "Heatwave in 1 day."))
+  expect open_saved(old_tank(:rapallo, 0, tick)).has_text(css(".hint p"), words)
+}

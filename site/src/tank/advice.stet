@@ -3,6 +3,7 @@ import ./fright
 import ./hardship { Surroundings }
 import ./sea
 import ./tank { Tank }
+import ./tide
 import ../life/animal { Animal }
 import ../life/laws { is_living }
 
@@ -14,6 +15,7 @@ pub type Advice =
   | stir(Size)
   | feed_starving(Size)
   | feed_to_bud(Size)
+  | send(Size)
   | brace
   | wait_it_out
   | enjoy
@@ -23,6 +25,9 @@ const starving_below = 700
 // A bud needs about this long to grow up and put by enough for a reversal.
 const days_to_raise_a_bud = 6
 
+// With fewer living than this, the line can't spare one for the sea.
+const enough_to_spare_one = 5
+
 pub fn advise(tank: Tank) -> Advice {
   // It never says to frighten a medusa that doesn't have the promise.
   claim if result is :stir(id) {
@@ -30,7 +35,15 @@ pub fn advise(tank: Tank) -> Advice {
       and fright.would_reverse(tank.colony.animals[id], tank.seed, tank.tick())
   }
 
-  // Nor does it ever name one that's dead or at sea.
+  // It only says to send one that's ready, at high tide, with five or more living.
+  claim if result is :send(id) {
+    id < tank.bodies.size
+      and tank.is_ready(id)
+      and tide.is_high(tank.tick())
+      and tank.colony.living() >= 5
+  }
+
+  // It never names one that's dead or at sea.
   claim if result.subject() is some(id) {
     id < tank.colony.animals.size and is_living(tank.colony.animals[id])
   }
@@ -49,10 +62,14 @@ pub fn advise(tank: Tank) -> Advice {
   if is_hard and first_to_feed(tank, is_too_thin) is some(id) { return :feed_to_reverse(id) }
   if first_to_feed(tank, is_starving) is some(id) { return :feed_starving(id) }
   if is_hard { return :wait_it_out }
-  if days_left < days_to_raise_a_bud { return :brace }
+  if days_left < days_to_raise_a_bud {
+    return if best_to_send(tank) is some(id) { :send(id) } else { :brace }
+  }
+
   if first_to_feed(tank, is_idle_polyp) is some(id) { :feed_to_bud(id) } else { :enjoy }
 }
 
+// This never sends anyone to sea, which is for the player to choose.
 pub fn follow(edit tank: Tank) {
   match advise(tank) {
     :stir(id) => tank.stir_round(id)
@@ -67,6 +84,7 @@ pub fn Advice.subject(self) -> Size? {
   match self {
     :feed_to_reverse(id) | :feed_to_stir(id) | :stir(id) | :feed_starving(id) | :feed_to_bud(id) =>
       id
+    :send(id) => id
     else => none
   }
 }
@@ -109,6 +127,13 @@ fn would_be_worn_down(tank: Tank, id: Size) -> Bool {
   }
 
   false
+}
+
+// The ready medusa with the most returns, and the oldest of those.
+fn best_to_send(tank: Tank) -> Size? {
+  if not tide.is_high(tank.tick()) or tank.colony.living() < enough_to_spare_one { return none }
+  ready = tank.living_ids().filter(id => tank.is_ready(id))
+  ready.min_by(id => (-tank.colony.animals[id].returns(), -tank.colony.animals[id].age))
 }
 
 fn first_to_feed(tank: Tank, is_wanted: fn(Animal) -> Bool) -> Size? {

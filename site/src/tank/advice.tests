@@ -1,4 +1,4 @@
-import ./tank { three_medusae, with_empty_pantry }
+import ./tank { at_the_surface, three_medusae, with_empty_pantry }
 import ../life/founders { Founder, genes_of }
 import ../life/units { Level }
 import ../playing { varied_sea, well_kept_until }
@@ -40,7 +40,7 @@ test "a thin polyp is to be fed, but not twice, and not just before a hard seaso
 }
 
 test "stirring is advised on the last day before a famine, and not before a heatwave" {
-  expect advise(well_kept_until(34 * 60 + 59)) == :brace
+  expect advise(well_kept_until(34 * 60 + 59)) == :send(1)
   expect advise(well_kept_until(35 * 60 + 1)) is :stir(_)
   expect advise(well_kept_until(11 * 60 + 1)) == :brace
 }
@@ -89,4 +89,22 @@ test advice_in_heat {
   // The season ends 40 ticks later.
   4800, 1400 => :wait_it_out
   4799, 1400 => :stir(1)
+}
+
+fn advice_at(tick: Size, medusae: [(Int, Level)]) -> Advice {
+  advise(at_the_surface(medusae, tick: tick))
+}
+
+// The second spring's tide is high from tick 3360 until the hard season begins, on tick 3600. The
+// first autumn's is followed by a famine, on tick 2160.
+test advice_at {
+  3360, [(1, 9000), (2, 9000), (3, 5999), (2, 9900), (0, 9000)] => :send(1)
+  3599, [(1, 9000), (2, 9000), (3, 6000), (2, 9900), (0, 9000)] => :send(2)
+  3359, [(1, 9000), (2, 9000), (3, 6000), (2, 9900), (0, 9000)] => :brace
+  3360, [(1, 9000), (2, 9000), (3, 6000), (2, 9900), (0, 0)]    => :brace
+  3360, [(0, 9000), (0, 9000), (3, 5999), (0, 9900), (0, 9000)] => :brace
+  3360, [(1, 9000), (2, 9000), (3, 6000), (2, 9900), (0, 699)]  => :feed_starving(4)
+  2099, [(1, 9000), (2, 9000), (3, 6000), (2, 9900), (0, 9000)] => :send(2)
+  2099, [(1, 9000), (2, 9000), (3, 6000), (2, 9900), (0, 0)]    => :brace
+  2100, [(1, 9000), (2, 9000), (3, 6000), (2, 9900), (0, 9000)] => :stir(0)
 }

@@ -1,5 +1,6 @@
 // The forecast and the keeper's advice, in words.
 import ./names { name_of }
+import ./voyage
 import ../tank/advice { Advice }
 import ../tank/sea { Weather }
 import ../tank/tank { Tank }
@@ -35,6 +36,7 @@ pub fn hint(tip: Advice, tank: Tank) -> Text {
       "{name_of(id)} is nearly too thin to finish a reversal. A meal would give it some to spare."
     :feed_starving(id) => "{name_of(id)} is starving."
     :stir(id) => "{danger(tank.weather())} Frighten {name_of(id)} while it has the reserves."
+    :send(id) => "{name_of(id)} would score {voyage.points(tank.colony.animals[id].returns())} at sea. Lift it to the surface: drag up through it, or follow it and press Shift and Up."
     :brace => warning(tank)
     :wait_it_out => "Polyps burn almost nothing, and won't bud until the sea is mild again."
     :enjoy => "The sea is mild. Swimmers fatten on plankton, and a current can sweep some down to the polyps."

@@ -28,6 +28,7 @@ test "the button beside a hint finds the animal that the hint names" {
     :feed_to_stir(2),
     :feed_starving(2),
     :stir(2),
+    :send(2),
   )
   expect tip.subject() == 2 and hint_on_day(tip, 7).contains("Luma")
 }
