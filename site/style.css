@@ -48,7 +48,8 @@ main {
 .lineage tr { --row-background: var(--panel) }
 .lineage thead th { background: var(--panel) }
 .lineage tr:has(.followed) { --row-background: #15304b }
-.glass { position: relative }
+.glass { position: relative; display: grid; grid-template-columns: minmax(0, 1fr) }
+.glass > canvas, .glass > .ending { grid-area: 1 / 1 }
 
 .stage-larva { color: #e6eef8 }
 .stage-polyp { color: var(--mint) }

@@ -41,7 +41,10 @@ test "a neglected line ends, and another can be begun" {
   wait_days(12)
   expect tab.is_visible("Nori has died.")
   wait_days(2)
-  expect tab.texts(css(".ending p")) == ["It lasted 33 days, with 1 life and 0 returns to youth."]
+  expect tab.texts(css(".ending p")) == [
+    "It lasted 33 days, with 1 life and 0 returns to youth.",
+    "0 medusae went to sea, for 0 points.",
+  ]
   tab.click("Begin again")
   tab.click("Let it go")
   tab.click("Release the larva")

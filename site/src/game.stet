@@ -6,13 +6,11 @@ import widgets/toasts
 import ./life/founders { Founder, genes_of }
 import ./life/units { ticks_per_day }
 import ./tank/advice
-import ./tank/sea
+import ./tank/score { goal_ticks }
 import ./tank/space { Vector }
 import ./tank/tank { Tank }
 import ./words/names { name_of }
 import ./words/voyage
-
-pub const goal_ticks = 3 * sea.year_ticks
 
 const tick_milliseconds = 40.0
 const hurry_factor = 3.0

@@ -135,6 +135,7 @@ test "the hint names the older of two that are ready, and moves on when it's fri
 }
 
 test "at high tide, the hint still says to frighten Dot, or warns of the heatwave if none is ready" {
-  (tick, words) = each((7910, "Frighten Dot while it has the reserves."), (700, "Heatwave in 1 day."))
+  (tick, words) =
+    each((7910, "Frighten Dot while it has the reserves."), (700, "Heatwave in 1 day."))
   expect open_saved(old_tank(:rapallo, 0, tick)).has_text(css(".hint p"), words)
 }

@@ -9,7 +9,8 @@ pub spec fn is_living(animal: Animal) -> Bool { animal.reserves > 0 and not anim
 
 // Each time that it has been a blob and moved on is a return to youth.
 pub spec fn returns_of(animal: Animal) -> Int {
-  animal.chapters.count(chapter => chapter.stage == :blob) - if animal.stage == :blob { 1 } else { 0 }
+  animal.chapters.count(chapter => chapter.stage == :blob)
+    - if animal.stage == :blob { 1 } else { 0 }
 }
 
 // It's the same animal, no younger, and every chapter that it had is still there, unchanged. Once
@@ -121,9 +122,7 @@ pub spec fn is_explained_by(conditions: Conditions, before: Animal, after: Anima
   after.stress <= before.stress + conditions.strain
     and after.reserves <= before.reserves + conditions.food
     and if before.stage != :polyp { after.reserves >= before.reserves - conditions.drain - 20 }
-    and if before.stage == :medusa and is_living(before) {
-      bears_it_all(conditions, before, after)
-    }
+    and if before.stage == :medusa and is_living(before) { bears_it_all(conditions, before, after) }
 }
 
 // A medusa takes all of the strain but what its calm sheds, and burns no more than its thrift

@@ -14,7 +14,8 @@ const fading_ticks = 70.0
 const gold = 44.0
 
 pub fn paint(pen: Pen, animal: Animal, body: Body, time: F64) {
-  // For the living this is part of a tick, and for the others it's the time since they died or left.
+  // For the living this is part of a tick, and for the others it's the time since they died or
+  // left.
   lead = time - F64(animal.born + animal.age)
   if lead >= fading_ticks { return }
 

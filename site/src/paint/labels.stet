@@ -1,4 +1,5 @@
-// The gauges beside each animal, the mark on a ready one, and the name of the one that's being followed.
+// The gauges beside each animal, the mark on a ready one, and the name of the one that's being
+// followed.
 import browser
 import math { tau }
 import ./brush { Pen, chevron, hsl, stroke }

@@ -33,7 +33,10 @@ pub fn paint(pen: Pen, tank: Tank, lead: F64) {
 
 pub fn paint_labels(pen: Pen, tank: Tank, followed: Size, lead: F64) {
   for id in tank.living_ids() {
-    if tide.is_high(tank.tick()) and tank.is_ready(id) { labels.paint_ready_mark(pen, tank, id, lead) }
+    if tide.is_high(tank.tick()) and tank.is_ready(id) {
+      labels.paint_ready_mark(pen, tank, id, lead)
+    }
+
     labels.paint_gauges(pen, tank, id, lead)
     if id == followed { labels.paint_name(pen, tank, id, lead) }
   }

@@ -192,6 +192,14 @@ pub fn lift(edit tank: Tank, id: Size) {
   _ = tank.stroke(Vector(x, space.floor_y), Vector(x, space.surface_y))
 }
 
+// A Bocas line from which medusae with these returns have gone to sea. The others are at the
+// surface.
+pub fn having_sent(sent: [Int], others: [(Int, Level)], tick: Size) -> Tank {
+  var tank = at_the_surface(others + sent.map(returns => (returns, Level(9000))), tick: tick)
+  for id in others.size..tank.bodies.size { tank = with_one_at_sea(tank, id) }
+  tank
+}
+
 pub fn with_body_at(take tank: Tank, id: Size, position: Vector) -> Tank {
   tank.bodies[id].position = position
   tank

@@ -1,6 +1,6 @@
+/* It shares a cell with the tank, which grows to hold it on a phone. */
 .ending {
-  position: absolute;
-  inset: 0;
+  position: relative;
   display: grid;
   place-content: center;
   justify-items: center;
@@ -12,3 +12,4 @@
 
 h2 { margin: 0; font-size: clamp(1.3rem, 3.4vw, 2.4rem) }
 p { max-width: 28rem; margin: 0 }
+.award { color: var(--gold); font: 1.2rem/1.3 var(--font-heading) }

@@ -1,6 +1,7 @@
 // What covers the tank when three years are up, or the last animal has died.
 import ../game
 import ../life/units { whole_days }
+import ../words/voyage
 
 pub view Ending() {
   live colony = game.tank.colony
@@ -16,6 +17,8 @@ pub view Ending() {
       <h2>"The line has ended"</h2>
       <p>"It lasted {whole_days(@colony.age)} days, with {@record}."</p>
     }
+    <p>{voyage.record(@colony)}</p>
+    if voyage.verdict(@colony) is some(verdict) { <p class="award">{verdict}</p> }
     <div class="row">
       if game.phase == :won {
         <button class="primary" on.click={game.keep_going()}>"Keep going"</button>

@@ -1,12 +1,14 @@
-// The title, the calendar and the controls for time.
+// The title, the calendar, the score and the controls for time.
 import icons { Icon }
 import ../game
 import ../life/units { whole_days }
+import ../tank/score { goal_ticks }
+import ../words/voyage
 
 pub view TopBar() {
   <header>
     <h1>"The Jellyfish Grows " <em>"Young"</em></h1>
-    if game.phase != :choosing { <Tally/> }
+    if game.phase != :choosing { <div class="figures"><Tally/><Score/></div> }
     <div class="buttons">
       if game.phase == :keeping {
         <button class="ghost pause" on.click={game.toggle_pause()}>
@@ -32,7 +34,7 @@ pub view TopBar() {
 
 view Tally() {
   live day = whole_days(game.tank.tick())
-  live goal = whole_days(game.goal_ticks)
+  live goal = whole_days(goal_ticks)
 
   <dl class="tally">
     <div>
@@ -43,5 +45,13 @@ view Tally() {
     </div>
     <div><dt>"Living"</dt><dd>{game.tank.colony.living()}</dd></div>
     <div><dt>"Returns to youth"</dt><dd>{game.tank.colony.returns()}</dd></div>
+  </dl>
+}
+
+view Score() {
+  <dl class="score">
+    <dt>"Points"</dt>
+    <dd>{game.tank.colony.points()}</dd>
+    <dd class="next">{voyage.medal_progress(game.tank.colony)}</dd>
   </dl>
 }

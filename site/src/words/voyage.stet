@@ -1,7 +1,9 @@
-// What an animal's chances on the tide are, and the news when it goes.
+// What an animal's chances on the tide are, the news when it goes, and what that has earned.
 import ./names { name_of }
 import ../life/animal { seagoing_reserves }
+import ../life/colony { Colony }
 import ../life/units { percent }
+import ../tank/score { final_points, medal_for, next_medal }
 import ../tank/tank { Tank }
 
 pub fn points(count: Int) -> Text { count.with_noun("point", "points") }
@@ -35,4 +37,26 @@ pub fn news(tank: Tank) -> Text? {
   }
 
   if sentences.is_empty() { none } else { sentences.join(" ") }
+}
+
+// What the next medal needs, until day 144 has settled it.
+pub fn medal_progress(colony: Colony) -> Text {
+  if final_points(colony) is some(final) {
+    return if medal_for(final) is some(medal) { "{medal.label} won" } else { "No medal" }
+  }
+
+  next = next_medal(colony.points()) else return "Enough for gold"
+  "{next.label} at {next.points}"
+}
+
+pub fn record(colony: Colony) -> Text {
+  "{colony.at_sea().with_noun("medusa", "medusae")} went to sea, for {points(colony.points())}."
+}
+
+// Only a line that has reached day 144 has one.
+pub fn verdict(colony: Colony) -> Text? {
+  final = try final_points(colony)
+  medal = medal_for(final)
+    else return "No medal. Bronze takes {points(score.Medal.bronze.points)} by day 144."
+  "{medal.label} medal, for {points(final)} by day 144."
 }

@@ -1,6 +1,6 @@
 import ../life/units { Level }
 import ../playing { old_tank }
-import ../tank/tank { at_the_surface, lift }
+import ../tank/tank { at_the_surface, having_sent, lift }
 
 fn prospect_of(returns: Int, reserves: Level, is_frightened: Bool) -> Text? {
   var tank = at_the_surface([(returns, reserves), (0, 9000)])
@@ -37,4 +37,31 @@ test "all who leave on one tick are in its news, and the one that's left is told
   expect prospect(tank, 2) == "The last living animal never leaves."
   tank.pass_tick()
   expect news(tank) is none
+}
+
+fn progress_with(sent: [Int], tick: Size) -> Text {
+  medal_progress(having_sent(sent, [(0, 9000)], tick).colony)
+}
+
+test progress_with {
+  [], 8639        => "Bronze at 5"
+  [4], 8639       => "Bronze at 5"
+  [4, 1], 8639    => "Silver at 12"
+  [4, 7], 8639    => "Silver at 12"
+  [4, 8], 8639    => "Gold at 20"
+  [4, 8, 7], 8639 => "Gold at 20"
+  [4, 8, 8], 8639 => "Enough for gold"
+  [4], 8640       => "No medal"
+  [4, 1], 8640    => "Bronze won"
+  [4, 8], 8640    => "Silver won"
+  [4, 8, 8], 8640 => "Gold won"
+  // These left after day 144.
+  [4, 8, 8], 9200 => "No medal"
+}
+
+test "a line that dies on the very last tick gets no medal, and one that dies later keeps it" {
+  (reserves, expected) = each((1, none), (60, some("Silver medal, for 12 points by day 144.")))
+  var tank = having_sent([6, 6], [(0, reserves)], 8639)
+  while tank.colony.living() > 0 { tank.pass_tick() }
+  expect (tank.tick() == 8640) == (reserves == 1) and verdict(tank.colony) == expected
 }
