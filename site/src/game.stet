@@ -6,6 +6,7 @@ import widgets/toasts
 import ./life/founders { Founder, genes_of }
 import ./life/units { ticks_per_day }
 import ./tank/advice
+import ./tank/bests { Bests }
 import ./tank/score { goal_ticks }
 import ./tank/space { Vector }
 import ./tank/tank { Tank }
@@ -22,11 +23,15 @@ const longest_frame_milliseconds = 250.0
 pub type Phase = choosing | keeping | won | lost
 
 // The stamp makes each save differ from the last, or other tabs wouldn't hear of it.
-data Saved { tank: Tank? = none, followed: Size = 0, stamp: Int = 0 }
+data Saved { tank: Tank? = none, followed: Size = 0, stamp: Int = 0, has_set_best: Bool = false }
 Saved is Json
 
 // When another tab saves, this one catches up and pauses, so only one of them is ever running.
 live saved = storage.slot("colony", Saved {}, on.outside_change: restore())
+
+// These have a slot of their own, so that letting a colony go doesn't touch them.
+live saved_bests = storage.slot("bests", Bests())
+pub live best_scores = @saved_bests.value
 
 pub var phase = Phase.choosing
 pub var founder = Founder.rapallo
@@ -37,6 +42,9 @@ pub var shows_guide = false
 
 // The id of the animal whose life is on show.
 pub var followed: Size = 0
+
+// Whether this line beat its founder's best as it reached day 144.
+pub var has_set_best = false
 
 // How much of the next tick has gone by, from 0 to 1.
 pub var lead = 0.0
@@ -84,12 +92,13 @@ pub fn begin() {
   @tank = Tank(Random.below(1_000_000), genes_of(@founder))
   @lead = 0.0
   @followed = 0
+  @has_set_best = false
   @phase = :keeping
   save()
 }
 
 fn save() {
-  @saved.set(Saved { tank: @tank, followed: @followed, stamp: @saved.value.stamp +% 1 })
+  @saved.set(Saved { tank: @tank, followed: @followed, stamp: @saved.value.stamp +% 1, has_set_best: @has_set_best })
 }
 
 // A running game is saved as each day passes, but a paused one can't wait for that.
@@ -111,6 +120,7 @@ fn restore() {
   }
 
   @followed = min(latest.followed, @tank.colony.animals.size - 1)
+  @has_set_best = latest.has_set_best
   @phase = phase_of(@tank)
   @is_paused = @phase == :keeping
 }
@@ -243,12 +253,18 @@ fn pass_tick() {
       farewell = voyage.news(@tank)
       if farewell is some(text) { toasts.show(text, kind: :success) }
       @phase = phase_of(@tank)
+      if @phase == :won { record_score() }
 
       // A reload mustn't bring back one that has gone to sea.
       if @phase != :keeping or farewell is not none or @tank.tick() % ticks_per_day == 0 { save() }
     }
     :won | :lost => {}
   }
+}
+
+fn record_score() {
+  line = copy @tank.colony
+  @has_set_best = @saved_bests.change(it => it.record(line))
 }
 
 // A death is easy to miss in a busy tank, so the followed animal's is announced.

@@ -1,7 +1,8 @@
 // The points, the medals and the best scores, as a player sees them.
-import test_tabs { BrowserTab, css, wait }
+import json
+import test_tabs { BrowserTab, css, open_tab, wait }
 import ./playing { old_tank, open_saved }
-import ./tank/tank { having_sent }
+import ./tank/tank { Tank, at_the_next_tide, having_sent }
 
 with test_tabs
 
@@ -63,4 +64,91 @@ test "on the narrowest phone, the whole ending is over the tank" {
   for part in tab.bounding_boxes(css(".ending > *")) {
     expect glass.y <= part.y and part.y + part.height <= glass.y + glass.height
   }
+}
+
+// Rapallo's, Shirahama's and Bocas's.
+fn bests(tab: BrowserTab) -> List<Text> { tab.texts(css(".best")) }
+
+const no_best = "No best score yet"
+
+// Puts the line in the browser's storage, beside any bests that are there, and reloads.
+fn load(tab: BrowserTab, kept: Tank) {
+  tab.store(:local, "colony", `{"tank":` + json.encode(kept) + "}")
+  tab.reload()
+}
+
+fn let_go(tab: BrowserTab, button: Str = "Start over") {
+  tab.click(button)
+  tab.click("Let it go")
+}
+
+// The page always opens with Rapallo chosen, so after a reload only the genes say that it's Bocas.
+test "a reloaded Bocas line sets Bocas's best, which no later line or point lowers or raises" {
+  set_time_limit(2m)
+  tab = open_saved(having_sent([6, 6], [(3, 9000), (1, 9000)], 8635))
+  other = open_tab("/")
+  other.set_frame_rate(4)
+  play_on(tab)
+  silver: List<Text> = [
+    "2 medusae went to sea, for 12 points.",
+    "Silver medal, for 12 points by day 144.",
+    "That's a new best for Bocas.",
+  ]
+  expect results(tab) == silver and results(other) == silver
+  tab.reload()
+  expect results(tab) == silver
+
+  let_go(tab)
+  expect bests(other) == [no_best, no_best, "Best: 12 points"]
+  tab.reload()
+  expect bests(tab) == [no_best, no_best, "Best: 12 points"]
+
+  load(tab, having_sent([6, 5], [(1, 9000)], 8635))
+  play_on(tab)
+  expect results(tab)[1..] == ["Bronze medal, for 11 points by day 144."]
+  load(tab, having_sent([5, 5, 5, 5], [(1, 20)], 6000))
+  play_on(tab)
+  let_go(tab, button: "Begin again")
+  expect bests(tab) == [no_best, no_best, "Best: 12 points"] and bests(other) == bests(tab)
+}
+
+test "points go on after day 144, but change neither the medal nor the best" {
+  set_time_limit(2m)
+  kept = having_sent([6, 6], [(3, 9000), (1, 9000)], 8635)
+  tab = open_saved(kept)
+  play_on(tab)
+  tab.click("Keep going")
+  load(tab, at_the_next_tide(kept))
+  tab.press("shift+up")
+  play_on(tab)
+  expect score(tab) == ["15", "Silver won"]
+  let_go(tab)
+  tab.reload()
+  expect bests(tab) == [no_best, no_best, "Best: 12 points"]
+}
+
+test "a line that's let go before day 144 sets no best" {
+  tab = open_saved(having_sent([6, 6], [(1, 9000)], 8580))
+  play_on(tab)
+  let_go(tab)
+  expect bests(tab) == [no_best, no_best, no_best]
+}
+
+test "a new line doesn't take the last one's credit for a best" {
+  set_time_limit(2m)
+  tab = open_saved(having_sent([6, 6], [(1, 9000)], 8635))
+  play_on(tab)
+  expect (tab.stored(:local, "colony") else "").contains(`"has_set_best":true`)
+  let_go(tab)
+  tab.click("Release the larva")
+  expect (tab.stored(:local, "colony") else "").contains(`"has_set_best":false`)
+}
+
+test "a higher best that another tab has saved meanwhile stands" {
+  tab = open_saved(having_sent([6, 6], [(1, 9000)], 8635))
+  tab.store(:local, "bests", `{"scores":[["rapallo",3],["bocas",13]]}`)
+  play_on(tab)
+  expect results(tab)[1..] == ["Silver medal, for 12 points by day 144."]
+  let_go(tab)
+  expect bests(tab) == ["Best: 3 points", no_best, "Best: 13 points"]
 }

@@ -200,6 +200,15 @@ pub fn having_sent(sent: [Int], others: [(Int, Level)], tick: Size) -> Tank {
   tank
 }
 
+// Skips to the next high tide. The animals are fed meanwhile, and stay where they are.
+pub fn at_the_next_tide(take tank: Tank) -> Tank {
+  while not tide.is_high(tank.tick()) {
+    tank.colony.pass_tick(List.filled(tank.bodies.size, Conditions { food: 100 }))
+  }
+
+  tank
+}
+
 pub fn with_body_at(take tank: Tank, id: Size, position: Vector) -> Tank {
   tank.bodies[id].position = position
   tank

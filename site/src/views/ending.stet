@@ -1,5 +1,6 @@
 // What covers the tank when three years are up, or the last animal has died.
 import ../game
+import ../life/founders { founder_with }
 import ../life/units { whole_days }
 import ../words/voyage
 
@@ -19,6 +20,9 @@ pub view Ending() {
     }
     <p>{voyage.record(@colony)}</p>
     if voyage.verdict(@colony) is some(verdict) { <p class="award">{verdict}</p> }
+    if game.has_set_best and founder_with(@colony.animals[0].genes) is some(founder) {
+      <p class="award">"That's a new best for {founder.home}."</p>
+    }
     <div class="row">
       if game.phase == :won {
         <button class="primary" on.click={game.keep_going()}>"Keep going"</button>

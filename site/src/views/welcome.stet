@@ -2,6 +2,7 @@
 import ./gene_chart { GeneChart }
 import ../game
 import ../life/founders { Founder, genes_of }
+import ../words/voyage
 
 pub view Welcome() {
   <form class="panel" on.submit={game.begin()}>
@@ -30,6 +31,9 @@ view Choice(founder: Founder) {
     <span class="about">
       <strong>{founder.home}</strong>
       <span class="muted">{founder.character}</span>
+      <span class="best">
+        if game.best_scores.of(founder) is some(best) { "Best: {voyage.points(best)}" } else { "No best score yet" }
+      </span>
       <GeneChart genes={genes_of(founder)}/>
     </span>
   </label>
