@@ -31,7 +31,8 @@ main {
 
 .bench { display: grid; grid-template-columns: minmax(0, 1fr) 22rem; gap: 0.75rem }
 
-.records { display: grid; grid-template-columns: repeat(2, minmax(0, 1fr)); gap: 0.75rem }
+/* The lineage always has room for all of its columns, and a scroll bar. */
+.records { display: grid; grid-template-columns: minmax(0, 1fr) minmax(38.5rem, 1fr); gap: 0.75rem }
 
 .habitat, .panel {
   display: flex;
@@ -72,7 +73,11 @@ main {
   background: rgb(4 12 28 / 0.7);
 }
 
+@media (width < 64rem) {
+  .records { grid-template-columns: minmax(0, 1fr) }
+}
+
 @media (width < 56rem) {
   main { padding-inline: 0.5rem }
-  .bench, .records { grid-template-columns: minmax(0, 1fr) }
+  .bench { grid-template-columns: minmax(0, 1fr) }
 }

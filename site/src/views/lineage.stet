@@ -41,7 +41,7 @@ pub view Lineage() {
   live columns = [
     data_table.column("name", "Name", width: 80),
     data_table.column("parent", "From", width: 80),
-    data_table.column("stage", "Stage", width: 96),
+    data_table.column("stage", "Stage", width: 88),
     data_table.column("age", "Days old", width: 104, numeric: true),
     data_table.column("reserves", "Reserves", width: 108, numeric: true),
     data_table.column("returns", "Returns", width: 96, numeric: true),

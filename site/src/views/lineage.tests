@@ -1,5 +1,5 @@
 import test_tabs { css, wait }
-import ../playing { start_with_swimmers, summary, wait_days, well_kept_until }
+import ../playing { old_tank, open_saved, start_with_swimmers, summary, wait_days, well_kept_until }
 
 test "the table lists every animal, and a name in it opens that animal's life" with test_tabs {
   set_time_limit(2m)
@@ -20,4 +20,23 @@ test "the dead are listed after the living" {
   colony = well_kept_until(6000).colony
   stages = members_of(colony.animals).map(member => member.stage)
   expect stages.size == colony.animals.size and stages.find("Died") == colony.living()
+}
+
+// A short window narrows the page, so both heights are tried.
+test "reserves and returns can be read with no sideways scrolling, at any width from 320 px up"
+    with test_tabs {
+  set_time_limit(2m)
+  tab = open_saved(old_tank(:bocas, 3, 1970))
+  height = each(600, 1200)
+  for width in [900] + List.filled_by(36, step => 320 + 32 * step) {
+    tab.resize(width, height)
+    panel = tab.bounding_box(css(".lineage"))
+    cells = tab.bounding_boxes(css("tbody tr > :nth-child(5), tbody tr > :nth-child(6)"))
+    is_inside = cells.size > 0 and cells.all(cell => {
+      cell.width > 0.0 and panel.x <= cell.x and cell.x + cell.width <= panel.x + panel.width
+    })
+
+    is_scrolling = tab.overflows_horizontally(css("html, .lineage, .lineage > *, .score, .tide"))
+    expect (width, is_inside, is_scrolling) == (width, true, false)
+  }
 }
