@@ -98,7 +98,12 @@ pub fn begin() {
 }
 
 fn save() {
-  @saved.set(Saved { tank: @tank, followed: @followed, stamp: @saved.value.stamp +% 1, has_set_best: @has_set_best })
+  @saved.set(Saved {
+    tank: @tank,
+    followed: @followed,
+    stamp: @saved.value.stamp +% 1,
+    has_set_best: @has_set_best,
+  })
 }
 
 // A running game is saved as each day passes, but a paused one can't wait for that.

@@ -139,3 +139,11 @@ test "at high tide, the hint still says to frighten Dot, or warns of the heatwav
     each((7910, "Frighten Dot while it has the reserves."), (700, "Heatwave in 1 day."))
   expect open_saved(old_tank(:rapallo, 0, tick)).has_text(css(".hint p"), words)
 }
+
+test "the guide explains the tide and the medals" {
+  tab = start_game()
+  tab.click("Guide")
+  for words in ["last four days", "60% in reserve", "Shift and Up", "12 for silver", "best score"] {
+    expect tab.has_text(css(".guide"), words)
+  }
+}

@@ -22,8 +22,11 @@ pub fn Bests.of(self, founder: Founder) -> Int? { @scores.get(founder) }
 
 // Returns whether this line's score is its founder's new best.
 pub fn Bests.record(edit self, line: Colony) -> Bool {
-  claim if founder_with(line.animals[0].genes) is some(founder) and final_points(line) is some(points) {
-    result == ((old self).of(founder) is none or (old self).of(founder) is some(best) and best < points)
+  claim if founder_with(line.animals[0].genes) is some(founder)
+      and final_points(line) is some(points) {
+    result
+        == ((old self).of(founder) is none
+          or (old self).of(founder) is some(best) and best < points)
       and if result { @of(founder) == points }
       and every other: Founder { other == founder or @of(other) == (old self).of(other) }
   } else {

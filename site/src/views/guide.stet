@@ -40,6 +40,29 @@ pub view Guide() {
       <dt>"Scrub"</dt>
       <dd>"Drag to and fro until the water churns pink, to frighten the swimmers in it."</dd>
     </dl>
+    <h3>"Sending them out on the tide"</h3>
+    <dl class="terms">
+      <dt>"High tide"</dt>
+      <dd>
+        "The surface is open for the last four days of every spring and autumn. The forecast says when."
+      </dd>
+      <dt>"Ready"</dt>
+      <dd>
+        "A medusa is ready when it has returned to youth, has 60% in reserve, and has no press of Frighten still working on it. At high tide it wears a ring. With five or more living, the hint names the one that would score most."
+      </dd>
+      <dt>"Lift"</dt>
+      <dd>
+        "Drag up through it, or follow it and press Shift and Up, about once a second. Any faster may frighten it into reversing. It leaves when it touches the surface in your rising current. The oldest goes first, and the last one living never leaves."
+      </dd>
+      <dt>"At sea"</dt>
+      <dd>
+        "It frees its room and never comes back. It scores a point for each of its returns to youth."
+      </dd>
+      <dt>"Medals"</dt>
+      <dd>
+        "Reach day 144 with 5 points for bronze, 12 for silver or 20 for gold. That's also when a founder's best score is set. Later points change neither, and a line that ends earlier gets neither."
+      </dd>
+    </dl>
     <h3>"Keys"</h3>
     <shortcuts.Sheet commands={commands.all}/>
   </dialog.Dialog>

@@ -32,7 +32,11 @@ view Choice(founder: Founder) {
       <strong>{founder.home}</strong>
       <span class="muted">{founder.character}</span>
       <span class="best">
-        if game.best_scores.of(founder) is some(best) { "Best: {voyage.points(best)}" } else { "No best score yet" }
+        if game.best_scores.of(founder) is some(best) {
+          "Best: {voyage.points(best)}"
+        } else {
+          "No best score yet"
+        }
       </span>
       <GeneChart genes={genes_of(founder)}/>
     </span>
