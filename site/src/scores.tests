@@ -152,3 +152,10 @@ test "a higher best that another tab has saved meanwhile stands" {
   let_go(tab)
   expect bests(tab) == ["Best: 3 points", no_best, "Best: 13 points"]
 }
+
+test "on a laptop, the score leaves the top bar in one row, and the tank's controls in sight" {
+  tab = open_saved(old_tank(:bocas, 3, 1970))
+  tab.resize(1280, 720)
+  bench = tab.bounding_box(css(".bench"))
+  expect bench.y + bench.height <= 720.0 and tab.bounding_box(css("main > header")).height < 44.0
+}

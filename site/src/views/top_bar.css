@@ -9,12 +9,12 @@ header {
 
 h1 { margin: 0; font-size: 1.6rem }
 em { color: var(--gold) }
-.figures { display: flex; flex-wrap: wrap; gap: 0 1.2rem }
+.figures { line-height: 1.2rem }
 .tally { display: flex; gap: 1.2rem; margin: 0 }
 .tally div, .score { display: flex; align-items: baseline; gap: 0.4rem; margin: 0 }
 dt { color: var(--muted-foreground); font-size: 0.85rem; font-weight: 400 }
 dd { margin: 0; color: var(--foreground); font-weight: 600; font-variant-numeric: tabular-nums }
-.next { min-width: 6.2rem; color: var(--gold); font-size: 0.85rem; font-weight: 400 }
+.next { margin-left: 0.4rem; color: var(--gold); font-size: 0.85rem; font-weight: 400 }
 .buttons { display: flex; flex-wrap: wrap }
 .pause { min-width: 6.2rem }
 [aria-pressed="true"] { color: var(--gold) }

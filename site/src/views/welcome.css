@@ -19,5 +19,5 @@ label:has(:checked) {
 
 strong { color: hsl(var(--hue) 85% 78%); font: 1.15rem/1.1 var(--font-heading) }
 .about { display: grid; gap: 0.3rem; font-size: 0.85rem; font-weight: 400 }
-.best { color: var(--gold) }
+.is-set { color: var(--gold) }
 button { width: 100%; min-height: 2.75rem; margin-top: auto }

@@ -31,7 +31,7 @@ view Choice(founder: Founder) {
     <span class="about">
       <strong>{founder.home}</strong>
       <span class="muted">{founder.character}</span>
-      <span class="best">
+      <span class="best muted" class.is-set={game.best_scores.of(founder) is not none}>
         if game.best_scores.of(founder) is some(best) {
           "Best: {voyage.points(best)}"
         } else {
