@@ -90,7 +90,7 @@ pub type Animal {
   }
   // Only a medusa with 60% and a return to youth is ever at sea.
   claim if @is_at_sea {
-    @stage == :medusa and @reserves >= 6000 and returns_of(self) >= 1
+    @stage == :medusa and @reserves >= 6000 and @chapters.any(chapter => chapter.stage == :blob)
   }
   // Nothing that happens to it can rewrite its history.
   claim every method { keeps_its_past(old self, self) }

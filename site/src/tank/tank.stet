@@ -13,8 +13,8 @@ import ../life/animal { Animal, Conditions, has_only_left }
 import ../life/colony { Colony, capacity }
 import ../life/genes { Genes }
 import ../life/laws {
-  all_accounted_for, all_bud_lawfully, all_explained_by, all_live_lawfully, given_by, gives_warning,
-  is_accounted_for, is_living, polyps_wait, returns_of,
+  all_accounted_for, all_bud_lawfully, all_explained_by, all_live_lawfully, all_stay, given_by,
+  gives_warning, is_accounted_for, is_living, polyps_wait, returns_of,
 }
 import ../life/units { Level, ticks_per_day }
 
@@ -211,7 +211,7 @@ pub fn Tank.pass_tick(edit self) {
   // The pantry gains a meal every three days, up to five.
   claim @meals == if @colony.age % 180 == 0 { min(old @meals + 1, 5) } else { old @meals }
 
-  (weather, is_high_tide) = (@weather(), tide.is_high(@tick()))
+  (weather, start) = (@weather(), @tick())
   @move_water(weather)
   for id in @living_ids() {
     // Each animal that settles sees the perches that were taken earlier in this tick.
@@ -246,8 +246,12 @@ pub fn Tank.pass_tick(edit self) {
     }
   }
 
-  if is_high_tide { @let_out_to_sea() }
+  prove every id in 0..before.bodies.size {
+    gives_warning(before.colony.animals[id], @colony.animals[id])
+  }
+
   if @tick() % restock_ticks == 0 and @meals < pantry_size { @meals += 1 }
+  @let_out_to_sea(start)
 }
 
 // It's a medusa with a return to youth and 60% in reserve, and no press of Frighten is working on
@@ -287,11 +291,68 @@ fn Tank.is_lifted(self, id: Size) -> Bool {
   @bodies[id].touches_surface(@colony.animals[id]) and @water.lifts_at(@bodies[id].position)
 }
 
-fn Tank.let_out_to_sea(edit self) {
-  while @colony.living() > 1 and @oldest_to_go() is some(id) { @colony.send_to_sea(id) }
+spec fn is_at_the_gate(tank: Tank, id: Size) -> Bool {
+  require id < tank.bodies.size
+
+  is_living(tank.colony.animals[id]) and is_seaworthy(tank, id) and tank.is_lifted(id)
+}
+
+// Nothing has changed but that some have left, who were the oldest that could, and not the last.
+spec fn has_only_let_out(before: Tank, after: Tank) -> Bool {
+  (was, now) = (before.colony.animals, after.colony.animals)
+  (after.seed, after.meals, after.colony.age) == (before.seed, before.meals, before.colony.age)
+    and identical(after.bodies, before.bodies)
+    and identical(after.water, before.water)
+    and every id in 0..was.size {
+      identical(now[id], was[id])
+        or (has_only_left(was[id], now[id])
+          and is_at_the_gate(before, id)
+          and after.colony.living() >= 1
+          and every other in 0..was.size {
+            if is_living(now[other]) and is_at_the_gate(before, other) {
+              was[id].age >= was[other].age
+            }
+          })
+    }
+}
+
+// Ends the tick that began at `start`.
+fn Tank.let_out_to_sea(edit self, start: Size) {
+  claim has_only_let_out(old self, self)
+  claim every id in 0..@bodies.size {
+    if has_left(id, old @colony, @colony) { could_go(self, id, start) }
+  }
+
+  claim every id in 0..@bodies.size {
+    if is_living(@colony.animals[id]) and could_go(self, id, start) {
+      is_last_and_youngest(id, old @colony, @colony)
+    }
+  }
+
+  if not tide.is_high(start) { return }
+  while @colony.living() > 1 {
+    invariant has_only_let_out(old self, self)
+
+    id = @oldest_to_go() else return
+    prove every other in 0..@bodies.size {
+      if is_living(@colony.animals[other]) and is_at_the_gate(old self, other) {
+        is_at_the_gate(self, other)
+          and (old @colony).animals[id].age >= (old @colony).animals[other].age
+      }
+    }
+
+    @colony.send_to_sea(id)
+  }
 }
 
 fn Tank.oldest_to_go(self) -> Size? {
+  claim if result is some(id) { id < @bodies.size and is_at_the_gate(self, id) }
+  claim every other in 0..@bodies.size {
+    if is_at_the_gate(self, other) {
+      result is some(id) and @colony.animals[id].age >= @colony.animals[other].age
+    }
+  }
+
   @living_ids()
     .filter(id => @is_ready(id) and @is_lifted(id))
     .min_by(id => -@colony.animals[id].age)
@@ -435,6 +496,7 @@ fn Tank.age_colony(edit self, conditions: [Conditions]) {
   require conditions.size == @bodies.size
   claim all_live_lawfully(old @colony, @colony)
   claim all_bud_lawfully(old @colony, @colony)
+  claim all_stay(old @colony, @colony)
   claim all_accounted_for(old @colony, @colony, conditions)
   claim all_explained_by(conditions, old @colony, @colony)
   claim if conditions.all(it => not it.is_fit_for_swimmers) { polyps_wait(old @colony, @colony) }
