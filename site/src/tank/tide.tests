@@ -1,6 +1,10 @@
 import json
+import random
+import ./advice
+import ./score
 import ./space { Vector }
 import ./tank { Tank, at_the_surface, lift, with_body_at, with_stress }
+import ../life/founders { Founder, genes_of }
 import ../life/stage { Stage }
 import ../life/units { Level }
 import ../playing { old_tank }
@@ -170,4 +174,57 @@ test "a current in a save from before the tides sends nobody, since it may be a 
   var loaded = json.decode<Tank>(json.encode(tank).replace(dropped, ""))
   loaded.pass_tick()
   expect gone(loaded).size == leavers
+}
+
+// The proofs take the surface and the current on trust, so this keeps its own record of the
+// strokes.
+test "whatever the keeper does, nobody leaves but at the surface, over a stroke that went up" (
+  draw: u32,
+) {
+  set_time_limit(2m)
+  var rng = random.new(draw), rising = List<(Size, F64)>()
+  medusae =
+    List.filled_by(2 + rng.below(8), _ => (Int(rng.below(3)), Level(5500 + rng.below(4500))))
+  var tank = at_the_surface(medusae, tick: 1900 + rng.below(260))
+  for _ in 0..100 {
+    id = tank.living_ids()[rng.below(tank.colony.living())]
+    place = tank.center_of(id)
+    match rng.below(60) {
+      0 => {
+        lift(edit tank, id)
+        rising.push((tank.tick(), place.x))
+      }
+      1 => tank.stir_round(id)
+      2 => _ = tank.stroke(place, Vector(place.x, 500.0))
+      3 => _ = tank.stroke(Vector(0.0, place.y), Vector(960.0, place.y))
+      4 => _ = tank.serve_meal(Vector(place.x, 30.0))
+      else => {}
+    }
+
+    before = gone(tank)
+    tank.pass_tick()
+    for leaver in gone(tank).filter(it => not before.has(it)) {
+      x = tank.center_of(leaver).x
+      expect is_at_surface(tank, leaver)
+      expect rising.any(((tick, from)) => tank.tick() - tick < 70 and (from - x).abs() < 95.0)
+    }
+  }
+}
+
+// This keeper follows the hints once a day, and once a second lifts the medusa that they name.
+fn played_for_points(founder: Founder, seed: Int) -> Tank {
+  var tank = Tank(seed, genes_of(founder))
+  while tank.tick() < score.goal_ticks {
+    tank.pass_tick()
+    if tank.tick() % 60 == 0 { advice.follow(edit tank) }
+    if tank.tick() % 25 == 0 and advice.advise(tank) is :send(id) { lift(edit tank, id) }
+  }
+
+  tank
+}
+
+test "lifting those that the hint names wins any founder a medal" {
+  set_time_limit(2m)
+  line = played_for_points(each(Founder.rapallo, :shirahama, :bocas), 2).colony
+  expect score.final_points(line) == line.points() and line.points() >= 5
 }
