@@ -14,7 +14,7 @@ import ../life/colony { Colony, capacity }
 import ../life/genes { Genes }
 import ../life/laws {
   all_accounted_for, all_bud_lawfully, all_explained_by, all_live_lawfully, all_stay, given_by,
-  gives_warning, is_accounted_for, is_living, polyps_wait, returns_of,
+  gives_warning, is_accounted_for, is_explained_by, is_living, polyps_wait, returns_of,
 }
 import ../life/units { Level, ticks_per_day }
 
@@ -242,6 +242,9 @@ pub fn Tank.pass_tick(edit self) {
   } by {
     animal = before.colony.animals[id]
     if animal.stage == :medusa and is_shrinking_in(60, before, id) {
+      prove is_living(animal) and not @colony.animals[id].is_at_sea
+      prove is_felt(animal, before.bodies[id], weather, start, conditions[id])
+      prove is_explained_by(conditions[id], animal, @colony.animals[id])
       fright.promise_outlasts_a_tick(animal, @colony.animals[id], @seed, before.tick())
     }
   }
