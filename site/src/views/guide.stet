@@ -48,7 +48,7 @@ pub view Guide() {
       </dd>
       <dt>"Ready"</dt>
       <dd>
-        "A medusa is ready when it has returned to youth, has 60% in reserve, and has no press of Frighten still working on it. At high tide it wears a ring. With five or more living, the hint names the one that would score most."
+        "A medusa is ready when it has returned to youth, has 60% in reserve, and has no press of Frighten still working on it. At high tide it wears a ring. With five or more living, the hint names the one that would score most, unless something is more urgent."
       </dd>
       <dt>"Lift"</dt>
       <dd>
