@@ -65,6 +65,11 @@ pub fn well_kept_until(tick: Int, founder: Founder = :rapallo, seed: Int = 2) ->
   kept
 }
 
+pub fn left_alone_until(tick: Int, take kept: Tank) -> Tank {
+  while kept.tick() < tick { kept.pass_tick() }
+  kept
+}
+
 // What `well_kept_until` gave under earlier hints and an earlier fright, in the form that the page
 // saved then. Don't make these again, since they also show that old saves still open.
 pub const old_tanks: [(Str, Str)] = embed "old_tanks/"

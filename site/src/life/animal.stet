@@ -43,6 +43,8 @@ pub data Conditions {
   worry: Worry = :stirring,
   // Polyps wait out the seasons that would kill a swimmer.
   is_fit_for_swimmers: Bool = true,
+  // The keeper wants this polyp to swim off without the rest of its buds.
+  is_told_to_swim: Bool = false,
 }
 
 // The start of a stage, and how the animal was at that moment.
@@ -144,7 +146,7 @@ pub fn Animal.go_to_sea(edit self) {
   @is_at_sea = true
 }
 
-// A polyp that has no room for its buds swims off without them.
+// A polyp that's told to swim, or has no room for its buds, swims off without them.
 pub fn Animal.pass_tick(edit self, conditions: Conditions, has_room: Bool = true) {
   claim is_lawful_tick(old self, self) and @is_at_sea == old @is_at_sea
 
@@ -152,7 +154,10 @@ pub fn Animal.pass_tick(edit self, conditions: Conditions, has_room: Bool = true
   reserves = @reserves_after(conditions)
   stress = @stress_after(conditions)
   is_waiting = @stage == :polyp and not conditions.is_fit_for_swimmers
-  moves_on = reserves > 0 and not is_waiting and @is_stage_over(reserves, stress, has_room)
+  is_cut_short = @stage == :polyp and conditions.is_told_to_swim
+  moves_on = reserves > 0
+    and not is_waiting
+    and (is_cut_short or @is_stage_over(reserves, stress, has_room))
 
   @age += 1
   @stage_age += 1

@@ -22,6 +22,8 @@ pub data Body {
   perch: Perch? = none,
   // Until this tick, the water churns round it wherever it goes.
   frightened_until: Size = 0,
+  // Whether the keeper has told this polyp to swim off. It gets a new body as it does so.
+  is_told_to_swim: Bool = false,
 }
 
 pub Body is Json

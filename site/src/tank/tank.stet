@@ -173,6 +173,15 @@ pub fn Tank.stir_round(edit self, id: Size) {
   }
 }
 
+pub fn Tank.is_living_polyp(self, id: Size) -> Bool {
+  @colony.animals[id].is_alive() and @colony.animals[id].stage == :polyp
+}
+
+// Has a living polyp swim off at its first chance, and does nothing to any other animal.
+pub fn Tank.tell_to_swim(edit self, id: Size) {
+  if @is_living_polyp(id) { @bodies[id].is_told_to_swim = true }
+}
+
 pub fn Tank.pass_tick(edit self) {
   claim all_live_lawfully(old @colony, @colony)
   claim all_bud_lawfully(old @colony, @colony)
@@ -491,7 +500,8 @@ fn Tank.expose(edit self, id: Size, weather: Weather) -> Conditions {
     and (@tick() + id) % chewing_ticks == 0
   eaten: Level = if can_bite { @food.bite(place, body.reach(animal)) } else { 0 }
   churn = if @bodies[id].is_frightened_at(@tick()) { 1.0 } else { @water.churn_at(place) }
-  hardship.conditions(animal, Surroundings { weather, tick: @tick(), place, churn }, eaten)
+  felt = hardship.conditions(animal, Surroundings { weather, tick: @tick(), place, churn }, eaten)
+  Conditions { ..felt, is_told_to_swim: @bodies[id].is_told_to_swim }
 }
 
 // A new swimmer, whether it's a bud or the polyp itself, sets off from the top of the stalk.
