@@ -3,11 +3,12 @@ import widgets/shortcuts { Command }
 import ./game
 import ./tank/space { Vector }
 
-pub type Action = feed | frighten | sweep(Vector) | follow_next | pause | hurry | guide
+pub type Action = feed | frighten | swim_off | sweep(Vector) | follow_next | pause | hurry | guide
 
 pub const all: List<Command<Action>> = [
   Command { id: :feed, label: "Feed the animal that you're following", keys: "f" },
   Command { id: :frighten, label: "Stir the water to frighten it", keys: "s" },
+  Command { id: :swim_off, label: "Tell a polyp to swim off early", keys: "w" },
   Command {
     id: :sweep(Vector(0.0, 1.0)),
     label: "Send a current down past it",
@@ -32,6 +33,7 @@ pub fn press(event: KeyEvent) {
   match chosen {
     :feed => game.feed_followed()
     :frighten => game.frighten_followed()
+    :swim_off => game.tell_followed_to_swim()
     :sweep(direction) => game.sweep_past_followed(direction)
     :follow_next => game.follow_next()
     :pause => game.toggle_pause()

@@ -51,6 +51,7 @@ pub var lead = 0.0
 
 pub live can_tend = @phase == :keeping and @tank.colony.animals[@followed].is_alive()
 pub live can_frighten = @can_tend and @tank.colony.animals[@followed].stage.is_swimmer()
+pub live can_tell_to_swim = @can_tend and @tank.is_living_polyp(@followed)
 pub live next_to_follow = next_after(@followed, @tank.living_ids())
 
 live is_interrupted = @is_paused or @shows_guide or start_over.running
@@ -196,6 +197,13 @@ pub fn frighten_followed() {
   if not @can_frighten { return }
   @tank.stir_round(@followed)
   save_if_paused()
+}
+
+// This saves a running game too, since a reload mustn't lose the press.
+pub fn tell_followed_to_swim() {
+  if not @can_tell_to_swim { return }
+  @tank.tell_to_swim(@followed)
+  save()
 }
 
 // The same as one stroke from edge to edge of the tank, through the animal.

@@ -70,6 +70,8 @@ pub fn left_alone_until(tick: Int, take kept: Tank) -> Tank {
   kept
 }
 
+pub fn new_line_at(tick: Int) -> Tank { left_alone_until(tick, Tank(0, genes_of(:rapallo))) }
+
 // What `well_kept_until` gave under earlier hints and an earlier fright, in the form that the page
 // saved then. Don't make these again, since they also show that old saves still open.
 pub const old_tanks: [(Str, Str)] = embed "old_tanks/"

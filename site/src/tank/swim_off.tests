@@ -8,7 +8,7 @@ import ./space { Vector }
 import ./tank { Tank, with_one_at_sea }
 import ../life/founders { Founder, genes_of }
 import ../life/stage { Stage }
-import ../playing { left_alone_until, old_tank, varied_sea }
+import ../playing { left_alone_until, new_line_at, old_tank, varied_sea }
 import ../words/biography
 
 // A checksum of every life, with all of its chapters, after the hints have been followed once a
@@ -43,8 +43,6 @@ const pip = 1
 const luma = 2
 const cove = 24
 const tavi = 29
-
-fn new_line_at(tick: Int) -> Tank { left_alone_until(tick, Tank(0, genes_of(:rapallo))) }
 
 fn told(take tank: Tank, id: Size) -> Tank {
   tank.tell_to_swim(id)

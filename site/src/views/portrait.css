@@ -9,8 +9,10 @@ header { display: flex; align-items: start; justify-content: space-between }
 .met { background: var(--mint) }
 .stress .fill { background: var(--coral) }
 .notch { position: absolute; inset-block: -3px; width: 2px; background: #fff }
-.care { display: grid; grid-template-columns: 1fr 1fr; gap: 0.5rem; margin-top: 0.3rem }
-.care button { min-height: 2.6rem }
+.care { display: grid; grid-template-columns: 3fr 2fr 2fr; gap: 0.5rem; margin-top: 0.3rem }
+
+/* The icons go above the words, so that all three fit in one row of the narrowest panel. */
+.care button { flex-direction: column; gap: 0; min-height: 2.6rem; padding: 0.15rem 0.25rem 0 }
 
 /* The longest status takes two lines here, and the buttons mustn't move under a finger. */
 @media (width < 24rem) {

@@ -11,13 +11,21 @@ import ../words/voyage
 
 live subject = game.tank.colony.animals[game.followed]
 live name = name_of(game.followed)
+live is_told_to_swim = game.tank.bodies[game.followed].is_told_to_swim
 
 pub view Portrait() {
   <section class="panel portrait" aria-label="The animal that you're following">
     <Heading/>
     <LifeDial subject={@subject}/>
     <div>
-      <p class="doing">{status.describe(@subject, game.tank.seed, game.tank.tick())}</p>
+      <p class="doing">
+        {status.describe(
+          @subject,
+          game.tank.seed,
+          game.tank.tick(),
+          is_told_to_swim: @is_told_to_swim,
+        )}
+      </p>
       <p class="prospect" class.ready={game.tank.is_ready(game.followed)}>
         {voyage.prospect(game.tank, game.followed) else ""}
       </p>
@@ -41,6 +49,9 @@ pub view Portrait() {
       </button>
       <button disabled={not game.can_frighten} on.click={game.frighten_followed()}>
         <Icon name={icons.tornado}/>"Frighten"
+      </button>
+      <button disabled={not game.can_tell_to_swim} on.click={game.tell_followed_to_swim()}>
+        <Icon name={icons.arrow_up_from_line}/>"Swim off"
       </button>
     </div>
   </section>

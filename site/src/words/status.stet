@@ -12,7 +12,7 @@ pub fn standing(animal: Animal) -> Str {
   }
 }
 
-pub fn describe(animal: Animal, seed: Int, tick: Size) -> Str {
+pub fn describe(animal: Animal, seed: Int, tick: Size, is_told_to_swim: Bool = false) -> Str {
   spec is_promised = fright.would_reverse(animal, seed, tick)
   claim (result == "It would reverse if it were frightened.") == is_promised
   claim (result == "It may be too thin by the time a fright takes hold.")
@@ -25,7 +25,11 @@ pub fn describe(animal: Animal, seed: Int, tick: Size) -> Str {
   if not animal.is_alive() { return "Its reserves ran out." }
   match animal.stage {
     :larva => "Sinking toward a place to settle."
-    :polyp => polyp_status(sea.weather(seed, sea.season_at(tick)).is_hard(), animal.is_well_fed())
+    :polyp => polyp_status(
+      is_told_to_swim,
+      sea.weather(seed, sea.season_at(tick)).is_hard(),
+      animal.is_well_fed(),
+    )
     :ephyra => "A young swimmer. It can't reverse yet."
     :medusa => medusa_status(
       fright.would_reverse(animal, seed, tick),
@@ -37,10 +41,12 @@ pub fn describe(animal: Animal, seed: Int, tick: Size) -> Str {
   }
 }
 
-table polyp_status(is_hard_season: Bool, is_fed: Bool) -> Str {
-  true  | _     => "Waiting out the season."
-  false | true  => "Growing a swimmer."
-  false | false => "Too thin to bud. It needs a meal."
+table polyp_status(is_told_to_swim: Bool, is_hard_season: Bool, is_fed: Bool) -> Str {
+  true  | true  | _     => "It will swim off when the sea is mild again."
+  true  | false | _     => "About to swim off."
+  false | true  | _     => "Waiting out the season."
+  false | false | true  => "Growing a swimmer."
+  false | false | false => "Too thin to bud. It needs a meal."
 }
 
 table medusa_status(would_reverse: Bool, is_stressed: Bool, is_fed: Bool) -> Str {
