@@ -118,3 +118,11 @@ test "on a phone, a press doesn't move the buttons" {
   tab.press("w")
   expect doing(tab).starts_with("It will swim off") and tab.bounding_box(css(".care")) == before
 }
+
+test "the guide explains the choice, and lists its key" {
+  tab = start_game()
+  tab.click("Guide")
+  for words in ["this childhood's buds", "waits out a hard one", "Tell a polyp to swim off early"] {
+    expect tab.has_text(css(".guide"), words)
+  }
+}

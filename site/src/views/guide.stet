@@ -7,7 +7,7 @@ import ../life/stage { Stage }
 
 table explanation(stage: Stage) -> Str {
   :larva     => "Only the founder starts here. It settles on the floor."
-  :polyp     => "Burns almost nothing. With 40% in reserve and a mild sea, it buds two exact copies and then swims off itself."
+  :polyp     => "Burns almost nothing. With 40% in reserve and a mild sea, it buds two exact copies and then swims off itself. You can tell it to go sooner."
   :ephyra    => "A baby swimmer, which grows up in two days."
   :medusa    => "Fattens on plankton, but starves in a hard season. It reverses once its stress is 70%, if it still has 40% in reserve by then. A hard season can wear even a full one down before it panics, so watch the hints."
   :shrinking => "Draws in its tentacles and sinks. The whole reversal costs 30%."
@@ -39,6 +39,10 @@ pub view Guide() {
       <dd>"Makes a current that carries food and swimmers."</dd>
       <dt>"Scrub"</dt>
       <dd>"Drag to and fro until the water churns pink, to frighten the swimmers in it."</dd>
+      <dt>"Swim off"</dt>
+      <dd>
+        "Tells the polyp that you're following to give up the rest of this childhood's buds, for an early start. It costs nothing, and the polyp needn't be ripe or have 40%. It goes at once in a mild season, and waits out a hard one first. The next time that it's a polyp, it buds as usual."
+      </dd>
     </dl>
     <h3>"Sending them out on the tide"</h3>
     <dl class="terms">
