@@ -73,6 +73,12 @@ main {
   background: rgb(4 12 28 / 0.7);
 }
 
+/* Notices keep to the side away from the panel, so that no scrolling puts its buttons under them.
+   In a window of a laptop's shape, they're above the pantry and the hint too. */
+@media (width >= 56rem) {
+  .toasts { --toasts-inset: auto auto 8rem 1rem }
+}
+
 @media (width < 64rem) {
   .records { grid-template-columns: minmax(0, 1fr) }
 }

@@ -147,3 +147,46 @@ test "the guide explains the tide and the medals" {
     expect tab.has_text(css(".guide"), words)
   }
 }
+
+// How many notices overlap any of these, or aren't wholly in the window.
+fn misplaced_notices(tab: BrowserTab, kept_clear: Str, width: Int, height: Int) -> Int {
+  boxes = tab.bounding_boxes(css(kept_clear))
+  expect not boxes.is_empty()
+  tab.bounding_boxes(css(".toast")).count(it => {
+    (right, bottom) = (it.x + it.width, it.y + it.height)
+    it.x < 0.0 or it.y < 0.0 or right > F64(width) or bottom > F64(height) or boxes.any(box => {
+      it.x < box.x + box.width and box.x < right and it.y < box.y + box.height and box.y < bottom
+    })
+  })
+}
+
+test "on a laptop, neither Luma's notice nor three at once cover the buttons or the hint" {
+  set_time_limit(2m)
+  tab = open_saved(old_tank(:bocas, 3, 1970))
+  tab.resize(1280, 720)
+  tab.click("Resume")
+  for quarter in 0..40 {
+    if tab.count(css(".toast")) == 2 { break }
+    if quarter % 4 == 0 {
+      for name in ["Nori", "Luma"] {
+        tab.click("Follow {name}")
+        tab.press("shift+up")
+      }
+    }
+
+    wait(250ms)
+  }
+
+  tab.click("Follow Wisp")
+  tab.click("Pause")
+  expect tab.is_visible("Luma rode the tide out to sea, for 1 point.")
+  buttons = ".portrait button, .buttons"
+  expect misplaced_notices(tab, "{buttons}, .pantry, .hint", 1280, 720) == 0
+
+  for _ in 0..3 { tab.press("f") }
+  for (width, height) in [(1280, 720), (896, 600), (1024, 768), (1280, 600), (1920, 1080)] {
+    tab.resize(width, height)
+    expect tab.count(css(".toast")) == 3
+    expect (width, misplaced_notices(tab, buttons, width, height)) == (width, 0)
+  }
+}

@@ -155,9 +155,8 @@ pub fn Animal.pass_tick(edit self, conditions: Conditions, has_room: Bool = true
   stress = @stress_after(conditions)
   is_waiting = @stage == :polyp and not conditions.is_fit_for_swimmers
   is_cut_short = @stage == :polyp and conditions.is_told_to_swim
-  moves_on = reserves > 0
-    and not is_waiting
-    and (is_cut_short or @is_stage_over(reserves, stress, has_room))
+  moves_on =
+    reserves > 0 and not is_waiting and (is_cut_short or @is_stage_over(reserves, stress, has_room))
 
   @age += 1
   @stage_age += 1
