@@ -4,9 +4,9 @@ import json { Json }
 import ./animal { Animal, Conditions, has_only_left }
 import ./genes { Genes }
 import ./laws {
-  all_accounted_for, all_bud_lawfully, all_explained_by, all_live_lawfully, all_stay, given_by,
-  is_accounted_for, is_explained_by, is_lawful_bud, is_lawful_tick, is_living, polyps_wait,
-  returns_of,
+  all_accounted_for, all_bud_lawfully, all_explained_by, all_live_lawfully, all_stay,
+  all_swim_off_lawfully, leaves_the_floor_lawfully, given_by, is_accounted_for, is_explained_by,
+  is_lawful_bud, is_lawful_tick, is_living, polyps_wait, returns_of,
 }
 
 // The tank has room for this many living animals.
@@ -71,6 +71,7 @@ pub fn Colony.pass_tick(edit self, conditions: [Conditions]) {
   claim all_stay(old self, self)
   claim all_accounted_for(old self, self, conditions)
   claim all_explained_by(conditions, old self, self)
+  claim all_swim_off_lawfully(conditions, old self, self)
   claim if conditions.all(it => not it.is_fit_for_swimmers) { polyps_wait(old self, self) }
 
   var room = capacity - @living()
@@ -86,12 +87,19 @@ pub fn Colony.pass_tick(edit self, conditions: [Conditions]) {
         and is_explained_by(conditions[done], (old @animals)[done], @animals[done])
     }
 
+    invariant old @living() + buds.size + room == capacity
+    invariant every done in 0..id {
+      (is_told, is_mild) = (conditions[done].is_told_to_swim, conditions[done].is_fit_for_swimmers)
+      leaves_the_floor_lawfully((old @animals)[done], @animals[done], is_told, is_mild, room == 0)
+    }
+
     invariant every rest in id..@animals.size { given_by(rest, buds) == 0 }
     invariant every rest in id..@animals.size { identical(@animals[rest], (old @animals)[rest]) }
     invariant every bud in buds {
       bud.born == @age
         and bud.parent is some(parent)
         and parent < id
+        and not conditions[parent].is_told_to_swim
         and is_lawful_bud(bud, (old @animals)[parent], @animals[parent])
     }
 

@@ -146,6 +146,51 @@ pub spec fn gives_warning(before: Animal, after: Animal) -> Bool {
   after.stress <= before.stress + 500 and if before.reserves > 120 { after.reserves > 0 }
 }
 
+// A polyp that's told to swim off has no more buds, and goes on the first mild tick that it lives
+// through. Any other goes only when it's ripe, and has either had two buds or no room for one.
+pub spec fn swims_off_lawfully(
+  id: Size,
+  before: Colony,
+  after: Colony,
+  is_told: Bool,
+  is_mild: Bool,
+) -> Bool {
+  require id < before.animals.size <= after.animals.size
+
+  buds = after.animals[before.animals.size..]
+  is_full = before.animals.count(animal => is_living(animal)) + buds.size >= 16
+  leaves_the_floor_lawfully(before.animals[id], after.animals[id], is_told, is_mild, is_full)
+    and if is_told {
+      every bud in buds { bud.parent != some(id) }
+    }
+}
+
+pub spec fn leaves_the_floor_lawfully(
+  before: Animal,
+  after: Animal,
+  is_told: Bool,
+  is_mild: Bool,
+  is_full: Bool,
+) -> Bool {
+  if before.stage != :polyp or not is_living(before) { return true }
+  has_its_chance = is_mild and after.reserves > 0
+  is_ripe = before.ripeness >= 60
+  if after.stage == :polyp {
+    not (has_its_chance and (is_told or (is_ripe and before.buds >= 2)))
+  } else {
+    has_its_chance and (is_told or (is_ripe and (before.buds >= 2 or is_full)))
+  }
+}
+
+pub spec fn all_swim_off_lawfully(conditions: [Conditions], before: Colony, after: Colony) -> Bool {
+  require conditions.size == before.animals.size <= after.animals.size
+
+  every id in 0..before.animals.size {
+    it = conditions[id]
+    swims_off_lawfully(id, before, after, it.is_told_to_swim, it.is_fit_for_swimmers)
+  }
+}
+
 // Nobody is born, and every polyp stays on the floor.
 pub spec fn polyps_wait(before: Colony, after: Colony) -> Bool {
   after.animals.size == before.animals.size and every id in 0..before.animals.size {

@@ -13,8 +13,9 @@ import ../life/animal { Animal, Conditions, has_only_left }
 import ../life/colony { Colony, capacity }
 import ../life/genes { Genes }
 import ../life/laws {
-  all_accounted_for, all_bud_lawfully, all_explained_by, all_live_lawfully, all_stay, given_by,
-  gives_warning, is_accounted_for, is_explained_by, is_living, polyps_wait, returns_of,
+  all_accounted_for, all_bud_lawfully, all_explained_by, all_live_lawfully, all_stay,
+  all_swim_off_lawfully, swims_off_lawfully, given_by, gives_warning, is_accounted_for,
+  is_explained_by, is_living, polyps_wait, returns_of,
 }
 import ../life/units { Level, ticks_per_day }
 
@@ -42,6 +43,14 @@ pub type Tank {
   claim every pub method except [pass_tick] { identical(@colony, old @colony) }
   // Only feeding costs a meal.
   claim every pub method except [pass_tick, serve_meal, feed] { @meals == old @meals }
+  // Only a polyp is ever told to swim off, so no press reaches into a later childhood.
+  claim every id in 0..@bodies.size {
+    if @bodies[id].is_told_to_swim { @colony.animals[id].stage == :polyp }
+  }
+  // Nothing else that the keeper does tells a polyp to swim off, or takes that back.
+  claim every pub method except [pass_tick, tell_to_swim] {
+    every id in 0..@bodies.size { is_told(self, id) == is_told(old self, id) }
+  }
   // Nothing else that the keeper does can spoil a fright.
   claim every pub method except [pass_tick] {
     every id in 0..old @bodies.size {
@@ -64,6 +73,11 @@ spec fn are_perched_apart(colony: Colony, bodies: [Body]) -> Bool {
       }
     }
   }
+}
+
+// One that isn't born yet hasn't been told to swim off.
+spec fn is_told(tank: Tank, id: Size) -> Bool {
+  id < tank.bodies.size and tank.bodies[id].is_told_to_swim
 }
 
 // It's sure to be shrinking after this many ticks. Either it is already, or it's in a fright that
@@ -97,6 +111,7 @@ pub fn a_day_after_one_press(take tank: Tank, id: Size) -> Tank {
 pub fn Tank.new(seed: Int, genes: Genes) -> Tank {
   claim result.colony.animals is [founder] and (founder.stage, founder.genes) == (:larva, genes)
   claim are_perched_apart(result.colony, result.bodies)
+  claim not is_told(result, 0)
 
   Tank { seed, colony: Colony(genes), bodies: [Body { position: Vector(250.0, 150.0), perch: 7 }] }
 }
@@ -179,6 +194,20 @@ pub fn Tank.is_living_polyp(self, id: Size) -> Bool {
 
 // Has a living polyp swim off at its first chance, and does nothing to any other animal.
 pub fn Tank.tell_to_swim(edit self, id: Size) {
+  spec animal = old @colony.animals[id]
+  claim is_told(self, id)
+    == (is_told(old self, id) or (is_living(animal) and animal.stage == :polyp))
+
+  // That's all that changes.
+  claim identical(self, Tank { ..old self, bodies: @bodies })
+  claim every other in 0..@bodies.size {
+    was = (old @bodies)[other]
+    identical(
+      @bodies[other],
+      if other == id { Body { ..was, is_told_to_swim: is_told(self, id) } } else { was },
+    )
+  }
+
   if @is_living_polyp(id) { @bodies[id].is_told_to_swim = true }
 }
 
@@ -217,16 +246,37 @@ pub fn Tank.pass_tick(edit self) {
   // A season lasts 720 ticks, and every second one is hard.
   claim if (old @colony.age / 720) % 2 == 1 { polyps_wait(old @colony, @colony) }
 
+  // A polyp swims off early just if it has been told to, and that lasts just while it's a polyp.
+  claim every id in 0..old @bodies.size {
+    swims_off_lawfully(
+      id,
+      old @colony,
+      @colony,
+      is_told(old self, id),
+      (old @colony.age / 720) % 2 == 0,
+    )
+  }
+
+  claim every id in 0..@bodies.size {
+    is_told(self, id) == (is_told(old self, id) and @colony.animals[id].stage == :polyp)
+  }
+
   // The pantry gains a meal every three days, up to five.
   claim @meals == if @colony.age % 180 == 0 { min(old @meals + 1, 5) } else { old @meals }
 
   (weather, start) = (@weather(), @tick())
   @move_water(weather)
-  for id in @living_ids() {
+  ids = @living_ids()
+  for at, id in ids {
     // Each animal that settles sees the perches that were taken earlier in this tick.
     invariant if are_perched_apart(old @colony, old @bodies) { are_perched_apart(@colony, @bodies) }
     invariant every other in 0..@bodies.size {
       @bodies[other].frightened_until == (old @bodies)[other].frightened_until
+        and is_told(self, other) == is_told(old self, other)
+    }
+
+    invariant every done in ids[..at] {
+      if @colony.animals[done].stage == :polyp { @bodies[done].perch is not none }
     }
 
     @move_animal(id, weather)
@@ -238,6 +288,8 @@ pub fn Tank.pass_tick(edit self) {
     invariant every done in 0..id {
       is_felt(@colony.animals[done], @bodies[done], weather, @tick(), conditions[done])
     }
+
+    invariant every done in 0..id { is_passed_on(self, done, conditions[done]) }
 
     conditions.push(@expose(id, weather))
   }
@@ -474,10 +526,18 @@ spec fn is_felt(
   }
 }
 
+// The dead hear nothing.
+spec fn is_passed_on(tank: Tank, id: Size, conditions: Conditions) -> Bool {
+  require id < tank.bodies.size
+
+  conditions.is_told_to_swim == (is_told(tank, id) and is_living(tank.colony.animals[id]))
+}
+
 // Lets an animal take a bite, and returns all that happens to it in this tick.
 fn Tank.expose(edit self, id: Size, weather: Weather) -> Conditions {
   claim may_befall(@colony.animals[id], weather, result)
   claim is_felt(@colony.animals[id], @bodies[id], weather, @tick(), result)
+  claim is_passed_on(self, id, result)
 
   // It gets just what goes from the water. The sated, the dead, those at sea and those with no
   // mouth leave it all for the others.
@@ -507,11 +567,20 @@ fn Tank.expose(edit self, id: Size, weather: Weather) -> Conditions {
 // A new swimmer, whether it's a bud or the polyp itself, sets off from the top of the stalk.
 fn Tank.age_colony(edit self, conditions: [Conditions]) {
   require conditions.size == @bodies.size
+  proved require every id in 0..@bodies.size {
+    if is_told(self, id) and is_living(@colony.animals[id]) { @bodies[id].perch is not none }
+  }
+
   claim all_live_lawfully(old @colony, @colony)
   claim all_bud_lawfully(old @colony, @colony)
   claim all_stay(old @colony, @colony)
   claim all_accounted_for(old @colony, @colony, conditions)
   claim all_explained_by(conditions, old @colony, @colony)
+  claim all_swim_off_lawfully(conditions, old @colony, @colony)
+  claim every id in 0..@bodies.size {
+    is_told(self, id) == (is_told(old self, id) and @colony.animals[id].stage == :polyp)
+  }
+
   claim if conditions.all(it => not it.is_fit_for_swimmers) { polyps_wait(old @colony, @colony) }
   claim every id in 0..old @bodies.size {
     if @colony.animals[id].stage == :medusa {
