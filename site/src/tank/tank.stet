@@ -275,8 +275,9 @@ pub fn Tank.pass_tick(edit self) {
         and is_told(self, other) == is_told(old self, other)
     }
 
+    // Having a perch is what gets it a new body as it swims off, and so ends the press.
     invariant every done in ids[..at] {
-      if @colony.animals[done].stage == :polyp { @bodies[done].perch is not none }
+      done < @bodies.size and if is_told(self, done) { @bodies[done].perch is not none }
     }
 
     @move_animal(id, weather)
