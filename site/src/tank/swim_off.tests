@@ -5,7 +5,7 @@ import random
 import ./advice
 import ./body { Body }
 import ./space { Vector }
-import ./tank { Tank, with_one_at_sea }
+import ./tank { Tank, at_the_surface, with_one_at_sea, with_stress }
 import ../life/founders { Founder, genes_of }
 import ../life/stage { Stage }
 import ../playing { left_alone_until, new_line_at, old_tank, varied_sea }
@@ -135,6 +135,17 @@ test "a polyp that's told on the last mild tick is just in time" {
 test "a polyp that starves on the tick that it would have swum off dies a polyp" {
   (tick, fate) = each((1998, (Stage.ephyra, 2)), (1999, (Stage.polyp, 0)))
   expect state(left_alone_until(tick + 1, told(new_line_at(tick), nori)), nori) == fate
+}
+
+test "a full tank of polyps that are all told in a famine swim off together as spring begins" {
+  medusae = at_the_surface(List.filled(16, (1, 9000)), tick: 2200)
+  var tank = left_alone_until(2500, with_stress(medusae, 8000))
+  for id in 0..16 { tank.tell_to_swim(id) }
+  tank = left_alone_until(2880, tank)
+  expect tank.colony.animals.map(it => it.stage) == List.filled(16, Stage.polyp)
+  tank.pass_tick()
+  expect tank.colony.animals.map(it => it.stage) == List.filled(16, Stage.ephyra)
+  expect tank.colony.living() == 16 and tank.bodies.all(it => it.perch is none)
 }
 
 test "telling any other stage, the dead or one at sea changes nothing" {
