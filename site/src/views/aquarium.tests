@@ -1,6 +1,6 @@
 // How the tank fits the window.
 import test_tabs { BoundingBox, BrowserTab, css }
-import ../playing { old_tank, open_on_phone, open_saved }
+import ../playing { new_line_at, old_tank, open_on_phone, open_saved }
 
 with test_tabs
 
@@ -62,4 +62,24 @@ test "the tank keeps its size on a laptop, and on a phone held upright" {
   tab = open_saved(old_tank(:bocas, 3, 1970))
   tab.resize(width, height)
   expect (tank_box(tab).width.round(), tank_box(tab).height.round()) == size
+}
+
+// The worst place to be scrolled to has the tank in the middle of the window. The widths lie on
+// both sides of the one at which the panel moves beside the tank.
+test "in any window, the tank fits with its usual shape, and leaves room for a finger to scroll" {
+  set_time_limit(2m)
+  kept = each(none, some(old_tank(:bocas, 3, 1970)), some(new_line_at(2100)))
+  tab = open_on_phone(kept, 320, 320)
+  for width in [320, 480, 568, 667, 844, 895, 896, 1024, 1440, 2560] {
+    for height in [320, 390, 480, 560, 720, 1200] {
+      tab.resize(width, height)
+      box = tank_box(tab)
+      beside = max(box.x, F64(width) - box.x - box.width)
+      above = (F64(height) - box.height) / 2.0
+      is_whole = box.x >= 0.0 and box.x + box.width <= F64(width) and above >= 0.0
+      has_shape = box.height.is_near(box.width * 560.0 / 960.0, 0.5)
+      has_room = max(beside, above) >= finger
+      expect (width, height, is_whole, has_shape, has_room) == (width, height, true, true, true)
+    }
+  }
 }
