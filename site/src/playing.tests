@@ -100,7 +100,10 @@ pub fn open_on_phone(kept: Tank?, width: Int, height: Int) -> BrowserTab {
   tab = open_blank_tab()
   tab.add_touch_screen()
   tab.resize(width, height)
-  if kept is some(tank) { tab.store(:local, "colony", `{"tank":` + json.encode(tank) + "}") }
+  if kept is some(tank) {
+    tab.store(:local, "colony", `{"tank":` + json.encode(tank) + "}")
+  }
+
   tab.visit("/")
   tab.set_frame_rate(4)
   tab
