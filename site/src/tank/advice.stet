@@ -43,6 +43,15 @@ pub fn advise(tank: Tank) -> Advice {
       and tank.colony.living() >= 5
   }
 
+  // It only promises buds from a polyp that has one to come, room for it, and no orders to swim.
+  claim if result is :feed_to_bud(id) {
+    id < tank.bodies.size
+      and tank.colony.animals[id].stage == :polyp
+      and tank.colony.animals[id].buds < 2
+      and tank.colony.animals.count(animal => is_living(animal)) < 16
+      and not tank.bodies[id].is_told_to_swim
+  }
+
   // It never names one that's dead or at sea.
   claim if result.subject() is some(id) {
     id < tank.colony.animals.size and is_living(tank.colony.animals[id])
