@@ -56,9 +56,23 @@ test "the hint passes over a polyp once it's told to swim off" with test_tabs {
   expect tab.texts(css(".prospect")) == ["The last living animal never goes to sea."]
 }
 
+test "in a hard season, the hint speaks of swimming off once no polyp can bud" {
+  var tank = new_line_at(1000)
+  expect hints.hint(advise(tank), tank)
+    == "Polyps burn almost nothing, and won't bud until the sea is mild again."
+  tank.tell_to_swim(nori)
+  expect hints.hint(advise(tank), tank)
+    == "Polyps burn almost nothing, and won't swim off until the sea is mild again."
+}
+
 fn status_of(tank: Tank, id: Size) -> Str {
-  is_told_to_swim = tank.bodies[id].is_told_to_swim
-  status.describe(tank.colony.animals[id], tank.seed, tank.tick(), is_told_to_swim: is_told_to_swim)
+  status.describe(
+    tank.colony.animals[id],
+    tank.seed,
+    tank.tick(),
+    is_told_to_swim: tank.bodies[id].is_told_to_swim,
+    has_room: tank.colony.has_room(),
+  )
 }
 
 // This finds its buds in the lineage, and doesn't trust its own count.

@@ -27,8 +27,8 @@ test "each medusa's panel says what it would score or what it lacks, beside its 
   expect prospect(tab) == "To go to sea, it needs its fright to pass."
 }
 
-test "the last living animal's panel says that it never leaves, at any stage" {
-  expect prospect(start_game()) == "The last living animal never leaves."
+test "the last living animal's panel says that it never goes to sea, at any stage" {
+  expect prospect(start_game()) == "The last living animal never goes to sea."
 }
 
 test "Shift and Up send Luma, which is announced, and a reload doesn't bring it back" {
@@ -65,7 +65,7 @@ test "a drag sends one that isn't being followed, and that's announced too" {
   tab.click("Resume")
   wait(500ms)
   expect tab.is_visible("Pip rode the tide out to sea, for 3 points.")
-  expect prospect(tab) == "The last living animal never leaves."
+  expect prospect(tab) == "The last living animal never goes to sea."
 }
 
 test "on the narrowest phone, the buttons stay put however much a medusa lacks" {

@@ -123,6 +123,11 @@ pub fn Animal.is_stressed(self) -> Bool { @stress >= high_stress }
 
 pub fn Animal.is_well_fed(self) -> Bool { @reserves >= ample_reserves }
 
+// Whether a polyp that ripened now would swim off, and not bud.
+pub fn Animal.is_done_budding(self, has_room: Bool) -> Bool {
+  @buds >= buds_per_childhood or not has_room
+}
+
 // How many reversals it has finished.
 pub fn Animal.returns(self) -> Int {
   claim result == returns_of(self)
@@ -235,7 +240,7 @@ fn Animal.is_stage_over(self, reserves: Level, stress: Level, has_room: Bool) ->
   ticks = @stage_age + 1
   match @stage {
     :larva => ticks >= larva_ticks
-    :polyp => @is_ripe() and (@buds >= buds_per_childhood or not has_room)
+    :polyp => @is_ripe() and @is_done_budding(has_room)
     :ephyra => ticks >= ephyra_ticks
     :medusa => stress >= high_stress and reserves >= ample_reserves
     :shrinking => ticks >= shrinking_ticks

@@ -34,6 +34,8 @@ pub fn Colony.new(genes: Genes) -> Colony {
 
 pub fn Colony.living(self) -> Size { @animals.count(animal => animal.is_alive()) }
 
+pub fn Colony.has_room(self) -> Bool { @living() < capacity }
+
 pub fn Colony.returns(self) -> Int { @animals.sum(animal => animal.returns()) }
 
 pub fn Colony.at_sea(self) -> Size {

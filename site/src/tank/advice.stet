@@ -15,6 +15,7 @@ pub type Advice =
   | stir(Size)
   | feed_starving(Size)
   | feed_to_bud(Size)
+  | feed_to_swim(Size)
   | send(Size)
   | brace
   | wait_it_out
@@ -52,6 +53,15 @@ pub fn advise(tank: Tank) -> Advice {
       and not tank.bodies[id].is_told_to_swim
   }
 
+  // A meal is only to get a polyp swimming if it can't bud, and hasn't been told to go for nothing.
+  claim if result is :feed_to_swim(id) {
+    id < tank.bodies.size
+      and tank.colony.animals[id].stage == :polyp
+      and (tank.colony.animals[id].buds >= 2
+        or tank.colony.animals.count(animal => is_living(animal)) == 16)
+      and not tank.bodies[id].is_told_to_swim
+  }
+
   // It never names one that's dead or at sea.
   claim if result.subject() is some(id) {
     id < tank.colony.animals.size and is_living(tank.colony.animals[id])
@@ -75,15 +85,15 @@ pub fn advise(tank: Tank) -> Advice {
     return if best_to_send(tank) is some(id) { :send(id) } else { :brace }
   }
 
-  if first_to_feed(tank, is_idle_polyp) is some(id) { :feed_to_bud(id) } else { :enjoy }
+  feed_idle_polyp(tank) else :enjoy
 }
 
 // This never sends anyone to sea, which is for the player to choose.
 pub fn follow(edit tank: Tank) {
   match advise(tank) {
     :stir(id) => tank.stir_round(id)
-    :feed_to_reverse(id) | :feed_to_stir(id) | :feed_starving(id) | :feed_to_bud(id) =>
-      _ = tank.feed(id)
+    :feed_to_reverse(id) | :feed_to_stir(id) | :feed_starving(id) => _ = tank.feed(id)
+    :feed_to_bud(id) | :feed_to_swim(id) => _ = tank.feed(id)
     else => {}
   }
 }
@@ -91,9 +101,8 @@ pub fn follow(edit tank: Tank) {
 // The animal that the advice is about, if there is one.
 pub fn Advice.subject(self) -> Size? {
   match self {
-    :feed_to_reverse(id) | :feed_to_stir(id) | :stir(id) | :feed_starving(id) | :feed_to_bud(id) =>
-      id
-    :send(id) => id
+    :feed_to_reverse(id) | :feed_to_stir(id) | :stir(id) | :feed_starving(id) => id
+    :feed_to_bud(id) | :feed_to_swim(id) | :send(id) => id
     else => none
   }
 }
@@ -143,6 +152,19 @@ fn best_to_send(tank: Tank) -> Size? {
   if not tide.is_high(tank.tick()) or tank.colony.living() < enough_to_spare_one { return none }
   ready = tank.living_ids().filter(id => tank.is_ready(id))
   ready.min_by(id => (-tank.colony.animals[id].returns(), -tank.colony.animals[id].age))
+}
+
+// One that has been told to swim off needs no meal for that.
+fn feed_idle_polyp(tank: Tank) -> Advice? {
+  for id in tank.living_ids() {
+    polyp = tank.colony.animals[id]
+    if is_idle_polyp(polyp) and not tank.bodies[id].is_told_to_swim and can_feed(tank, id) {
+      is_done = polyp.is_done_budding(tank.colony.has_room())
+      return if is_done { :feed_to_swim(id) } else { :feed_to_bud(id) }
+    }
+  }
+
+  none
 }
 
 fn first_to_feed(tank: Tank, is_wanted: fn(Animal) -> Bool) -> Size? {

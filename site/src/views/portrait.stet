@@ -12,6 +12,15 @@ import ../words/voyage
 live subject = game.tank.colony.animals[game.followed]
 live name = name_of(game.followed)
 live is_told_to_swim = game.tank.bodies[game.followed].is_told_to_swim
+live has_room = game.tank.colony.has_room()
+
+// What it next needs 40% for. A polyp that has been told to swim off goes without that.
+live use_of_reserves = match @subject.stage {
+  :larva => "bud"
+  :polyp if @is_told_to_swim => "reverse"
+  :polyp => if @subject.is_done_budding(@has_room) { "swim off" } else { "bud" }
+  else => "reverse"
+}
 
 pub view Portrait() {
   <section class="panel portrait" aria-label="The animal that you're following">
@@ -24,6 +33,7 @@ pub view Portrait() {
           game.tank.seed,
           game.tank.tick(),
           is_told_to_swim: @is_told_to_swim,
+          has_room: @has_room,
         )}
       </p>
       <p class="prospect" class.ready={game.tank.is_ready(game.followed)}>
@@ -34,7 +44,7 @@ pub view Portrait() {
       label="Reserves"
       level={@subject.reserves}
       threshold={ample_reserves}
-      purpose={if @subject.stage is :larva | :polyp { "bud" } else { "reverse" }}
+      purpose={@use_of_reserves}
     />
     <Meter
       label="Stress"

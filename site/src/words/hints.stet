@@ -30,6 +30,11 @@ pub fn hint(tip: Advice, tank: Tank) -> Text {
     } else {
       "A polyp can't reach the plankton. Feed {name_of(id)}, and it will bud swimmers that can."
     }
+    :feed_to_swim(id) => if tank.weather() == :slugs {
+      "The slug bites about a quarter out of each polyp that it passes. Feed {name_of(id)} so that it can swim. Swim off needs no meal."
+    } else {
+      "A polyp can't reach the plankton. Feed {name_of(id)} so that it can swim, or press Swim off, which needs no meal."
+    }
     :feed_to_reverse(id) =>
       "{name_of(id)} is too thin to finish a reversal. A meal would give it the chance."
     :feed_to_stir(id) =>
@@ -38,9 +43,21 @@ pub fn hint(tip: Advice, tank: Tank) -> Text {
     :stir(id) => "{danger(tank.weather())} Frighten {name_of(id)} while it has the reserves."
     :send(id) => "{name_of(id)} would score {voyage.points(tank.colony.animals[id].returns())} at sea. Lift it to the surface: drag up through it, or follow it and press Shift and Up."
     :brace => warning(tank)
-    :wait_it_out => "Polyps burn almost nothing, and won't bud until the sea is mild again."
+    :wait_it_out =>
+      "Polyps burn almost nothing, and won't {next_for_polyps(tank)} until the sea is mild again."
     :enjoy => "The sea is mild. Swimmers fatten on plankton, and a current can sweep some down to the polyps."
   }
+}
+
+// What the polyps are waiting to do. It isn't to bud if none of them can.
+fn next_for_polyps(tank: Tank) -> Str {
+  polyps = tank.living_ids().filter(id => tank.is_living_polyp(id))
+  has_room = tank.colony.has_room()
+  can_any_bud = polyps.any(id => {
+    not (tank.bodies[id].is_told_to_swim or tank.colony.animals[id].is_done_budding(has_room))
+  })
+
+  if can_any_bud or polyps.is_empty() { "bud" } else { "swim off" }
 }
 
 // In a mild season, the only danger is a famine that's a day away.

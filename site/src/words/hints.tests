@@ -9,6 +9,8 @@ test hint_on_day {
   :watch_larva, 7         => "Nori is a larva, looking for a place on the floor to settle."
   :feed_to_bud(1), 7      => "A polyp can't reach the plankton. Feed Pip, and it will bud swimmers that can."
   :feed_to_bud(2), 72     => "The slug bites about a quarter out of each polyp that it passes. Feed Luma, so that it can bud and swim."
+  :feed_to_swim(1), 7     => "A polyp can't reach the plankton. Feed Pip so that it can swim, or press Swim off, which needs no meal."
+  :feed_to_swim(2), 72    => "The slug bites about a quarter out of each polyp that it passes. Feed Luma so that it can swim. Swim off needs no meal."
   :feed_to_reverse(1), 12 => "Pip is too thin to finish a reversal. A meal would give it the chance."
   :feed_to_stir(1), 36    => "Pip is nearly too thin to finish a reversal. A meal would give it some to spare."
   :feed_starving(2), 7    => "Luma is starving."
@@ -24,6 +26,7 @@ test hint_on_day {
 test "the button beside a hint finds the animal that the hint names" {
   tip = each(
     Advice.feed_to_bud(2),
+    :feed_to_swim(2),
     :feed_to_reverse(2),
     :feed_to_stir(2),
     :feed_starving(2),

@@ -13,7 +13,7 @@ pub fn prospect(tank: Tank, id: Size) -> Text? {
   subject = tank.colony.animals[id]
   if subject.is_at_sea { return "It scored {points(subject.returns())}." }
   if not subject.is_alive() { return none }
-  if tank.colony.living() == 1 { return "The last living animal never leaves." }
+  if tank.colony.living() == 1 { return "The last living animal never goes to sea." }
   if subject.stage != :medusa { return none }
   if tank.is_ready(id) {
     return "Ready for the tide. It would score {points(subject.returns())}."

@@ -34,7 +34,7 @@ test "all who leave on one tick are in its news, and the one that's left is told
   expect news(tank)
     == "Nori rode the tide out to sea, for 1 point. Pip rode the tide out to sea, for 2 points."
   expect prospect(tank, 1) == "It scored 2 points."
-  expect prospect(tank, 2) == "The last living animal never leaves."
+  expect prospect(tank, 2) == "The last living animal never goes to sea."
   tank.pass_tick()
   expect news(tank) is none
 }
