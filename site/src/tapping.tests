@@ -1,6 +1,13 @@
 // Whether a tap follows an animal or serves a meal.
+import random
 import test_tabs { BrowserTab, css, wait }
-import ./playing { meals, old_tank, open_saved, point, tap_tank }
+import ./life/founders { Founder }
+import ./life/stage { Stage }
+import ./playing { meals, old_tank, open_saved, point, tap_tank, well_kept_until }
+import ./tank/space { Vector }
+import ./tank/tank { Tank, with_body_at }
+
+const out_of_sight = Vector { x: -500.0, y: -500.0 }
 
 fn followed_and_meals(tab: BrowserTab) -> (Text, Text) {
   (tab.texts(css(".portrait h2"))[0], meals(tab))
@@ -39,4 +46,82 @@ test "a tap follows the animal that it landed on, though that has swum on meanwh
   wait(3s)
   tab.pointer_up()
   expect followed_and_meals(tab) == ("Pip", "2 meals")
+}
+
+// The places, `step` apart, that a tap takes for open water though they're next to an animal.
+fn just_outside_the_animals(tank: Tank, step: F64) -> List<Vector> {
+  (across, down) = ((960.0 / step).to_int_clamped(), (560.0 / step).to_int_clamped())
+  places = List.filled_by(across * down, at => Vector(F64(at % across), F64(at / across)) * step)
+  is_on_one = places.map(place => tank.animal_at(place) is not none)
+  var edge = List<Vector>()
+  for at in across..places.size - across {
+    if not is_on_one[at] and [-across, -1, 1, across].any(way => is_on_one[at + way]) {
+      edge.push(places[at])
+    }
+  }
+
+  edge
+}
+
+// Any part that stuck out would cross an outline's edge. A Rapallo's glow has little red in it, and
+// its lines have plenty. The followed one is left out, since its name is drawn beside it.
+test "no part of any animal is drawn where a tap would serve a meal" with test_tabs {
+  set_time_limit(2m)
+  kept = with_body_at(well_kept_until(3179, seed: 0), 0, out_of_sight)
+  var empty = copy kept
+  for id in 0..kept.bodies.size { empty = with_body_at(empty, id, out_of_sight) }
+  tab = open_saved(kept)
+  wait(500ms)
+  scale = tab.bounding_box(css("#tank")).width / 960.0
+  edge = just_outside_the_animals(kept, 3.0).map(place => place * scale)
+  reds = edge.map(it => tab.color_at(css("#tank"), it.x, it.y).r)
+  water = open_saved(empty)
+  wait(500ms)
+  for at, it in edge {
+    if reds[at] > 40 {
+      expect reds[at] - water.color_at(css("#tank"), it.x, it.y).r < 25
+    }
+  }
+
+  expect edge.size > 1000
+}
+
+// Its parts are given from its position, before it leans, as paint/ draws them at their widest.
+table extremities(stage: Stage) -> List<(F64, F64)> {
+  :larva                           => [(16.0, 0.0), (0.0, 16.0), (0.0, -16.0)]
+  :polyp                           => [(11.0, 3.0), (33.0, -19.0), (25.0, -58.0), (4.0, -72.0)]
+  :ephyra or :medusa or :shrinking => [(0.0, -34.0), (62.0, 64.0), (75.0, 97.0), (20.0, 106.0)]
+  :blob                            => [(17.0, -2.0), (0.0, -19.0)]
+}
+
+// A gauge stays level, and a swimmer has a second one for its stress.
+table gauge_heights(stage: Stage) -> List<F64> {
+  :polyp             => [14.0]
+  :ephyra or :medusa => [-44.0, -38.0]
+  else               => []
+}
+
+test "in any game, a tap on any part of an animal finds it or a nearer one, and far off finds none" (
+  draw: u32,
+) {
+  set_time_limit(2m)
+  var rng = random.new(draw)
+  tank = well_kept_until(rng.below(3400), founder: Founder.all[rng.below(3)], seed: rng.below(1000))
+  for id in tank.living_ids() {
+    (body, stage) = (tank.bodies[id], tank.colony.animals[id].stage)
+    (across, down) =
+      (Vector(body.lean.cos(), body.lean.sin()), Vector(-body.lean.sin(), body.lean.cos()))
+    for side in [-1.0, 1.0] {
+      parts = extremities(stage).map(((x, y)) => across * (side * x) + down * y)
+        + gauge_heights(stage).map(y => Vector(side * 18.0, y))
+      for place in parts.map(part => body.position + part) {
+        found = tank.animal_at(place) else panic("a tap on an animal serves a meal")
+        expect tank.center_of(found).distance_to(place) <= tank.center_of(id).distance_to(place)
+      }
+
+      for water in [across * (side * 70.0), down * -60.0, down * 115.0] {
+        expect tank.animal_at(tank.center_of(id) + water) != id
+      }
+    }
+  }
 }
