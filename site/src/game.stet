@@ -223,9 +223,9 @@ fn after_feeding(was_served: Bool) {
 }
 
 // A tap on another animal follows it, and any other tap serves a meal.
-pub fn tap(place: Vector) {
+pub fn tap(place: Vector, touched: Size?) {
   if @phase != :keeping { return }
-  if @tank.animal_at(place) is some(id) and id != @followed {
+  if touched is some(id) and id != @followed {
     follow(id)
   } else {
     after_feeding(@tank.serve_meal(place))

@@ -5,11 +5,10 @@ import math { tau }
 import ./brush { Pen, chevron, hsl, stroke }
 import ./scenery { tide_hue }
 import ../life/units { Level, full }
+import ../tank/outline { gauge_width, label_offset }
 import ../tank/space { Vector }
 import ../tank/tank { Tank }
 import ../words/names { name_of }
-
-const gauge_width = 34.0
 
 // These match the meters in style.css.
 const mint = "#8fe8b4"
@@ -48,16 +47,9 @@ pub fn paint_name(pen: Pen, tank: Tank, id: Size, lead: F64) {
   pen.fill_text(name_of(id), x, if y > space.floor_y { y + 21.0 } else { y - 9.0 })
 }
 
-// Labels go under an animal that's on the floor, and over any other.
 fn anchor(tank: Tank, id: Size, lead: F64) -> Vector {
   body = tank.bodies[id]
-  offset = match tank.colony.animals[id].stage {
-    :polyp | :blob => 14.0
-    :larva => -16.0
-    :ephyra | :medusa | :shrinking => -44.0
-  }
-
-  body.position + body.velocity * lead + Vector(0.0, offset)
+  body.position + body.velocity * lead + label_offset(tank.colony.animals[id].stage)
 }
 
 fn gauge(pen: Pen, x: F64, y: F64, level: Level, color: Str) {

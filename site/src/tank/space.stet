@@ -22,6 +22,11 @@ pub fn Vector.with_length(self, length: F64) -> Vector {
   if @length() == 0.0 { self } else { self * (length / @length()) }
 }
 
+// The angle is in radians, clockwise as it's seen.
+pub fn Vector.turned_by(self, angle: F64) -> Vector {
+  Vector(@x * angle.cos() - @y * angle.sin(), @x * angle.sin() + @y * angle.cos())
+}
+
 // The nearest place that's in the water, and at least `margin` from its edges.
 pub fn Vector.kept_in_water(self, margin: F64) -> Vector {
   Vector(@x.clamp(margin, width - margin), @y.clamp(surface_y + margin, floor_y - margin))

@@ -5,6 +5,7 @@ import ./body { Body, Perch }
 import ./food { Food }
 import ./fright { fright_ticks, ticks_to_take_hold, would_reverse }
 import ./hardship { Surroundings }
+import ./outline
 import ./sea { Weather }
 import ./space { Vector }
 import ./tide
@@ -142,10 +143,13 @@ pub fn Tank.is_ready(self, id: Size) -> Bool {
   @colony.animals[id].is_fit_for_sea() and not @bodies[id].is_frightened_at(@tick())
 }
 
-// The living animal nearest to a place, if any is close enough to have been pointed at.
-pub fn Tank.animal_at(self, place: Vector) -> Size? {
-  nearest = try @living_ids().min_by(id => @center_of(id).distance_to(place))
-  if @center_of(nearest).distance_to(place) <= 38.0 { nearest } else { none }
+// Of the living animals whose outlines hold a place, the one whose bell or head is nearest. `lead`
+// is how much of the next tick has gone by, since they're drawn that much further on.
+pub fn Tank.animal_at(self, place: Vector, lead: F64 = 0.0) -> Size? {
+  @living_ids()
+    .map(id => (id, place - @bodies[id].velocity * lead))
+    .filter(((id, at)) => outline.holds(@colony.animals[id], @bodies[id], at))
+    .min_by(((id, at)) => @center_of(id).distance_to(at))?.0
 }
 
 // Returns false if the pantry is empty.

@@ -388,6 +388,21 @@ test "a tap finds the nearest living animal, if it's close" {
   expect found == [none, some(0), some(0), some(1), none]
 }
 
+test "a tap finds the animal whose outline it's in, and of two, the one with the nearer bell" {
+  var tank = three_medusae([5000, 5000, 5000])
+  tank.bodies[1].position = middle + Vector(each(0.0, 60.0), 100.0)
+  expect tank.animal_at(middle + Vector(10.0, 45.0)) == 0
+  expect tank.animal_at(middle + Vector(30.0, 90.0)) == 1
+  expect tank.animal_at(middle + Vector(-70.0, 95.0)) == 0
+}
+
+test "between ticks, a tap finds an animal where it's drawn" {
+  var tank = three_medusae([5000, 5000, 5000])
+  tank.bodies[0].velocity = Vector(8.0, 0.0)
+  found = [445.0, 446.0, 522.0, 523.0].map(x => tank.animal_at(Vector(x, middle.y), lead: 0.5))
+  expect found == [none, some(0), some(0), none]
+}
+
 test "plankton drifts in at its season's rate, and what's left soon rots in a hard one" {
   (weather, each_day) = each((Weather.bloom, 22), (Weather.fair, 15), (Weather.famine, 0))
   var tank = new_tank(), arrived = 0

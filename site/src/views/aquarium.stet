@@ -9,7 +9,8 @@ const most_pixels_across = 2200
 // A press that strays this far is a stroke, and no longer a tap.
 const tap_slack = 20.0
 
-data Gesture { pointer: Int, start: Vector, last_gust: Vector, is_tap: Bool = true }
+// `touched` is the animal that it landed on, which may have swum on by the time that it ends.
+data Gesture { pointer: Int, start: Vector, touched: Size?, last_gust: Vector, is_tap: Bool = true }
 
 var gesture: Gesture? = none
 
@@ -26,15 +27,20 @@ pub view Aquarium() {
   ></canvas>
 }
 
-fn place_of(event: PointerEvent) -> Vector {
-  (Vector(event.x, event.y) * (space.width / max(event.width, 1.0))).kept_in_water(0.0)
+// This may be above the surface or in the sand, where a gauge can be.
+fn point_of(event: PointerEvent) -> Vector {
+  Vector(event.x, event.y) * (space.width / max(event.width, 1.0))
 }
+
+fn place_of(event: PointerEvent) -> Vector { point_of(event).kept_in_water(0.0) }
 
 fn is_held(event: PointerEvent) -> Bool { @gesture?.pointer == event.id }
 
 fn press(event: PointerEvent) {
   if event.button != 0 { return }
-  @gesture = Gesture { pointer: event.id, start: place_of(event), last_gust: place_of(event) }
+  start = place_of(event)
+  touched = game.tank.animal_at(point_of(event), lead: game.lead)
+  @gesture = Gesture { pointer: event.id, start, touched, last_gust: start }
 }
 
 fn drag(event: PointerEvent) {
@@ -47,7 +53,7 @@ fn drag(event: PointerEvent) {
 
 fn release(event: PointerEvent) {
   if not is_held(event) { return }
-  if @gesture.take() is some(held) and held.is_tap { game.tap(held.start) }
+  if @gesture.take() is some(held) and held.is_tap { game.tap(held.start, held.touched) }
 }
 
 fn animate(canvas: HTMLCanvasElement) {
