@@ -125,3 +125,9 @@ test "in any game, a tap on any part of an animal finds it or a nearer one, and 
     }
   }
 }
+
+test "a double click on Carry on resumes the game once, and spends no meal" with test_tabs {
+  tab = open_saved(old_tank(:bocas, 3, 1970))
+  tab.double_click("Carry on")
+  expect tab.is_visible("Pause") and followed_and_meals(tab) == ("Nori", "1 meal")
+}
