@@ -5,7 +5,7 @@ import ./life/founders { Founder }
 import ./life/stage { Stage }
 import ./playing { meals, old_tank, open_saved, point, tap_tank, well_kept_until }
 import ./tank/space { Vector }
-import ./tank/tank { Tank, with_body_at }
+import ./tank/tank { Tank, three_medusae, with_body_at }
 
 const out_of_sight = Vector { x: -500.0, y: -500.0 }
 
@@ -130,4 +130,65 @@ test "a double click on Carry on resumes the game once, and spends no meal" with
   tab = open_saved(old_tank(:bocas, 3, 1970))
   tab.double_click("Carry on")
   expect tab.is_visible("Pause") and followed_and_meals(tab) == ("Nori", "1 meal")
+}
+
+// Each of these is drawn over the tank, and goes when it's pressed.
+const covers: List<Text> = ["Carry on", "Keep going", "Back to the tank", "Cancel", "Dismiss"]
+
+fn showing(cover: Str) -> BrowserTab {
+  kept = three_medusae([9000, 9000, 9000], tick: if cover == "Keep going" { 8640 } else { 402 })
+  tab = open_saved(kept)
+  tab.resize(880, 700)
+  match cover {
+    "Back to the tank" => {
+      tab.scroll_by(css("h1"), 0.0, 180.0)
+      tab.press("?")
+    }
+    "Cancel" => tab.click("Start over")
+    "Dismiss" => {
+      // This brings the notice of an empty pantry, and then puts the meals back.
+      stocked = tab.stored(:local, "colony")
+      for _ in 0..4 { tab.press("f") }
+      tab.store(:local, "colony", stocked)
+    }
+    else => {}
+  }
+
+  tab
+}
+
+// The place is in the window, since the tank may have moved.
+fn touch_tank_at(tab: BrowserTab, x: F64, y: F64) {
+  glass = tab.bounding_box(css("#tank"))
+  tab.finger_down(css("#tank"), x - glass.x, y - glass.y)
+  tab.finger_up()
+}
+
+test "a double click or tap on any button over the tank doesn't reach the water, but a later tap does"
+    with test_tabs {
+  set_time_limit(2m)
+  cover = covers[each(0..5)]
+  tab = showing(cover)
+  button = tab.bounding_box(cover)
+  (x, y) = (button.x + button.width / 2.0, button.y + button.height / 2.0)
+  if each(true, false) {
+    tab.double_click(cover)
+  } else {
+    tab.tap(cover)
+    wait(250ms)
+    touch_tank_at(tab, x + 6.0, y + 4.0)
+  }
+
+  wait(600ms)
+  expect followed_and_meals(tab) == ("Nori", "3 meals")
+  touch_tank_at(tab, x, y)
+  expect followed_and_meals(tab) == ("Nori", "2 meals")
+}
+
+test "a double click in the water serves two meals, even just after Carry on" with test_tabs {
+  tab = open_saved(old_tank(:rapallo, 1, 2370))
+  tab.click("Carry on")
+  point(tab, 100.0, 400.0)
+  tab.double_click(css("#tank"))
+  expect followed_and_meals(tab) == ("Nori", "3 meals")
 }
