@@ -137,6 +137,36 @@ test "in heat, cold and storms, the hints name each medusa that needs a fright, 
   expect not in_need.any(id => still_worn_down.has(id))
 }
 
+test "before a famine, the hint moves on with each press in a pause, and all four reverse"
+    with test_tabs {
+  tab = open_saved(old_tank(:rapallo, 0, 7910))
+  names = ["Dot", "Juno", "Zell", "Nori 2"]
+  for name in names {
+    expect tab.has_text(css(".hint p"), "Frighten {name} while it has the reserves.")
+    tab.click("Find {name}")
+    tab.click("Frighten")
+  }
+
+  expect tab.texts(css(".hint p"))[0].starts_with("Famine in 1 day.")
+  tab.click("Resume")
+  wait_days(1)
+  tab.click("Pause")
+  for name in names {
+    tab.click("Follow {name}")
+    expect summary(tab).starts_with("Shrinking")
+  }
+}
+
+// The promise counts the famine's drain on all 28 ticks of this fright, though only the last 8 have
+// it. So it asks for 45.04%, where 43.84% will do.
+test "once a medusa with only the warning is pressed, it's to be fed just if the fright may fail" {
+  (reserves, is_enough) = each((4384, true), (4383, false))
+  var tank = three_medusae([reserves, 3000, 3000], tick: 2140)
+  expect status_of(tank, 0) == warning and advise(tank) == :feed_to_stir(0)
+  tank.stir_round(0)
+  expect advise(tank) == if is_enough { :brace } else { :feed_to_stir(0) }
+}
+
 test "on the narrowest phone, the buttons stay put as the promise turns to the warning"
     with test_tabs {
   tab = open_saved(three_medusae([9000, 4100, 9000]))
