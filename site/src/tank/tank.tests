@@ -253,6 +253,25 @@ pub fn worn_down_unfed(take tank: Tank) -> Set<Size> {
   worn_down
 }
 
+// The medusae that begin to reverse while a press is still working on them, with nothing to eat
+// and no currents.
+pub fn reversed_by_presses(take tank: Tank) -> Set<Size> {
+  tank.food = Food {}
+  tank.water = Water {}
+  var reversed = Set<Size>()
+  while tank.bodies.any(it => it.is_frightened_at(tank.tick())) {
+    pressed = tank.living_ids().filter(id => tank.bodies[id].is_frightened_at(tank.tick()))
+    weather = tank.weather()
+    conditions = List.filled_by(tank.bodies.size, id => tank.expose(id, weather))
+    tank.age_colony(conditions)
+    for id in pressed {
+      if tank.colony.animals[id].stage == :shrinking { _ = reversed.add(id) }
+    }
+  }
+
+  reversed
+}
+
 fn Tank.spend(edit self, ticks: Int) {
   for _ in 0..ticks { @pass_tick() }
 }
