@@ -107,14 +107,28 @@ pub fn Advice.subject(self) -> Size? {
   }
 }
 
-// A famine frightens nobody in time, so every medusa that could reverse needs the keeper.
+// A famine frightens nobody in time, so every medusa that could reverse needs the keeper, once.
 fn rescue_from_famine(tank: Tank) -> Advice? {
   for id, animal in tank.colony.animals {
+    if not is_fed_but_calm(animal) or is_saved_by_its_fright(tank, id) { continue }
     if fright.would_reverse(animal, tank.seed, tank.tick()) { return :stir(id) }
-    if is_fed_but_calm(animal) and can_feed(tank, id) { return :feed_to_stir(id) }
+    if can_feed(tank, id) { return :feed_to_stir(id) }
   }
 
   none
+}
+
+// Whether the press that's working on a medusa will reverse it, even if it eats nothing more.
+fn is_saved_by_its_fright(tank: Tank, id: Size) -> Bool {
+  body = tank.bodies[id]
+  var medusa = copy tank.colony.animals[id]
+  for tick in tank.tick()..body.frightened_until {
+    weather = sea.weather(tank.seed, sea.season_at(tick))
+    around = Surroundings { weather, tick, place: body.position, churn: 1.0 }
+    medusa.pass_tick(hardship.conditions(medusa, around, 0))
+  }
+
+  medusa.stage == :shrinking
 }
 
 // Heat, cold and storms frighten a medusa themselves, so it only needs the keeper if they're too
