@@ -1,7 +1,7 @@
-import test_tabs { css, open_tab, wait }
+import test_tabs { BrowserTab, css, open_tab, wait }
 import ./playing {
-  meals, old_tanks, open_saved, open_with_storage, point, start_game, start_with_swimmers, summary,
-  tally, wait_days, well_kept_until,
+  meals, old_tank, old_tanks, open_saved, open_with_storage, point, start_game, start_with_swimmers,
+  summary, tally, wait_days, well_kept_until,
 }
 import ./tank/tank { three_medusae }
 
@@ -238,4 +238,24 @@ test "whatever is done in two tabs by turns, at most one runs, and both or neith
     expect first.texts(css(".pause")) + second.texts(css(".pause")) != ["Pause", "Pause"]
     expect tally(first).is_empty() == tally(second).is_empty()
   }
+}
+
+fn let_go(tab: BrowserTab) {
+  tab.click(if tab.is_visible("Begin again") { "Begin again" } else { "Start over" })
+  tab.click("Let it go")
+}
+
+test "Bocas is picked when a Bocas line that was loaded is let go" {
+  tab = open_saved(old_tank(:bocas, 3, 1970))
+  let_go(tab)
+  expect tab.is_checked("Bocas")
+}
+
+test "Shirahama is picked in both tabs when one lets go of the line that the other began" {
+  first = open_tab("/")
+  second = open_tab("/")
+  first.click("Shirahama")
+  first.click("Release the larva")
+  let_go(second)
+  expect first.is_checked("Shirahama") and second.is_checked("Shirahama")
 }
