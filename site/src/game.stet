@@ -3,7 +3,7 @@ import json { Json }
 import storage
 import widgets/dialog
 import widgets/toasts
-import ./life/founders { Founder, genes_of }
+import ./life/founders { Founder, founder_with, genes_of }
 import ./life/units { ticks_per_day }
 import ./tank/advice
 import ./tank/bests { Bests }
@@ -68,6 +68,9 @@ tested claim if @saved.found is some(latest) and (@phase != :choosing or start_o
 
 // A player can leave a paused game without losing anything.
 tested claim if @is_paused and @saved.found is some(latest) { latest.tank == @tank }
+
+// The founder that's picked is the one whose line is in the tank, however the line got there.
+tested claim if founder_with(@tank.colony.animals[0].genes) is some(own) { own == @founder }
 
 fn showcase(shown: Founder) -> Tank {
   var sample = Tank(1, genes_of(shown))

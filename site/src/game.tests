@@ -1,7 +1,7 @@
 import test_tabs { BrowserTab, css, open_tab, wait }
 import ./playing {
-  meals, old_tank, old_tanks, open_saved, open_with_storage, point, start_game, start_with_swimmers,
-  summary, tally, wait_days, well_kept_until,
+  left_alone_until, meals, old_tank, old_tanks, open_saved, open_with_storage, point, start_game,
+  start_with_swimmers, summary, tally, wait_days, well_kept_until,
 }
 import ./tank/tank { three_medusae }
 
@@ -258,4 +258,29 @@ test "Shirahama is picked in both tabs when one lets go of the line that the oth
   first.click("Release the larva")
   let_go(second)
   expect first.is_checked("Shirahama") and second.is_checked("Shirahama")
+}
+
+test "whatever each tab had picked, all pick the founder of a line that's let go, even a new tab" {
+  set_time_limit(2m)
+  (own, tick) = each((Founder.rapallo, 600), (Founder.shirahama, 8640), (Founder.bocas, 2100))
+  tabs = ["Shirahama", "Bocas"].map(home => {
+    tab = open_tab("/")
+    tab.set_frame_rate(4)
+    tab.click(home)
+    tab
+  })
+
+  // These lines are under way, won and lost.
+  kept = if tick == 2100 {
+    left_alone_until(tick, Tank(0, genes_of(own)))
+  } else {
+    well_kept_until(tick, founder: own)
+  }
+
+  tabs[0].store(:local, "colony", json.encode(Saved { tank: kept }))
+  let_go(tabs[0])
+  for tab in tabs + [open_tab("/")] { expect tab.is_checked(own.home) }
+  tabs[1].reload()
+  tabs[1].click("Release the larva")
+  expect tabs[0].texts(css(".pips"))[0] == ["●○○", "●●○", "●●●"][genes_of(own).speed - 1]
 }
