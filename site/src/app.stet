@@ -16,7 +16,11 @@ import ./views/top_bar { TopBar }
 import ./views/welcome { Welcome }
 
 view Page() {
-  <main class="dark" on.keydown={commands.press(event)} on.pointerup={aquarium.note_other_release(event)}>
+  <main
+    class="dark"
+    on.keydown={commands.press(event)}
+    on.pointerup={aquarium.note_other_release(event)}
+  >
     <TopBar/>
     <div class="bench">
       <section class="habitat" aria-label="Tank">

@@ -23,7 +23,15 @@ const longest_frame_milliseconds = 250.0
 pub type Phase = choosing | keeping | won | lost
 
 // The stamp makes each save differ from the last, or other tabs wouldn't hear of it.
-data Saved { tank: Tank? = none, followed: Size = 0, stamp: Int = 0, has_set_best: Bool = false }
+data Saved {
+  tank: Tank? = none,
+  followed: Size = 0,
+  stamp: Int = 0,
+  has_set_best: Bool = false,
+  // Once a line has been let go, this is all that's left of it, for tabs that never saw it.
+  last_founder: Founder? = none,
+}
+
 Saved is Json
 
 // When another tab saves, this one catches up and pauses, so only one of them is ever running.
@@ -107,6 +115,7 @@ fn save() {
     followed: @followed,
     stamp: @saved.value.stamp +% 1,
     has_set_best: @has_set_best,
+    last_founder: none,
   })
 }
 
@@ -124,10 +133,11 @@ fn restore() {
   // A yes to letting one lineage go mustn't erase another.
   if latest.tank?.seed != @tank.seed { start_over.stop() }
   @tank = latest.tank else {
-    if @phase != :choosing { choose(@founder) }
+    choose(latest.last_founder else @founder)
     return
   }
 
+  @founder = founder_with(@tank.colony.animals[0].genes) else @founder
   @followed = min(latest.followed, @tank.colony.animals.size - 1)
   @has_set_best = latest.has_set_best
   @phase = phase_of(@tank)
@@ -174,7 +184,7 @@ pub action start_over() {
     accept: "Let it go",
     is_destructive: true,
   ) {
-    @saved.set(Saved {})
+    @saved.set(Saved { stamp: @saved.value.stamp +% 1, last_founder: @founder })
     choose(@founder)
   }
 }

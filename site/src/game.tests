@@ -245,10 +245,15 @@ fn let_go(tab: BrowserTab) {
   tab.click("Let it go")
 }
 
-test "Bocas is picked when a Bocas line that was loaded is let go" {
+test "Bocas is picked when a Bocas line that was loaded is let go, until another is" {
   tab = open_saved(old_tank(:bocas, 3, 1970))
   let_go(tab)
   expect tab.is_checked("Bocas")
+  tab.click("Shirahama")
+  tab.hide()
+  tab.show()
+  wait(1s)
+  expect tab.is_checked("Shirahama")
 }
 
 test "Shirahama is picked in both tabs when one lets go of the line that the other began" {

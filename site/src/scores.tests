@@ -82,7 +82,7 @@ fn let_go(tab: BrowserTab, button: Str = "Start over") {
   tab.click("Let it go")
 }
 
-// The page always opens with Rapallo chosen, so after a reload only the genes say that it's Bocas.
+// A saved line doesn't name its founder, so after a reload only the genes say that it's Bocas.
 test "a reloaded Bocas line sets Bocas's best, which no later line or point lowers or raises" {
   set_time_limit(2m)
   tab = open_saved(having_sent([6, 6], [(3, 9000), (1, 9000)], 8635))
