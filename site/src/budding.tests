@@ -3,7 +3,8 @@ import random
 import test_tabs { BrowserTab, css, wait }
 import ./life/founders { Founder, genes_of }
 import ./playing {
-  left_alone_until, meals, new_line_at, open_saved, summary, tally, wait_days, well_kept_until,
+  left_alone_until, meals, new_line_at, old_tank, open_saved, summary, tally, wait_days,
+  well_kept_until,
 }
 import ./tank/advice { advise }
 import ./tank/tank { Tank }
@@ -113,4 +114,28 @@ test "in any game, the words for a polyp speak of a bud if it could have one, an
 
     if tank.tick() % 60 == 0 { advice.follow(edit tank) }
   }
+}
+
+test "in a famine, Tavi and Cove both wait, and each meter says what its 40% is for"
+    with test_tabs {
+  tab = open_saved(left_alone_until(7930, old_tank(:rapallo, 0, 7910)))
+  tab.click("Follow Tavi")
+  expect panel_in(tab) == ["Waiting out the season.", "40% to swim off"]
+  tab.click("Follow Cove")
+  expect panel_in(tab) == ["Waiting out the season.", "40% to bud"]
+  tab.press("w")
+  expect panel_in(tab) == ["It will swim off when the sea is mild again.", "40% to reverse"]
+}
+
+test "the hint still names a starving polyp once it's told to swim off, and after it has gone"
+    with test_tabs {
+  tab = open_saved(new_line_at(1700))
+  expect summary(tab).starts_with("Polyp") and tab.is_visible("Reserves 6%")
+  expect hint_in(tab) == "Nori is starving."
+  tab.press("w")
+  expect panel_in(tab)[0] == "About to swim off." and hint_in(tab) == "Nori is starving."
+  tab.click("Resume")
+  wait(500ms)
+  expect summary(tab) == "Ephyra, 28 days old, the founder"
+  expect hint_in(tab) == "Nori is starving." and meals(tab) == "5 meals"
 }

@@ -1,7 +1,7 @@
 import test_tabs { BrowserTab, css, open_tab, wait }
 import ./playing {
-  left_alone_until, meals, old_tank, old_tanks, open_saved, open_with_storage, point, start_game,
-  start_with_swimmers, summary, tally, wait_days, well_kept_until,
+  left_alone_until, meals, new_line_at, old_tank, old_tanks, open_saved, open_with_storage, point,
+  start_game, start_with_swimmers, summary, tally, wait_days, well_kept_until,
 }
 import ./tank/tank { three_medusae }
 
@@ -288,4 +288,39 @@ test "whatever each tab had picked, all pick the founder of a line that's let go
   tabs[1].reload()
   tabs[1].click("Release the larva")
   expect tabs[0].texts(css(".pips"))[0] == ["●○○", "●●○", "●●●"][genes_of(own).speed - 1]
+}
+
+test "reloading a running game undoes a meal that was served since its last save" {
+  tab = open_saved(new_line_at(120))
+  tab.click("Resume")
+  wait(500ms)
+  tab.press("f")
+  expect meals(tab) == "2 meals"
+  wait(500ms)
+  tab.reload()
+  expect tab.is_visible("Paused") and tally(tab)[0] == "2 of 144"
+  expect meals(tab) == "3 meals" and tab.is_visible("Reserves 37%")
+}
+
+test "a paused tab goes back to following the animal that the running one follows" {
+  first = open_saved(old_tank(:bocas, 3, 1970))
+  second = open_tab("/")
+  second.set_frame_rate(4)
+  first.click("Resume")
+  second.click("Follow Luma")
+  expect second.is_visible("The life of Luma")
+  wait_days(1)
+  expect second.is_visible("The life of Nori")
+  expect second.is_visible("Paused") and not first.is_visible("Paused")
+}
+
+test "a new line isn't hurried, though the last one was" {
+  tab = start_game()
+  tab.click("Hurry")
+  expect tab.attribute("Hurry", "aria-pressed") == "true"
+  let_go(tab)
+  tab.click("Release the larva")
+  expect tab.attribute("Hurry", "aria-pressed") == "false"
+  wait(6s)
+  expect tally(tab)[0] == "2 of 144"
 }

@@ -1,7 +1,8 @@
 // The points, the medals and the best scores, as a player sees them.
 import json
 import test_tabs { BrowserTab, css, open_tab, wait }
-import ./playing { old_tank, open_saved }
+import ./life/founders { Founder }
+import ./playing { old_tank, open_saved, tally, well_kept_until }
 import ./tank/tank { Tank, at_the_next_tide, having_sent }
 
 with test_tabs
@@ -158,4 +159,34 @@ test "on a laptop, the score leaves the top bar in one row, and the tank's contr
   tab.resize(1280, 720)
   bench = tab.bounding_box(css(".bench"))
   expect bench.y + bench.height <= 720.0 and tab.bounding_box(css("main > header")).height < 44.0
+}
+
+test "a line that only follows the hints comes through with no medal" {
+  set_time_limit(2m)
+  (founder, outcome) = each(
+    (Founder.rapallo, "11 living, after 38 lives and 49 returns"),
+    (Founder.bocas, "7 living, after 35 lives and 35 returns"),
+  )
+  tab = open_saved(well_kept_until(8640, founder: founder, seed: 5))
+  expect tab.texts(css(".ending p"))[0]
+    .starts_with("The line came through with {outcome} to youth.")
+  expect results(tab)[1] == "No medal. Bronze takes 5 points by day 144."
+}
+
+test "damaged best scores start afresh, and leave the colony as it was" {
+  tab = open_saved(old_tank(:bocas, 3, 1970))
+  tab.store(:local, "bests", "damaged")
+  tab.reload()
+  expect tally(tab) == ["32 of 144", "9", "3"]
+  let_go(tab)
+  expect bests(tab) == [no_best, no_best, no_best]
+}
+
+test "a damaged colony is passed over without a word, and leaves the best scores as they were" {
+  tab = open_saved(old_tank(:bocas, 3, 1970))
+  tab.store(:local, "colony", "damaged")
+  tab.store(:local, "bests", `{"scores":[["bocas",13]]}`)
+  tab.reload()
+  expect tab.is_visible("Release the larva") and tab.count(css(".toast")) == 0
+  expect bests(tab) == [no_best, no_best, "Best: 13 points"]
 }

@@ -40,3 +40,15 @@ test "reserves and returns can be read with no sideways scrolling, at any width 
     expect (width, is_inside, is_scrolling) == (width, true, false)
   }
 }
+
+test "a heading sorts the table, which keeps that order when a name is clicked" with test_tabs {
+  tab = open_saved(old_tank(:bocas, 3, 1970))
+  tab.click(css("th button", text: "Reserves"))
+  by_reserves: List<Text> = ["Pip", "Kai", "Miso", "Coral", "Bree", "Opal", "Nori", "Wisp", "Luma"]
+  expect tab.texts(css("tbody tr > :first-child")) == by_reserves
+  reserves = tab.texts(css("tbody tr > :nth-child(5)"))
+  expect reserves[0] == "36%" and reserves[8] == "99%"
+  tab.click("Follow Kai")
+  expect summary(tab) == "Medusa, 4 days old, bud of Luma"
+  expect tab.texts(css("tbody tr > :first-child")) == by_reserves
+}
