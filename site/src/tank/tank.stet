@@ -20,6 +20,8 @@ import ../life/laws {
 }
 import ../life/units { Level, ticks_per_day }
 
+part laws
+
 pub const pantry_size = 5
 pub const restock_ticks = 3 * ticks_per_day
 
@@ -62,52 +64,6 @@ pub type Tank {
   }
 
 pub Tank is Json
-
-// No two living animals have the same perch.
-spec fn are_perched_apart(colony: Colony, bodies: [Body]) -> Bool {
-  require bodies.size == colony.animals.size
-
-  every id in 0..bodies.size {
-    every other in 0..id {
-      if is_living(colony.animals[id]) and is_living(colony.animals[other]) {
-        bodies[id].perch is none or bodies[id].perch != bodies[other].perch
-      }
-    }
-  }
-}
-
-// One that isn't born yet hasn't been told to swim off.
-spec fn is_told(tank: Tank, id: Size) -> Bool {
-  id < tank.bodies.size and tank.bodies[id].is_told_to_swim
-}
-
-// It's sure to be shrinking after this many ticks. Either it is already, or it's in a fright that
-// it can pay for, and that will last until it takes hold.
-spec fn is_shrinking_in(ticks: Int, tank: Tank, id: Size) -> Bool {
-  require id < tank.bodies.size
-
-  animal = tank.colony.animals[id]
-  if animal.stage == :shrinking { return animal.stage_age + ticks < 90 }
-  would_reverse(animal, tank.seed, tank.tick())
-    and ticks_to_take_hold(animal) <= ticks
-    and tank.tick() + ticks_to_take_hold(animal) <= tank.bodies[id].frightened_until
-}
-
-// A medusa that has the promise is shrinking a day after one press, whatever else is in the tank.
-// The page never calls this, which is here for its claim.
-pub fn a_day_after_one_press(take tank: Tank, id: Size) -> Tank {
-  require id < tank.bodies.size and would_reverse(tank.colony.animals[id], tank.seed, tank.tick())
-  claim id < result.bodies.size and result.colony.animals[id].stage == :shrinking
-
-  tank.stir_round(id)
-  for passed in 0..60 {
-    invariant id < tank.bodies.size and is_shrinking_in(60 - passed, tank, id)
-
-    tank.pass_tick()
-  }
-
-  tank
-}
 
 pub fn Tank.new(seed: Int, genes: Genes) -> Tank {
   claim result.colony.animals is [founder] and (founder.stage, founder.genes) == (:larva, genes)
@@ -323,66 +279,8 @@ pub fn Tank.pass_tick(edit self) {
   @let_out_to_sea(start)
 }
 
-// It's a medusa with a return to youth and 60% in reserve, and no press of Frighten is working on
-// it.
-spec fn is_seaworthy(tank: Tank, id: Size) -> Bool {
-  require id < tank.bodies.size
-
-  animal = tank.colony.animals[id]
-  animal.stage == :medusa
-    and returns_of(animal) >= 1
-    and animal.reserves >= 6000
-    and tank.bodies[id].frightened_until <= tank.colony.age
-}
-
-// It's judged as the tick has left it. The tick belongs to the tide in which it started.
-spec fn could_go(tank: Tank, id: Size, start: Size) -> Bool {
-  require id < tank.bodies.size
-
-  (start / 720) % 2 == 0 and start % 720 >= 480 and is_seaworthy(tank, id) and tank.is_lifted(id)
-}
-
-spec fn has_left(id: Size, before: Colony, after: Colony) -> Bool {
-  require id < after.animals.size
-
-  after.animals[id].is_at_sea and not (id < before.animals.size and before.animals[id].is_at_sea)
-}
-
-spec fn is_last_and_youngest(id: Size, before: Colony, after: Colony) -> Bool {
-  require id < after.animals.size
-
-  after.animals.count(animal => is_living(animal)) == 1 and every other in 0..after.animals.size {
-    if has_left(other, before, after) { after.animals[other].age >= after.animals[id].age }
-  }
-}
-
 fn Tank.is_lifted(self, id: Size) -> Bool {
   @bodies[id].touches_surface(@colony.animals[id]) and @water.lifts_at(@bodies[id].position)
-}
-
-spec fn is_at_the_gate(tank: Tank, id: Size) -> Bool {
-  require id < tank.bodies.size
-
-  is_living(tank.colony.animals[id]) and is_seaworthy(tank, id) and tank.is_lifted(id)
-}
-
-// Nothing has changed but that some have left, who were the oldest that could, and not the last.
-spec fn has_only_let_out(before: Tank, after: Tank) -> Bool {
-  (was, now) = (before.colony.animals, after.colony.animals)
-  (after.seed, after.meals, after.colony.age) == (before.seed, before.meals, before.colony.age)
-    and identical(after.bodies, before.bodies)
-    and identical(after.water, before.water)
-    and every id in 0..was.size {
-      identical(now[id], was[id])
-        or (has_only_left(was[id], now[id])
-          and is_at_the_gate(before, id)
-          and after.colony.living() >= 1
-          and every other in 0..was.size {
-            if is_living(now[other]) and is_at_the_gate(before, other) {
-              was[id].age >= was[other].age
-            }
-          })
-    }
 }
 
 // Ends the tick that began at `start`.
@@ -425,19 +323,6 @@ fn Tank.oldest_to_go(self) -> Size? {
   @living_ids()
     .filter(id => @is_ready(id) and @is_lifted(id))
     .min_by(id => -@colony.animals[id].age)
-}
-
-// Apart from its upkeep, one morsel and one bite from the slug, all that changes a polyp's reserves
-// is what it gives to its bud.
-spec fn loses_what_it_gives(id: Size, before: Colony, after: Colony) -> Bool {
-  require id < before.animals.size <= after.animals.size
-
-  given = given_by(id, after.animals[before.animals.size..])
-  any morsel in [0, 520, 800] {
-    any bite in [0, 45] {
-      is_accounted_for(before.animals[id], after.animals[id], morsel - bite, given)
-    }
-  }
 }
 
 // A storm sloshes the whole tank from side to side.
@@ -505,37 +390,6 @@ fn Tank.free_perch_near(self, place: Vector) -> Perch {
   free = List.filled_by(capacity, perch => perch).filter(perch => not taken.has(perch))
   free.min_by(perch => body.perch_position(perch).distance_to(place))
     else panic("there's a perch for every living animal")
-}
-
-// An animal gets one morsel at most, and no great shock. Only the slug drains a polyp.
-spec fn may_befall(animal: Animal, weather: Weather, conditions: Conditions) -> Bool {
-  conditions.food is 0 | 520 | 800
-    and conditions.drain <= 100
-    and conditions.strain <= 500
-    and conditions.is_fit_for_swimmers == not weather.is_hard()
-    and if animal.stage == :polyp {
-      conditions.drain == 0 or (conditions.drain == 45 and weather == :slugs)
-    }
-}
-
-// A frightened medusa gets the fright's whole strain, and no drain but the season's.
-spec fn is_felt(
-  animal: Animal,
-  its_body: Body,
-  weather: Weather,
-  tick: Size,
-  conditions: Conditions,
-) -> Bool {
-  if animal.stage == :medusa and is_living(animal) and tick < its_body.frightened_until {
-    conditions.strain >= 260 and conditions.drain == sea.drain(weather, tick)
-  }
-}
-
-// The dead hear nothing.
-spec fn is_passed_on(tank: Tank, id: Size, conditions: Conditions) -> Bool {
-  require id < tank.bodies.size
-
-  conditions.is_told_to_swim == (is_told(tank, id) and is_living(tank.colony.animals[id]))
 }
 
 // Lets an animal take a bite, and returns all that happens to it in this tick.
