@@ -4,6 +4,21 @@ part of tank
 const sated_from = 9500
 const chewing_ticks = 3
 
+// The animals eat in the order of their birth. Returns each one's conditions.
+fn Tank.expose_animals(edit self, weather: Weather) -> List<Conditions> {
+  claim result.size == @bodies.size
+  claim every id in 0..@bodies.size { is_fair_exposure(self, id, weather, result[id]) }
+
+  var conditions = List<Conditions>()
+  for id in 0..@bodies.size {
+    invariant every done in 0..id { is_fair_exposure(self, done, weather, conditions[done]) }
+
+    conditions.push(@expose(id, weather))
+  }
+
+  conditions
+}
+
 // Lets an animal take a bite, and returns all that happens to it in this tick.
 fn Tank.expose(edit self, id: Size, weather: Weather) -> Conditions {
   claim may_befall(@colony.animals[id], weather, result)

@@ -22,6 +22,31 @@ spec fn is_told(tank: Tank, id: Size) -> Bool {
   id < tank.bodies.size and tank.bodies[id].is_told_to_swim
 }
 
+// A polyp swims off early just if it has been told to.
+spec fn the_told_swim_off_early(before: Tank, after: Tank) -> Bool {
+  require before.bodies.size <= after.bodies.size
+
+  is_mild = (before.colony.age / 720) % 2 == 0
+  every id in 0..before.bodies.size {
+    swims_off_lawfully(id, before.colony, after.colony, is_told(before, id), is_mild)
+  }
+}
+
+// Having been told to swim off lasts just while it's a polyp.
+spec fn presses_last_while_polyps(before: Tank, after: Tank) -> Bool {
+  every id in 0..after.bodies.size {
+    is_told(after, id) == (is_told(before, id) and after.colony.animals[id].stage == :polyp)
+  }
+}
+
+// Nobody's fright has changed, and nor has who's been told to swim off.
+spec fn keeps_presses(before: Tank, after: Tank) -> Bool {
+  after.bodies.size == before.bodies.size and every id in 0..after.bodies.size {
+    after.bodies[id].frightened_until == before.bodies[id].frightened_until
+      and is_told(after, id) == is_told(before, id)
+  }
+}
+
 // It's sure to be shrinking after this many ticks. Either it is already, or it's in a fright that
 // it can pay for, and that will last until it takes hold.
 spec fn is_shrinking_in(ticks: Int, tank: Tank, id: Size) -> Bool {
@@ -34,20 +59,15 @@ spec fn is_shrinking_in(ticks: Int, tank: Tank, id: Size) -> Bool {
     and tank.tick() + ticks_to_take_hold(animal) <= tank.bodies[id].frightened_until
 }
 
-// A medusa that has the promise is shrinking a day after one press, whatever else is in the tank.
-// The page never calls this, which is here for its claim.
-pub fn a_day_after_one_press(take tank: Tank, id: Size) -> Tank {
-  require id < tank.bodies.size and would_reverse(tank.colony.animals[id], tank.seed, tank.tick())
-  claim id < result.bodies.size and result.colony.animals[id].stage == :shrinking
+// A fright that's sure to work comes a tick nearer to it.
+spec fn frights_come_nearer(before: Tank, after: Tank) -> Bool {
+  require before.bodies.size <= after.bodies.size
 
-  tank.stir_round(id)
-  for passed in 0..60 {
-    invariant id < tank.bodies.size and is_shrinking_in(60 - passed, tank, id)
-
-    tank.pass_tick()
+  every id in 0..before.bodies.size {
+    every ticks in 1..=60 {
+      if is_shrinking_in(ticks, before, id) { is_shrinking_in(ticks - 1, after, id) }
+    }
   }
-
-  tank
 }
 
 // ---- Feeding and hardship
@@ -76,11 +96,27 @@ spec fn is_felt(
   }
 }
 
+spec fn all_frights_are_felt(tank: Tank, conditions: [Conditions]) -> Bool {
+  require conditions.size == tank.bodies.size
+
+  every id in 0..tank.bodies.size {
+    is_felt(tank.colony.animals[id], tank.bodies[id], tank.weather(), tank.tick(), conditions[id])
+  }
+}
+
 // The dead hear nothing.
 spec fn is_passed_on(tank: Tank, id: Size, conditions: Conditions) -> Bool {
   require id < tank.bodies.size
 
   conditions.is_told_to_swim == (is_told(tank, id) and is_living(tank.colony.animals[id]))
+}
+
+spec fn is_fair_exposure(tank: Tank, id: Size, weather: Weather, conditions: Conditions) -> Bool {
+  require id < tank.bodies.size
+
+  may_befall(tank.colony.animals[id], weather, conditions)
+    and is_felt(tank.colony.animals[id], tank.bodies[id], weather, tank.tick(), conditions)
+    and is_passed_on(tank, id, conditions)
 }
 
 // Apart from its upkeep, one morsel and one bite from the slug, all that changes a polyp's reserves
@@ -94,6 +130,28 @@ spec fn loses_what_it_gives(id: Size, before: Colony, after: Colony) -> Bool {
       is_accounted_for(before.animals[id], after.animals[id], morsel - bite, given)
     }
   }
+}
+
+spec fn all_lose_what_they_give(before: Colony, after: Colony) -> Bool {
+  require before.animals.size <= after.animals.size
+
+  every id in 0..before.animals.size { loses_what_it_gives(id, before, after) }
+}
+
+spec fn all_give_warning(before: Colony, after: Colony) -> Bool {
+  require before.animals.size <= after.animals.size
+
+  every id in 0..before.animals.size { gives_warning(before.animals[id], after.animals[id]) }
+}
+
+// A season lasts 720 ticks, and every second one is hard.
+spec fn polyps_wait_out_hard_seasons(before: Colony, after: Colony) -> Bool {
+  if (before.age / 720) % 2 == 1 { polyps_wait(before, after) }
+}
+
+// The pantry gains a meal every three days, up to five.
+spec fn restocks_on_time(before: Tank, after: Tank) -> Bool {
+  after.meals == if after.colony.age % 180 == 0 { min(before.meals + 1, 5) } else { before.meals }
 }
 
 // ---- Leaving on the tide
@@ -128,6 +186,26 @@ spec fn is_last_and_youngest(id: Size, before: Colony, after: Colony) -> Bool {
 
   after.animals.count(animal => is_living(animal)) == 1 and every other in 0..after.animals.size {
     if has_left(other, before, after) { after.animals[other].age >= after.animals[id].age }
+  }
+}
+
+// An animal leaves only if it's ready, at high tide, in the keeper's own current, and with another
+// left alive in the tank.
+spec fn none_leaves_unless_it_could(before: Tank, after: Tank) -> Bool {
+  every id in 0..after.bodies.size {
+    if has_left(id, before.colony, after.colony) {
+      could_go(after, id, before.tick())
+        and after.colony.animals.count(animal => is_living(animal)) >= 1
+    }
+  }
+}
+
+// One that could go only stays if it's the last, and then none that went was younger.
+spec fn none_stays_unless_it_must(before: Tank, after: Tank) -> Bool {
+  every id in 0..after.bodies.size {
+    if is_living(after.colony.animals[id]) and could_go(after, id, before.tick()) {
+      is_last_and_youngest(id, before.colony, after.colony)
+    }
   }
 }
 

@@ -15,6 +15,27 @@ fn Tank.move_water(edit self, weather: Weather) {
   @food.pass_tick(place => @water.flow_at(place) + swell)
 }
 
+fn Tank.move_animals(edit self, weather: Weather) {
+  claim keeps_presses(old self, self)
+
+  // Having a perch is what gets a polyp a new body as it swims off, and so ends the press.
+  claim every id in 0..@bodies.size {
+    if is_told(self, id) and is_living(@colony.animals[id]) { @bodies[id].perch is not none }
+  }
+
+  ids = @living_ids()
+  for at, id in ids {
+    // Each animal that settles sees the perches that were taken earlier in this tick.
+    invariant if are_perched_apart(old @colony, old @bodies) { are_perched_apart(@colony, @bodies) }
+    invariant keeps_presses(old self, self)
+    invariant every done in ids[..at] {
+      done < @bodies.size and if is_told(self, done) { @bodies[done].perch is not none }
+    }
+
+    @move_animal(id, weather)
+  }
+}
+
 fn Tank.move_animal(edit self, id: Size, weather: Weather) {
   animal = @colony.animals[id]
   place = @bodies[id].position

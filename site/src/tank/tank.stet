@@ -21,7 +21,7 @@ import ../life/laws {
 import ../life/units { Level, ticks_per_day }
 
 // Only this module can change a Tank, so its claims hold for the whole page. Read tick.stet first.
-part tick, steering, feeding, leaving, keeper, tapping, laws
+part tick, steering, feeding, leaving, keeper, tapping, laws, promise
 
 pub const pantry_size = 5
 pub const restock_ticks = 3 * ticks_per_day
