@@ -1,8 +1,9 @@
 import test_tabs { css, wait }
-import ./playing {
-  color_in_tank, meals, point, start_game, open_saved, summary, well_kept_until, tally,
-  tap_first_polyp, tap_tank, varied_sea, wait_days,
+import ./helpers/page {
+  color_in_tank, meals, open_saved, point, start_game, summary, tally, tap_first_polyp, tap_tank,
+  wait_days,
 }
+import ./helpers/tanks { varied_sea, well_kept_until }
 
 with test_tabs
 

@@ -1,6 +1,7 @@
 // What the page makes of an animal that has gone to sea.
 import test_tabs { css }
-import ./playing { meals, old_tank, open_saved, summary, tally, wait_days }
+import ./helpers/page { meals, open_saved, summary, tally, wait_days }
+import ./helpers/tanks { old_tank }
 import ./tank/advice { advise }
 import ./tank/tank { Tank, with_one_at_sea }
 

@@ -1,11 +1,9 @@
 // What the hint and the panel say of a polyp's buds, and what then comes of the meal.
 import random
 import test_tabs { BrowserTab, css, wait }
+import ./helpers/page { meals, open_saved, summary, tally, wait_days }
+import ./helpers/tanks { left_alone_until, new_line_at, old_tank, well_kept_until }
 import ./life/founders { Founder, genes_of }
-import ./playing {
-  left_alone_until, meals, new_line_at, old_tank, open_saved, summary, tally, wait_days,
-  well_kept_until,
-}
 import ./tank/advice { advise }
 import ./tank/tank { Tank }
 import ./words/hints

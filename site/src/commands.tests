@@ -1,9 +1,8 @@
 import json { Json }
 import test_tabs { BrowserTab, wait }
-import ./playing {
+import ./helpers/page {
   meals, open_saved, point, start_game, start_with_swimmers, summary, tally, wait_days,
 }
-import ./tank/space { Vector }
 import ./tank/tank { Tank, three_medusae }
 
 with test_tabs

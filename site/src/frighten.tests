@@ -1,8 +1,9 @@
 // The status, the hints and the Frighten button all speak of one thing, so they're tested together.
 import random
 import test_tabs { css }
+import ./helpers/page { open_saved, summary, wait_days }
+import ./helpers/tanks { old_tank }
 import ./life/founders { Founder }
-import ./playing { old_tank, open_saved, summary, wait_days }
 import ./tank/advice { advise }
 import ./tank/sea
 import ./tank/tank {

@@ -1,8 +1,9 @@
 import test_tabs { BrowserTab, css, open_tab, wait }
-import ./playing {
-  left_alone_until, meals, new_line_at, old_tank, old_tanks, open_saved, open_with_storage, point,
-  start_game, start_with_swimmers, summary, tally, wait_days, well_kept_until,
+import ./helpers/page {
+  meals, open_saved, open_with_storage, point, start_game, start_with_swimmers, summary, tally,
+  wait_days,
 }
+import ./helpers/tanks { left_alone_until, new_line_at, old_tank, old_tanks, well_kept_until }
 import ./tank/tank { three_medusae }
 
 with test_tabs

@@ -1,8 +1,7 @@
 // Sending a medusa out on the tide, as a player does it.
 import test_tabs { BrowserTab, css, wait }
-import ./playing {
-  color_in_tank, old_tank, open_saved, point, start_game, summary, tally, wait_days,
-}
+import ./helpers/page { color_in_tank, open_saved, point, start_game, summary, tally, wait_days }
+import ./helpers/tanks { old_tank }
 import ./tank/tank { Tank, at_the_surface, lift }
 
 with test_tabs

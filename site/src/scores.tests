@@ -1,8 +1,9 @@
 // The points, the medals and the best scores, as a player sees them.
 import json
 import test_tabs { BrowserTab, css, open_tab, wait }
+import ./helpers/page { open_saved, tally }
+import ./helpers/tanks { old_tank, well_kept_until }
 import ./life/founders { Founder }
-import ./playing { old_tank, open_saved, tally, well_kept_until }
 import ./tank/tank { Tank, at_the_next_tide, having_sent }
 
 with test_tabs

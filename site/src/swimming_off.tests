@@ -1,10 +1,8 @@
 // Telling a polyp to swim off, as a player does it.
 import json { Json }
 import test_tabs { BrowserTab, css, open_tab, wait }
-import ./playing {
-  left_alone_until, meals, new_line_at, old_tank, open_saved, start_game, summary, tally,
-  varied_sea, wait_days, well_kept_until,
-}
+import ./helpers/page { meals, open_saved, start_game, summary, tally, wait_days }
+import ./helpers/tanks { left_alone_until, new_line_at, old_tank, varied_sea, well_kept_until }
 import ./tank/tank { Tank, with_one_at_sea }
 
 with test_tabs

@@ -1,9 +1,10 @@
 // Whether a tap follows an animal or serves a meal.
 import random
 import test_tabs { BrowserTab, css, wait }
+import ./helpers/page { meals, open_saved, point, tap_tank }
+import ./helpers/tanks { old_tank, well_kept_until }
 import ./life/founders { Founder }
 import ./life/stage { Stage }
-import ./playing { meals, old_tank, open_saved, point, tap_tank, well_kept_until }
 import ./tank/space { Vector }
 import ./tank/tank { Tank, three_medusae, with_body_at }
 

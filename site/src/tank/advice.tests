@@ -1,7 +1,7 @@
 import ./tank { at_the_surface, three_medusae, with_empty_pantry }
+import ../helpers/tanks { varied_sea, well_kept_until }
 import ../life/founders { Founder, genes_of }
 import ../life/units { Level }
-import ../playing { varied_sea, well_kept_until }
 
 // Plays three years as a keeper who looks up once a day, and does as the advice says.
 fn play_three_years(seed: Int, founder: Founder) -> Tank {

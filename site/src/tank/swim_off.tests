@@ -6,9 +6,9 @@ import ./advice
 import ./body { Body }
 import ./space { Vector }
 import ./tank { Tank, at_the_surface, with_one_at_sea, with_stress }
+import ../helpers/tanks { left_alone_until, new_line_at, old_tank, varied_sea }
 import ../life/founders { Founder, genes_of }
 import ../life/stage { Stage }
-import ../playing { left_alone_until, new_line_at, old_tank, varied_sea }
 import ../words/biography
 
 // A checksum of every life, with all of its chapters, after the hints have been followed once a

@@ -4,10 +4,10 @@ import ./advice
 import ./score
 import ./space { Vector }
 import ./tank { Tank, at_the_surface, lift, with_body_at, with_stress }
+import ../helpers/tanks { old_tank }
 import ../life/founders { Founder, genes_of }
 import ../life/stage { Stage }
 import ../life/units { Level }
-import ../playing { old_tank }
 
 // What the last version without tides made of the tank below. Don't make this again.
 const left_alone: Str = embed "left_alone.json"

@@ -1,6 +1,7 @@
 // How the tank fits the window.
 import test_tabs { BoundingBox, BrowserTab, css }
-import ../playing { new_line_at, old_tank, open_on_phone, open_saved }
+import ../helpers/page { open_on_phone, open_saved }
+import ../helpers/tanks { new_line_at, old_tank }
 
 with test_tabs
 

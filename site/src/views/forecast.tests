@@ -1,5 +1,6 @@
 import test_tabs { BrowserTab, css }
-import ../playing { old_tank, open_saved, varied_sea, wait_days, well_kept_until }
+import ../helpers/page { open_saved, wait_days }
+import ../helpers/tanks { old_tank, varied_sea, well_kept_until }
 
 with test_tabs
 

@@ -1,5 +1,6 @@
 import test_tabs { css, wait }
-import ../playing { old_tank, open_saved, start_with_swimmers, summary, wait_days, well_kept_until }
+import ../helpers/page { open_saved, start_with_swimmers, summary, wait_days }
+import ../helpers/tanks { old_tank, well_kept_until }
 
 test "the table lists every animal, and a name in it opens that animal's life" with test_tabs {
   set_time_limit(2m)

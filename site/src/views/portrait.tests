@@ -1,5 +1,7 @@
 import test_tabs { css, wait }
-import ../playing { meals, start_game, start_with_swimmers, summary, tap_first_polyp, wait_days }
+import ../helpers/page {
+  meals, start_game, start_with_swimmers, summary, tap_first_polyp, wait_days,
+}
 
 with test_tabs
 

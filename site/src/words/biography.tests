@@ -1,5 +1,5 @@
+import ../helpers/tanks { old_tank, varied_sea, well_kept_until }
 import ../life/founders { genes_of }
-import ../playing { old_tank, varied_sea, well_kept_until }
 import ../tank/advice
 
 // The founder gets one meal on day 2, and then the colony is left alone.

@@ -1,7 +1,7 @@
+import ../helpers/tanks { varied_sea }
 import ../life/animal { Conditions, grown_to, medusa_brought_to }
 import ../life/founders { genes_of }
 import ../life/units { Level }
-import ../playing { varied_sea }
 import ../tank/sea { Weather }
 
 // What it says on the first tick of such a season.

@@ -1,5 +1,5 @@
+import ../helpers/tanks { old_tank }
 import ../life/units { Level }
-import ../playing { old_tank }
 import ../tank/tank { at_the_surface, having_sent, lift }
 
 fn prospect_of(returns: Int, reserves: Level, is_frightened: Bool) -> Text? {

@@ -1,9 +1,7 @@
-// Helpers for the page tests.
+// Helpers that open the page, work it and read it.
 import json
 import test_tabs { BrowserTab, TestColor, css, open_blank_tab, open_tab, wait }
-import ./life/founders { Founder, genes_of }
-import ./tank/advice
-import ./tank/tank { Tank }
+import ../tank/tank { Tank }
 
 pub fn start_game(founder: Str = "Rapallo") -> BrowserTab {
   tab = open_tab("/")
@@ -50,38 +48,6 @@ pub fn start_with_swimmers() -> BrowserTab {
 
 // The stage, age and origin of the animal that's being followed.
 pub fn summary(tab: BrowserTab) -> Text { tab.texts(css(".summary"))[0] }
-
-// This seed's first three years have every kind of weather. Seas 1 and 2 have no storms.
-pub const varied_sea = 0
-
-// A colony whose keeper has followed the advice once a day.
-pub fn well_kept_until(tick: Int, founder: Founder = :rapallo, seed: Int = 2) -> Tank {
-  var kept = Tank(seed, genes_of(founder))
-  while kept.tick() < tick {
-    kept.pass_tick()
-    if kept.tick() % 60 == 0 { advice.follow(edit kept) }
-  }
-
-  kept
-}
-
-pub fn left_alone_until(tick: Int, take kept: Tank) -> Tank {
-  while kept.tick() < tick { kept.pass_tick() }
-  kept
-}
-
-pub fn new_line_at(tick: Int) -> Tank { left_alone_until(tick, Tank(0, genes_of(:rapallo))) }
-
-// What `well_kept_until` gave under earlier hints and an earlier fright, in the form that the page
-// saved then. Don't make these again, since they also show that old saves still open.
-pub const old_tanks: [(Str, Str)] = embed "old_tanks/"
-
-pub fn old_tank(founder: Founder, seed: Int, tick: Int) -> Tank {
-  file = "{founder.name}-sea-{seed}-tick-{tick}.json"
-  json.decode<Tank>(
-    old_tanks.first_where(((name, _)) => name == file)?.1 else panic("no such tank")
-  )
-}
 
 pub fn open_saved(kept: Tank, followed: Size = 0) -> BrowserTab {
   open_with_storage(`{"tank":` + json.encode(kept) + `,"followed":` + "{followed}}")
