@@ -1,11 +1,9 @@
 // What the page makes of an animal that has gone to sea.
 import test_tabs { css }
 import ./helpers/page { meals, open_saved, summary, tally, wait_days }
-import ./helpers/tanks { old_tank }
+import ./helpers/tanks { luma, old_tank }
 import ./tank/advice { advise }
 import ./tank/tank { Tank, with_one_at_sea }
-
-const luma = 2
 
 fn without_luma() -> Tank { with_one_at_sea(old_tank(:bocas, 3, 1970), luma) }
 

@@ -2,15 +2,13 @@
 import random
 import test_tabs { BrowserTab, css, wait }
 import ./helpers/page { meals, open_saved, summary, tally, wait_days }
-import ./helpers/tanks { left_alone_until, new_line_at, old_tank, well_kept_until }
+import ./helpers/tanks {
+  hint_of, left_alone_until, luma, new_line_at, nori, old_tank, status_of, well_kept_until,
+}
 import ./life/founders { Founder, genes_of }
 import ./tank/advice { advise }
 import ./tank/tank { Tank }
 import ./words/hints
-import ./words/status
-
-const nori = 0
-const luma = 2
 
 fn hint_in(tab: BrowserTab) -> Text { tab.texts(css(".hint p"))[0] }
 
@@ -57,21 +55,10 @@ test "the hint passes over a polyp once it's told to swim off" with test_tabs {
 
 test "in a hard season, the hint speaks of swimming off once no polyp can bud" {
   var tank = new_line_at(1000)
-  expect hints.hint(advise(tank), tank)
-    == "Polyps burn almost nothing, and won't bud until the sea is mild again."
+  expect hint_of(tank) == "Polyps burn almost nothing, and won't bud until the sea is mild again."
   tank.tell_to_swim(nori)
-  expect hints.hint(advise(tank), tank)
+  expect hint_of(tank)
     == "Polyps burn almost nothing, and won't swim off until the sea is mild again."
-}
-
-fn status_of(tank: Tank, id: Size) -> Str {
-  status.describe(
-    tank.colony.animals[id],
-    tank.seed,
-    tank.tick(),
-    is_told_to_swim: tank.bodies[id].is_told_to_swim,
-    has_room: tank.colony.has_room(),
-  )
 }
 
 // This finds its buds in the lineage, and doesn't trust its own count.

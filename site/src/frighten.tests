@@ -2,25 +2,17 @@
 import random
 import test_tabs { css }
 import ./helpers/page { open_saved, summary, wait_days }
-import ./helpers/tanks { old_tank }
+import ./helpers/tanks { hint_of, miso, nell, old_tank, pearl, status_of }
 import ./life/founders { Founder }
 import ./tank/advice { advise }
 import ./tank/sea
 import ./tank/tank {
   Tank, drawn_tank, reversed_by_presses, three_medusae, with_empty_pantry, worn_down_unfed,
 }
-import ./words/hints
 import ./words/names { name_of }
-import ./words/status
 
 const promise = "It would reverse if it were frightened."
 const warning = "It may be too thin by the time a fright takes hold."
-
-fn status_of(tank: Tank, id: Size) -> Str {
-  status.describe(tank.colony.animals[id], tank.seed, tank.tick())
-}
-
-fn hint_of(tank: Tank) -> Text { hints.hint(advise(tank), tank) }
 
 fn one_press_reverses(take tank: Tank, id: Size) -> Bool {
   tank.stir_round(id)
@@ -59,8 +51,6 @@ test "in the first three years, any medusa with 55% has the promise, and one pre
   }
 }
 
-const miso = 5
-
 test "Miso is too near 40% for the promise, until it has had the meal that the hint advises" {
   var tank = old_tank(:rapallo, 1, 2370)
   expect (tank.colony.animals[miso].reserves / 100, tank.meals) == (44, 5)
@@ -97,7 +87,6 @@ test "in any year, one press keeps any promise, and no hint says to frighten wit
 
 test "in a freeze, the hint says to frighten a full medusa that the cold would reverse too late" {
   var tank = old_tank(:bocas, 1, 5050)
-  (pearl, nell) = (14, 18)
   expect (tank.weather(), tank.meals, tank.colony.animals[nell].reserves / 100) == (:freeze, 0, 82)
   expect hint_of(tank)
     == "In this cold, a medusa can get too thin to reverse before it panics. Frighten Pearl while it has the reserves."

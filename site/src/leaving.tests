@@ -1,12 +1,10 @@
 // Sending a medusa out on the tide, as a player does it.
 import test_tabs { BrowserTab, css, wait }
 import ./helpers/page { color_in_tank, open_saved, point, start_game, summary, tally, wait_days }
-import ./helpers/tanks { old_tank }
-import ./tank/tank { Tank, at_the_surface, lift }
+import ./helpers/tanks { lift, luma, old_tank }
+import ./tank/tank { Tank, at_the_surface }
 
 with test_tabs
-
-const luma = 2
 
 fn prospect(tab: BrowserTab) -> Text { tab.texts(css(".prospect"))[0] }
 

@@ -2,12 +2,10 @@
 import json { Json }
 import test_tabs { BrowserTab, css, open_tab, wait }
 import ./helpers/page { meals, open_saved, start_game, summary, tally, wait_days }
-import ./helpers/tanks { left_alone_until, new_line_at, old_tank, varied_sea, well_kept_until }
+import ./helpers/tanks { left_alone_until, luma, new_line_at, old_tank, pip, varied_sea, well_kept_until }
 import ./tank/tank { Tank, with_one_at_sea }
 
 with test_tabs
-
-const luma = 2
 
 data Stored { tank: Tank }
 Stored is Json
@@ -44,9 +42,9 @@ test "W twice in a pause tells just the followed polyp, and a reload doesn't los
   wait(500ms)
   tab.click("Pause")
   expect summary(tab).starts_with("Ephyra") and meals(tab) == "5 meals"
-  pip = stored_tank(tab).colony.animals[1]
-  swam = pip.chapters[pip.chapters.size - 1]
-  expect (pip.born + swam.age, swam.reserves, pip.returns()) == (2901, 3772, 2)
+  swimmer = stored_tank(tab).colony.animals[pip]
+  swam = swimmer.chapters[swimmer.chapters.size - 1]
+  expect (swimmer.born + swam.age, swam.reserves, swimmer.returns()) == (2901, 3772, 2)
   tab.click("Follow Nori")
   expect summary(tab).starts_with("Polyp") and doing(tab) == "Growing a swimmer."
 }

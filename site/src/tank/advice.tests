@@ -3,22 +3,12 @@ import ../helpers/tanks { varied_sea, well_kept_until }
 import ../life/founders { Founder, genes_of }
 import ../life/units { Level }
 
-// Plays three years as a keeper who looks up once a day, and does as the advice says.
-fn play_three_years(seed: Int, founder: Founder) -> Tank {
-  var tank = Tank(seed, genes_of(founder))
-  for _ in 0..144 {
-    for _ in 0..60 { tank.pass_tick() }
-    follow(edit tank)
-  }
-
-  tank
-}
-
 test "the advice carries any founder's line through three years" {
   set_time_limit(2m)
-  tank = play_three_years(
-    each(1, 2, varied_sea),
-    each(Founder.rapallo, Founder.shirahama, Founder.bocas),
+  tank = well_kept_until(
+    144 * 60,
+    founder: each(Founder.rapallo, Founder.shirahama, Founder.bocas),
+    seed: each(1, 2, varied_sea),
   )
   expect tank.colony.living() > 0 and tank.colony.returns() >= 6
 }

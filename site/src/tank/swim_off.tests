@@ -6,20 +6,19 @@ import ./advice
 import ./body { Body }
 import ./space { Vector }
 import ./tank { Tank, at_the_surface, with_one_at_sea, with_stress }
-import ../helpers/tanks { left_alone_until, new_line_at, old_tank, varied_sea }
+import ../helpers/tanks {
+  cove, kept_by_hints_until, left_alone_until, luma, new_line_at, nori, old_tank, pip, tavi,
+  varied_sea,
+}
 import ../life/founders { Founder, genes_of }
 import ../life/stage { Stage }
 import ../words/biography
 
 // A checksum of every life, with all of its chapters, after the hints have been followed once a
 // day.
-fn lives_after(take tank: Tank, days: Int) -> u32 {
-  for _ in 0..days * 60 {
-    tank.pass_tick()
-    if tank.tick() % 60 == 0 { advice.follow(edit tank) }
-  }
-
-  crc.crc32(0, json.encode(tank.colony))
+fn lives_after(tank: Tank, days: Int) -> u32 {
+  kept = kept_by_hints_until(tank.tick() + days * 60, tank)
+  crc.crc32(0, json.encode(kept.colony))
 }
 
 // The checksums in these two tests are from the last version without Swim off. Don't make them
@@ -37,12 +36,6 @@ test "with no press, every life in a saved colony runs as it did before there wa
   (seed, tick, checksum) = each((1, 2370, 434736104), (0, 7910, 3666071006))
   expect lives_after(old_tank(:rapallo, seed, tick), 48) == checksum
 }
-
-const nori = 0
-const pip = 1
-const luma = 2
-const cove = 24
-const tavi = 29
 
 fn told(take tank: Tank, id: Size) -> Tank {
   tank.tell_to_swim(id)

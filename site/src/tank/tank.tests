@@ -1,19 +1,15 @@
+import ../helpers/tanks { left_alone_until }
 import ../life/colony { drawn_colony, returned_colony }
 import ../life/founders { Founder, genes_of }
 import ../life/stage { Stage }
 
 fn new_tank() -> Tank { Tank(1, genes_of(:rapallo)) }
 
-fn Tank.run_to_day(edit self, day: Int) {
-  while @tick() < day * ticks_per_day { @pass_tick() }
-}
-
 fn Tank.stages(self) -> List<Stage> { @living_ids().map(id => @colony.animals[id].stage) }
 
 // Feeds the founder once on this day, which raises three swimmers.
 fn fed_on_day(day: Int) -> Tank {
-  var tank = new_tank()
-  tank.run_to_day(day)
+  var tank = left_alone_until(day * 60, new_tank())
   while tank.colony.animals[0].reserves < 8000 {
     expect tank.serve_meal(tank.center_of(0))
     for _ in 0..25 { tank.pass_tick() }
@@ -23,17 +19,16 @@ fn fed_on_day(day: Int) -> Tank {
 }
 
 test "a larva settles on the floor, and starves there if nobody feeds it" {
-  var tank = new_tank()
-  tank.run_to_day(33)
+  var tank = left_alone_until(33 * 60, new_tank())
   expect tank.stages() == [:polyp] and tank.bodies[0].position == Vector(454.0, 508.0)
-  tank.run_to_day(34)
+  tank = left_alone_until(34 * 60, tank)
   expect tank.stages().is_empty()
 }
 
 test "currents can sweep plankton down to a polyp" {
   var tank = new_tank()
   for day in 4..12 {
-    tank.run_to_day(day)
+    tank = left_alone_until(day * 60, tank)
     _ = tank.stroke(Vector(454.0, 60.0), Vector(454.0, 480.0))
   }
 
@@ -41,24 +36,22 @@ test "currents can sweep plankton down to a polyp" {
 }
 
 test "well-fed swimmers reverse in a heatwave, and each finds a perch of its own" {
-  var tank = fed_on_day(2)
-  tank.run_to_day(12)
+  var tank = left_alone_until(12 * 60, fed_on_day(2))
   expect tank.stages() == [:medusa, :medusa, :medusa]
-  tank.run_to_day(23)
+  tank = left_alone_until(23 * 60, tank)
   expect tank.stages() == [:polyp, :polyp, :polyp]
   expect Set.of(tank.bodies.filter_map(body => body.perch)).size == 3
   expect tank.bodies.all(body => body.position.y == space.floor_y)
 }
 
 test "a famine kills calm swimmers, but not one that was stirred in time" {
-  var calm = fed_on_day(26)
-  calm.run_to_day(36)
+  var calm = left_alone_until(36 * 60, fed_on_day(26))
   expect calm.stages() == [:medusa, :medusa, :medusa]
   var stirred = copy calm
   stirred.stir_round(0)
 
-  calm.run_to_day(48)
-  stirred.run_to_day(48)
+  calm = left_alone_until(48 * 60, calm)
+  stirred = left_alone_until(48 * 60, stirred)
   expect calm.stages().is_empty()
   founder = stirred.colony.animals[0]
   expect founder.is_alive() and founder.stage == :polyp and founder.chapters[4].worry == :stirring
@@ -68,15 +61,14 @@ test "the pantry gains a meal every three days, up to five" {
   var tank = new_tank()
   for served in [true, true, true, false] { expect tank.serve_meal(Vector(50.0, 50.0)) == served }
   expect tank.food.morsels.size == 24
-  tank.run_to_day(5)
+  tank = left_alone_until(5 * 60, tank)
   expect tank.meals == 1
-  tank.run_to_day(30)
+  tank = left_alone_until(30 * 60, tank)
   expect tank.meals == 5
 }
 
 test "the slug grazes only the polyps that it's passing, and only in its season" {
-  var tank = new_tank()
-  tank.run_to_day(2)
+  var tank = left_alone_until(2 * 60, new_tank())
   for (weather, x, drain) in [(Weather.slugs, 460.0, 45), (:slugs, 560.0, 0), (:fair, 460.0, 0)] {
     around = Surroundings { weather, tick: 360, place: Vector(x, 460.0) }
     expect hardship.conditions(tank.colony.animals[0], around, 0).drain == drain
@@ -86,9 +78,9 @@ test "the slug grazes only the polyps that it's passing, and only in its season"
 test "one meal is enough for a polyp to bud twice and swim, whenever in the bloom it comes" {
   var tank = new_tank()
   day = each(2..8)
-  tank.run_to_day(day)
+  tank = left_alone_until(day * 60, tank)
   expect tank.serve_meal(tank.center_of(0))
-  tank.run_to_day(day + 4)
+  tank = left_alone_until((day + 4) * 60, tank)
   expect tank.stages().count(stage => stage.is_swimmer()) == 3
 }
 
@@ -131,7 +123,7 @@ test "no polyp buds or swims off once the heatwave has begun, however near it wa
 
   expect tank.weather() == :heatwave
   (lives, was_polyp) = (tank.bodies.size, tank.stages()[0] == :polyp)
-  tank.run_to_day(14)
+  tank = left_alone_until(14 * 60, tank)
   expect (tank.bodies.size, tank.stages()[0] == :polyp) == (lives, was_polyp)
 }
 
@@ -184,12 +176,6 @@ pub fn at_the_surface(medusae: [(Int, Level)], tick: Size = 2000) -> Tank {
   })
 
   Tank { seed: 1, colony: returned_colony(medusae, genes_of(:bocas), tick), bodies }
-}
-
-// The same as Shift and Up.
-pub fn lift(edit tank: Tank, id: Size) {
-  x = tank.center_of(id).x
-  _ = tank.stroke(Vector(x, space.floor_y), Vector(x, space.surface_y))
 }
 
 // A Bocas line from which medusae with these returns have gone to sea. The others are at the
@@ -272,10 +258,6 @@ pub fn reversed_by_presses(take tank: Tank) -> Set<Size> {
   reversed
 }
 
-fn Tank.spend(edit self, ticks: Int) {
-  for _ in 0..ticks { @pass_tick() }
-}
-
 fn Tank.shrimp(self) -> Int { @food.morsels.count(morsel => morsel.dish == :shrimp) }
 
 test "an animal bites until it has 95%, and not from then on" {
@@ -291,7 +273,7 @@ test "a sated medusa leaves a whole meal to its neighbor, which eats a shrimp ev
   tank.bodies[1].position = middle
   expect tank.serve_meal(middle)
   for eaten in 1..=4 {
-    tank.spend(3)
+    for _ in 0..3 { tank.pass_tick() }
     expect tank.shrimp() == 8 - eaten
     expect tank.colony.animals[1].reserves == 1000 + eaten * (800 - 3 * 12)
   }
@@ -302,8 +284,8 @@ test "a current carries a swimmer its own way, without frightening it or moving 
   var still = three_medusae([9988, 9988, 9988])
   var swept = copy still
   _ = swept.stroke(middle - way * 150.0, middle + way * 150.0)
-  still.spend(30)
-  swept.spend(30)
+  for _ in 0..30 { still.pass_tick() }
+  for _ in 0..30 { swept.pass_tick() }
 
   // The stroke flows at about 4 a tick, and a swimmer soon picks up 70% of that.
   carried = swept.bodies[0].position - still.bodies[0].position
@@ -312,14 +294,13 @@ test "a current carries a swimmer its own way, without frightening it or moving 
 }
 
 test "neither a current nor stirring moves a larva or a polyp" {
-  var still = new_tank()
-  still.spend(each(10, 100))
+  var still = left_alone_until(each(10, 100), new_tank())
   var swept = copy still
   place = swept.center_of(0)
   _ = swept.stroke(place - Vector(150.0, 0.0), place + Vector(150.0, 0.0))
   swept.stir_round(0)
-  still.spend(30)
-  swept.spend(30)
+  for _ in 0..30 { still.pass_tick() }
+  for _ in 0..30 { swept.pass_tick() }
   expect swept.bodies == still.bodies
 }
 
@@ -357,7 +338,7 @@ test "a hungry medusa swims to the nearer of two meals" {
   var tank = three_medusae([3000, 9988, 9988])
   expect tank.serve_meal(middle + Vector(-200.0 * side, -60.0))
   expect tank.serve_meal(middle + Vector(100.0 * side, -60.0))
-  tank.spend(40)
+  for _ in 0..40 { tank.pass_tick() }
   expect (tank.bodies[0].position.x - middle.x) * side > 40.0
   farther =
     tank.food.morsels.count(it => it.dish == :shrimp and (it.position.x - middle.x) * side < 0.0)
@@ -385,8 +366,7 @@ test "swimmers nudge each other apart, but the dead nudge nobody" {
 }
 
 test "every bud sets off from the top of its own parent's stalk" {
-  var tank = fed_on_day(2)
-  tank.run_to_day(24)
+  var tank = left_alone_until(24 * 60, fed_on_day(2))
   expect tank.stages() == [:polyp, :polyp, :polyp]
   stalk_tops = tank.bodies.map(it => it.position - Vector(0.0, 46.0))
   expect tank.serve_meal(stalk_tops[2])

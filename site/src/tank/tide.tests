@@ -3,8 +3,8 @@ import random
 import ./advice
 import ./score
 import ./space { Vector }
-import ./tank { Tank, at_the_surface, lift, with_body_at, with_stress }
-import ../helpers/tanks { old_tank }
+import ./tank { Tank, at_the_surface, with_body_at, with_stress }
+import ../helpers/tanks { dot, kai, left_alone_until, lift, luma, old_tank }
 import ../life/founders { Founder, genes_of }
 import ../life/stage { Stage }
 import ../life/units { Level }
@@ -13,13 +13,8 @@ import ../life/units { Level }
 const left_alone: Str = embed "left_alone.json"
 
 test "with nothing pressed, every animal lives through a tide just as it did before there were any" {
-  var tank = old_tank(:bocas, 3, 1970)
-  while tank.tick() < 2880 { tank.pass_tick() }
-  expect tank == json.decode<Tank>(left_alone)
+  expect left_alone_until(2880, old_tank(:bocas, 3, 1970)) == json.decode<Tank>(left_alone)
 }
-
-const luma = 2
-const kai = 8
 
 fn gone(tank: Tank) -> List<Size> {
   List.filled_by(tank.bodies.size, id => Size(id)).filter(id => tank.colony.animals[id].is_at_sea)
@@ -83,9 +78,7 @@ test "no current sends anyone at high tide if nobody has had a return" {
 }
 
 test "once the tide is out, no current sends anyone until the next" {
-  var tank = old_tank(:rapallo, 0, 7910)
-  while tank.tick() < 7920 { tank.pass_tick() }
-  dot = 9
+  var tank = left_alone_until(7920, old_tank(:rapallo, 0, 7910))
   var surfaced_ready = 0
   while tank.tick() < 9120 {
     if tank.tick() % 25 == 0 and tank.colony.animals[dot].is_alive() { lift(edit tank, dot) }

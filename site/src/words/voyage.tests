@@ -1,6 +1,6 @@
-import ../helpers/tanks { old_tank }
+import ../helpers/tanks { lift, old_tank }
 import ../life/units { Level }
-import ../tank/tank { at_the_surface, having_sent, lift }
+import ../tank/tank { at_the_surface, having_sent }
 
 fn prospect_of(returns: Int, reserves: Level, is_frightened: Bool) -> Text? {
   var tank = at_the_surface([(returns, reserves), (0, 9000)])
