@@ -1,7 +1,7 @@
 import test_tabs { css, wait }
 import ./helpers/page {
-  color_in_tank, meals, open_saved, point, start_game, summary, tally, tap_first_polyp, tap_tank,
-  wait_days,
+  color_in_tank, let_go, meals, open_saved, point, start_game, summary, tally, tap_first_polyp,
+  tap_tank, wait_days,
 }
 import ./helpers/tanks { varied_sea, well_kept_until }
 
@@ -46,8 +46,7 @@ test "a neglected line ends, and another can be begun" {
     "It lasted 33 days, with 1 life and 0 returns to youth.",
     "0 medusae went to sea, for 0 points.",
   ]
-  tab.click("Begin again")
-  tab.click("Let it go")
+  let_go(tab, button: "Begin again")
   tab.click("Release the larva")
   wait(3s)
   expect tally(tab) == ["1 of 144", "1", "0"]

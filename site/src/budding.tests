@@ -1,7 +1,7 @@
 // What the hint and the panel say of a polyp's buds, and what then comes of the meal.
 import random
-import test_tabs { BrowserTab, css, wait }
-import ./helpers/page { meals, open_saved, summary, tally, wait_days }
+import test_tabs { css, wait }
+import ./helpers/page { hint_in, meals, open_saved, panel_in, summary, tally, wait_days }
 import ./helpers/tanks {
   hint_of, left_alone_until, luma, new_line_at, nori, old_tank, status_of, well_kept_until,
 }
@@ -9,11 +9,6 @@ import ./life/founders { Founder, genes_of }
 import ./tank/advice { advise }
 import ./tank/tank { Tank }
 import ./words/hints
-
-fn hint_in(tab: BrowserTab) -> Text { tab.texts(css(".hint p"))[0] }
-
-// The status, and what the panel says that the reserves are for.
-fn panel_in(tab: BrowserTab) -> List<Text> { tab.texts(css(".doing, .reading .muted"))[..2] }
 
 test "a polyp that has had both buds is fed so that it can swim, and does" with test_tabs {
   set_time_limit(2m)

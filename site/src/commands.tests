@@ -1,9 +1,9 @@
-import json { Json }
 import test_tabs { BrowserTab, wait }
 import ./helpers/page {
-  meals, open_saved, point, start_game, start_with_swimmers, summary, tally, wait_days,
+  let_go, meals, open_saved, point, start_game, start_with_swimmers, store_tank, stored_tank,
+  summary, tally, wait_days,
 }
-import ./tank/tank { Tank, three_medusae }
+import ./tank/tank { three_medusae }
 
 with test_tabs
 
@@ -42,8 +42,7 @@ test "starting over leaves nothing behind, whatever keys are pressed meanwhile" 
   set_time_limit(2m)
   tab = start_with_swimmers()
   tab.click("Hurry")
-  tab.click("Start over")
-  tab.click("Let it go")
+  let_go(tab)
   expect not (tab.stored(:local, "colony") else "").contains("medusa")
   for key in ["n", "p", "h", "f", "s"] { tab.press(key) }
   tab.click("Release the larva")
@@ -63,12 +62,9 @@ test "the keys can sweep plankton down to a polyp, as the hint suggests" {
   expect meals(tab) == "5 meals" and tally(tab)[1] != "1"
 }
 
-data Stored { tank: Tank }
-Stored is Json
-
 // The shrimp in the founder's reach, whether its water churns, and the flow there if it doesn't.
 fn effect_on_founder(tab: BrowserTab) -> (Int, Bool, Vector) {
-  tank = json.decode<Stored>(tab.stored(:local, "colony") else "").tank
+  tank = stored_tank(tab)
   place = tank.center_of(0)
   shrimp = tank.food.morsels.count(morsel => morsel.position.distance_to(place) <= 38.0)
   is_churning = tank.water.churn_at(place) > 0.0
@@ -95,7 +91,7 @@ test "for each gesture, there's a key that does the same to the animal" {
   tab.pointer_up()
   by_pointer = effect_on_founder(tab)
 
-  tab.store(:local, "colony", json.encode(Stored { tank: untouched }))
+  store_tank(tab, untouched)
   expect effect_on_founder(tab) != by_pointer
   tab.press(keys)
   expect effect_on_founder(tab) == by_pointer

@@ -1,7 +1,7 @@
-import test_tabs { BrowserTab, css, open_tab, wait }
+import test_tabs { css, open_tab, wait }
 import ./helpers/page {
-  meals, open_saved, open_with_storage, point, start_game, start_with_swimmers, summary, tally,
-  wait_days,
+  let_go, meals, open_page, open_saved, open_with_storage, point, save_of, start_game,
+  start_with_swimmers, summary, tally, wait_days,
 }
 import ./helpers/tanks { left_alone_until, new_line_at, old_tank, old_tanks, well_kept_until }
 import ./tank/tank { three_medusae }
@@ -23,8 +23,7 @@ test "of two tabs, only the one that was resumed last runs" {
   set_time_limit(2m)
   first = start_game()
   wait(6s)
-  second = open_tab("/")
-  second.set_frame_rate(4)
+  second = open_page()
   second.click("Resume")
   wait(6s)
   expect first.is_visible("Paused") and not second.is_visible("Paused")
@@ -41,7 +40,7 @@ test "a save that's damaged, or that breaks a rule of life, is ignored" {
 test "a colony that an earlier version saved still opens, and plays on" {
   (_, text) = old_tanks[each(0..old_tanks.size)]
   kept = json.decode<Tank>(text)
-  tab = open_with_storage(`{"tank":` + text + `,"followed":0}`)
+  tab = open_with_storage(save_of(text))
   expect tally(tab)[..2] == ["{kept.tick() / 60} of 144", "{kept.colony.living()}"]
   tab.click("Resume")
   wait_days(1)
@@ -74,8 +73,7 @@ test "a dead animal can be read about, but not fed" {
 test "of two tabs that have both won, only the one that went on last runs" {
   set_time_limit(2m)
   first = open_saved(well_kept_until(goal_ticks))
-  second = open_tab("/")
-  second.set_frame_rate(4)
+  second = open_page()
   first.click("Keep going")
   wait(1s)
   second.click("Keep going")
@@ -141,8 +139,7 @@ test "declining to start over keeps the save" {
 }
 
 test "the colony on show while choosing runs by itself, and is never saved" {
-  tab = open_tab("/")
-  tab.set_frame_rate(4)
+  tab = open_page()
   wait_days(2)
   expect tab.texts(css(".now small"))[0] == "Spring, 6 days left"
   expect tab.stored(:local, "colony") is none
@@ -150,8 +147,7 @@ test "the colony on show while choosing runs by itself, and is never saved" {
 
 test "a tab that was left choosing shows the colony that another has begun, and can't replace it" {
   set_time_limit(2m)
-  idle = open_tab("/")
-  idle.set_frame_rate(4)
+  idle = open_page()
   playing = start_game()
   wait(6s)
   expect not idle.is_visible("Release the larva")
@@ -170,11 +166,9 @@ test "the biographies of a line that has ended are only let go after asking" {
 test "a colony that's let go in one tab isn't brought back by another" {
   set_time_limit(2m)
   first = open_saved(well_kept_until(600))
-  second = open_tab("/")
-  second.set_frame_rate(4)
+  second = open_page()
   first.click("Resume")
-  second.click("Start over")
-  second.click("Let it go")
+  let_go(second)
   wait_days(2)
   expect first.is_visible("Release the larva") and second.is_visible("Release the larva")
 }
@@ -182,12 +176,10 @@ test "a colony that's let go in one tab isn't brought back by another" {
 test "a question about one colony is withdrawn when it goes, so a yes can't erase the next" {
   set_time_limit(2m)
   first = open_saved(well_kept_until(600))
-  second = open_tab("/")
-  second.set_frame_rate(4)
+  second = open_page()
   first.click("Start over")
   expect first.is_visible("Let it go")
-  second.click("Start over")
-  second.click("Let it go")
+  let_go(second)
   second.click("Release the larva")
   expect not first.is_visible("Let it go")
   expect tally(first) == ["0 of 144", "1", "0"]
@@ -215,8 +207,7 @@ test "a rescue that's made while the game is paused is still there after a reloa
 test "a current or a meal in a paused tab stops the other, which would have saved over it" {
   set_time_limit(2m)
   first = open_saved(three_medusae([9988, 9988, 9988]))
-  second = open_tab("/")
-  second.set_frame_rate(4)
+  second = open_page()
   first.click("Resume")
   point(second, 200.0, 100.0)
   second.pointer_down()
@@ -231,19 +222,13 @@ test "a current or a meal in a paused tab stops the other, which would have save
 test "whatever is done in two tabs by turns, at most one runs, and both or neither has a colony" {
   set_time_limit(2m)
   first = start_game()
-  second = open_tab("/")
-  second.set_frame_rate(4)
+  second = open_page()
   for _ in 0..8 {
     first.run_random_steps(5)
     second.run_random_steps(5)
     expect first.texts(css(".pause")) + second.texts(css(".pause")) != ["Pause", "Pause"]
     expect tally(first).is_empty() == tally(second).is_empty()
   }
-}
-
-fn let_go(tab: BrowserTab) {
-  tab.click(if tab.is_visible("Begin again") { "Begin again" } else { "Start over" })
-  tab.click("Let it go")
 }
 
 test "Bocas is picked when a Bocas line that was loaded is let go, until another is" {
@@ -270,8 +255,7 @@ test "whatever each tab had picked, all pick the founder of a line that's let go
   set_time_limit(2m)
   (own, tick) = each((Founder.rapallo, 600), (Founder.shirahama, 8640), (Founder.bocas, 2100))
   tabs = ["Shirahama", "Bocas"].map(home => {
-    tab = open_tab("/")
-    tab.set_frame_rate(4)
+    tab = open_page()
     tab.click(home)
     tab
   })
@@ -284,7 +268,7 @@ test "whatever each tab had picked, all pick the founder of a line that's let go
   }
 
   tabs[0].store(:local, "colony", json.encode(Saved { tank: kept }))
-  let_go(tabs[0])
+  let_go(tabs[0], button: if tick == 2100 { "Begin again" } else { "Start over" })
   for tab in tabs + [open_tab("/")] { expect tab.is_checked(own.home) }
   tabs[1].reload()
   tabs[1].click("Release the larva")
@@ -305,8 +289,7 @@ test "reloading a running game undoes a meal that was served since its last save
 
 test "a paused tab goes back to following the animal that the running one follows" {
   first = open_saved(old_tank(:bocas, 3, 1970))
-  second = open_tab("/")
-  second.set_frame_rate(4)
+  second = open_page()
   first.click("Resume")
   second.click("Follow Luma")
   expect second.is_visible("The life of Luma")
@@ -324,4 +307,9 @@ test "a new line isn't hurried, though the last one was" {
   expect tab.attribute("Hurry", "aria-pressed") == "false"
   wait(6s)
   expect tally(tab)[0] == "2 of 144"
+}
+
+test "a save that has only a tank opens on its founder" {
+  tab = open_with_storage(save_of(json.encode(well_kept_until(600))).replace(`,"followed":0`, ""))
+  expect summary(tab) == "Medusa, 10 days old, the founder"
 }

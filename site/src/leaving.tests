@@ -1,12 +1,12 @@
 // Sending a medusa out on the tide, as a player does it.
 import test_tabs { BrowserTab, css, wait }
-import ./helpers/page { color_in_tank, open_saved, point, start_game, summary, tally, wait_days }
+import ./helpers/page {
+  color_in_tank, open_saved, point, prospect, start_game, summary, tally, wait_days,
+}
 import ./helpers/tanks { lift, luma, old_tank }
 import ./tank/tank { Tank, at_the_surface }
 
 with test_tabs
-
-fn prospect(tab: BrowserTab) -> Text { tab.texts(css(".prospect"))[0] }
 
 test "each medusa's panel says what it would score or what it lacks, beside its status" {
   tab = open_saved(old_tank(:bocas, 3, 1970))

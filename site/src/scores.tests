@@ -1,23 +1,11 @@
 // The points, the medals and the best scores, as a player sees them.
-import json
-import test_tabs { BrowserTab, css, open_tab, wait }
-import ./helpers/page { open_saved, tally }
+import test_tabs { BrowserTab, css }
+import ./helpers/page { let_go, open_page, open_saved, play_on, results, score, store_tank, tally }
 import ./helpers/tanks { old_tank, well_kept_until }
 import ./life/founders { Founder }
-import ./tank/tank { Tank, at_the_next_tide, having_sent }
+import ./tank/tank { at_the_next_tide, having_sent }
 
 with test_tabs
-
-// The points, and what's said of the medal.
-fn score(tab: BrowserTab) -> List<Text> { tab.texts(css(".score dd")) }
-
-// What the ending says after its first sentence.
-fn results(tab: BrowserTab) -> List<Text> { tab.texts(css(".ending p"))[1..] }
-
-fn play_on(tab: BrowserTab) {
-  tab.click("Resume")
-  wait(500ms)
-}
 
 test "an old save opens with no points" {
   expect score(open_saved(old_tank(:bocas, 3, 1970))) == ["0", "Bronze at 5"]
@@ -73,23 +61,11 @@ fn bests(tab: BrowserTab) -> List<Text> { tab.texts(css(".best")) }
 
 const no_best = "No best score yet"
 
-// Puts the line in the browser's storage, beside any bests that are there, and reloads.
-fn load(tab: BrowserTab, kept: Tank) {
-  tab.store(:local, "colony", `{"tank":` + json.encode(kept) + "}")
-  tab.reload()
-}
-
-fn let_go(tab: BrowserTab, button: Str = "Start over") {
-  tab.click(button)
-  tab.click("Let it go")
-}
-
 // A saved line doesn't name its founder, so after a reload only the genes say that it's Bocas.
 test "a reloaded Bocas line sets Bocas's best, which no later line or point lowers or raises" {
   set_time_limit(2m)
   tab = open_saved(having_sent([6, 6], [(3, 9000), (1, 9000)], 8635))
-  other = open_tab("/")
-  other.set_frame_rate(4)
+  other = open_page()
   play_on(tab)
   silver: List<Text> = [
     "2 medusae went to sea, for 12 points.",
@@ -105,10 +81,12 @@ test "a reloaded Bocas line sets Bocas's best, which no later line or point lowe
   tab.reload()
   expect bests(tab) == [no_best, no_best, "Best: 12 points"]
 
-  load(tab, having_sent([6, 5], [(1, 9000)], 8635))
+  store_tank(tab, having_sent([6, 5], [(1, 9000)], 8635))
+  tab.reload()
   play_on(tab)
   expect results(tab)[1..] == ["Bronze medal, for 11 points by day 144."]
-  load(tab, having_sent([5, 5, 5, 5], [(1, 20)], 6000))
+  store_tank(tab, having_sent([5, 5, 5, 5], [(1, 20)], 6000))
+  tab.reload()
   play_on(tab)
   let_go(tab, button: "Begin again")
   expect bests(tab) == [no_best, no_best, "Best: 12 points"] and bests(other) == bests(tab)
@@ -120,7 +98,8 @@ test "points go on after day 144, but change neither the medal nor the best" {
   tab = open_saved(kept)
   play_on(tab)
   tab.click("Keep going")
-  load(tab, at_the_next_tide(kept))
+  store_tank(tab, at_the_next_tide(kept))
+  tab.reload()
   tab.press("shift+up")
   play_on(tab)
   expect score(tab) == ["15", "Silver won"]

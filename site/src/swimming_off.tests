@@ -1,20 +1,14 @@
 // Telling a polyp to swim off, as a player does it.
-import json { Json }
-import test_tabs { BrowserTab, css, open_tab, wait }
-import ./helpers/page { meals, open_saved, start_game, summary, tally, wait_days }
-import ./helpers/tanks { left_alone_until, luma, new_line_at, old_tank, pip, varied_sea, well_kept_until }
-import ./tank/tank { Tank, with_one_at_sea }
+import test_tabs { css, open_tab, wait }
+import ./helpers/page {
+  doing, meals, open_saved, start_game, stored_tank, summary, tally, wait_days,
+}
+import ./helpers/tanks {
+  left_alone_until, luma, new_line_at, old_tank, pip, varied_sea, well_kept_until,
+}
+import ./tank/tank { with_one_at_sea }
 
 with test_tabs
-
-data Stored { tank: Tank }
-Stored is Json
-
-fn stored_tank(tab: BrowserTab) -> Tank {
-  json.decode<Stored>(tab.stored(:local, "colony") else "").tank
-}
-
-fn doing(tab: BrowserTab) -> Text { tab.texts(css(".doing"))[0] }
 
 test "the button has a thin polyp swim off for no meal, and the keys work afterward" {
   tab = open_saved(new_line_at(100))
