@@ -1,14 +1,10 @@
 // What the page makes of an animal that has gone to sea.
 import test_tabs { css }
 import ./helpers/page { meals, open_saved, summary, tally, wait_days }
-import ./helpers/tanks { luma, old_tank }
-import ./tank/advice { advise }
-import ./tank/tank { Tank, with_one_at_sea }
-
-fn without_luma() -> Tank { with_one_at_sea(old_tank(:bocas, 3, 1970), luma) }
+import ./helpers/tanks { luma, with_luma_at_sea }
 
 test "one at sea can be followed but not tended, and nothing says that it died" with test_tabs {
-  tab = open_saved(without_luma())
+  tab = open_saved(with_luma_at_sea())
   tab.click("Follow Luma")
   expect tally(tab) == ["32 of 144", "8", "3"]
     and summary(tab) == "At sea, 28 days old, bud of Nori"
@@ -25,7 +21,7 @@ test "one at sea can be followed but not tended, and nothing says that it died" 
 }
 
 test "its biography ends on the tide, on the page and as saved text" with test_tabs {
-  tab = open_saved(without_luma(), followed: luma)
+  tab = open_saved(with_luma_at_sea(), followed: luma)
   last = "At 28 days old, in the fair seas of year 1, it rode the tide out to sea."
   expect (tab.texts(css(".story p")).last() else "").ends_with(last)
   tab.click("Save as text")
@@ -34,22 +30,11 @@ test "its biography ends on the tide, on the page and as saved text" with test_t
 
 test "the table lists it between the living and the dead" with test_tabs {
   // Pip is older than Luma, so it isn't their birth that puts Luma first.
-  var kept = without_luma()
+  var kept = with_luma_at_sea()
   while kept.colony.animals[1].is_alive() { kept.pass_tick() }
   tab = open_saved(kept)
   living = kept.colony.living()
   expect tab.texts(css("tbody tr > :nth-child(3)"))[living - 1..living + 2]
     == ["Medusa", "At sea", "Died"]
   expect tab.texts(css("tbody tr > :first-child"))[living..living + 2] == ["Luma", "Pip"]
-}
-
-test "it can't be tapped, and no hint names it, all through a famine" {
-  var kept = without_luma()
-  expect kept.animal_at(kept.center_of(luma)) != luma
-  while kept.tick() < 2880 {
-    expect advise(kept).subject() != luma
-    kept.pass_tick()
-  }
-
-  expect kept.colony.animals[luma] == without_luma().colony.animals[luma]
 }

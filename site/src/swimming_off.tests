@@ -4,9 +4,8 @@ import ./helpers/page {
   doing, meals, open_saved, start_game, stored_tank, summary, tally, wait_days,
 }
 import ./helpers/tanks {
-  left_alone_until, luma, new_line_at, old_tank, pip, varied_sea, well_kept_until,
+  left_alone_until, luma, new_line_at, old_tank, pip, varied_sea, well_kept_until, with_luma_at_sea,
 }
-import ./tank/tank { with_one_at_sea }
 
 with test_tabs
 
@@ -73,7 +72,7 @@ test "W on a larva isn't kept for the polyp that it becomes" {
 test "W does nothing to a medusa, one at sea or a dead polyp" {
   (kept, id, standing) = match each(0..3) {
     0 => (old_tank(:bocas, 3, 1970), luma, "Medusa")
-    1 => (with_one_at_sea(old_tank(:bocas, 3, 1970), luma), luma, "At sea")
+    1 => (with_luma_at_sea(), luma, "At sea")
     else => (new_line_at(2000), 0, "Died")
   }
 

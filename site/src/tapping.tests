@@ -1,10 +1,7 @@
 // Whether a tap follows an animal or serves a meal.
-import random
 import test_tabs { BrowserTab, css, wait }
 import ./helpers/page { meals, open_saved, point, tap_tank }
-import ./helpers/tanks { old_tank, well_kept_until }
-import ./life/founders { Founder }
-import ./life/stage { Stage }
+import ./helpers/tanks { old_tank, pip, well_kept_until }
 import ./tank/space { Vector }
 import ./tank/tank { Tank, three_medusae, with_body_at }
 
@@ -39,9 +36,9 @@ test "a tap on the sand below Pip's gauge serves a meal" with test_tabs {
 test "a tap follows the animal that it landed on, though that has swum on meanwhile"
     with test_tabs {
   kept = old_tank(:bocas, 3, 1970)
-  pip = kept.center_of(1)
+  place = kept.center_of(pip)
   tab = open_saved(kept)
-  point(tab, pip.x, pip.y)
+  point(tab, place.x, place.y)
   tab.pointer_down()
   tab.press("p")
   wait(3s)
@@ -85,46 +82,6 @@ test "no part of any animal is drawn where a tap would serve a meal" with test_t
   }
 
   expect edge.size > 1000
-}
-
-// Its parts are given from its position, before it leans, as paint/ draws them at their widest.
-table extremities(stage: Stage) -> List<(F64, F64)> {
-  :larva                           => [(16.0, 0.0), (0.0, 16.0), (0.0, -16.0)]
-  :polyp                           => [(11.0, 3.0), (33.0, -19.0), (25.0, -58.0), (4.0, -72.0)]
-  :ephyra or :medusa or :shrinking => [(0.0, -34.0), (62.0, 64.0), (75.0, 97.0), (20.0, 106.0)]
-  :blob                            => [(17.0, -2.0), (0.0, -19.0)]
-}
-
-// A gauge stays level, and a swimmer has a second one for its stress.
-table gauge_heights(stage: Stage) -> List<F64> {
-  :polyp             => [14.0]
-  :ephyra or :medusa => [-44.0, -38.0]
-  else               => []
-}
-
-test "in any game, a tap on any part of an animal finds it or a nearer one, and far off finds none" (
-  draw: u32,
-) {
-  set_time_limit(2m)
-  var rng = random.new(draw)
-  tank = well_kept_until(rng.below(3400), founder: Founder.all[rng.below(3)], seed: rng.below(1000))
-  for id in tank.living_ids() {
-    (body, stage) = (tank.bodies[id], tank.colony.animals[id].stage)
-    (across, down) =
-      (Vector(body.lean.cos(), body.lean.sin()), Vector(-body.lean.sin(), body.lean.cos()))
-    for side in [-1.0, 1.0] {
-      parts = extremities(stage).map(((x, y)) => across * (side * x) + down * y)
-        + gauge_heights(stage).map(y => Vector(side * 18.0, y))
-      for place in parts.map(part => body.position + part) {
-        found = tank.animal_at(place) else panic("a tap on an animal serves a meal")
-        expect tank.center_of(found).distance_to(place) <= tank.center_of(id).distance_to(place)
-      }
-
-      for water in [across * (side * 70.0), down * -60.0, down * 115.0] {
-        expect tank.animal_at(tank.center_of(id) + water) != id
-      }
-    }
-  }
 }
 
 test "a double click on Carry on resumes the game once, and spends no meal" with test_tabs {

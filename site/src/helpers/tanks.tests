@@ -4,7 +4,7 @@ import json
 import ../life/founders { Founder, genes_of }
 import ../tank/advice { advise }
 import ../tank/space { Vector }
-import ../tank/tank { Tank }
+import ../tank/tank { Tank, with_one_at_sea }
 import ../words/hints
 import ../words/status
 
@@ -54,6 +54,8 @@ pub fn old_tank(founder: Founder, seed: Int, tick: Int) -> Tank {
     old_tanks.first_where(((name, _)) => name == file)?.1 else panic("no such tank")
   )
 }
+
+pub fn with_luma_at_sea() -> Tank { with_one_at_sea(old_tank(:bocas, 3, 1970), luma) }
 
 // The same as Shift and Up.
 pub fn lift(edit tank: Tank, id: Size) {

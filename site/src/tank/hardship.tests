@@ -1,7 +1,8 @@
 import ./body
+import ../helpers/tanks { new_line_at }
 import ../life/animal { grown_to, medusa_brought_to }
-import ../life/stage { Stage }
 import ../life/founders { genes_of }
+import ../life/stage { Stage }
 
 test "a well-fed medusa reverses for the reason that its season gives, or else from old age" {
   (weather, reason) = each(
@@ -78,4 +79,12 @@ test "the slug takes about a quarter from a polyp on any perch, and nothing from
 
   // It's within reach for 55 ticks or 56.
   expect lost is 2475 | 2520
+}
+
+test "the slug grazes only the polyps that it's passing, and only in its season" {
+  tank = new_line_at(120)
+  for (weather, x, drain) in [(Weather.slugs, 460.0, 45), (:slugs, 560.0, 0), (:fair, 460.0, 0)] {
+    around = Surroundings { weather, tick: 360, place: Vector(x, 460.0) }
+    expect conditions(tank.colony.animals[0], around, 0).drain == drain
+  }
 }

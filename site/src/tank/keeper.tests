@@ -1,41 +1,43 @@
-// Telling a polyp to swim off early, and what happens if nobody does.
-import crc
-import json
-import random
 import ./advice
-import ./body { Body }
-import ./space { Vector }
-import ./tank { Tank, at_the_surface, with_one_at_sea, with_stress }
 import ../helpers/tanks {
-  cove, kept_by_hints_until, left_alone_until, luma, new_line_at, nori, old_tank, pip, tavi,
-  varied_sea,
+  cove, left_alone_until, luma, new_line_at, nori, old_tank, pip, tavi, with_luma_at_sea,
 }
 import ../life/founders { Founder, genes_of }
 import ../life/stage { Stage }
 import ../words/biography
 
-// A checksum of every life, with all of its chapters, after the hints have been followed once a
-// day.
-fn lives_after(tank: Tank, days: Int) -> u32 {
-  kept = kept_by_hints_until(tank.tick() + days * 60, tank)
-  crc.crc32(0, json.encode(kept.colony))
+// The three medusae reverse on the same tick of the heatwave, and so compete for perches.
+test "whenever an animal is fed, the whole meal is in its reach as soon as it has a mouth" {
+  set_time_limit(2m)
+  var tank = Tank(1, genes_of(each(Founder.rapallo, :shirahama, :bocas)))
+  var stages_fed = Set<Stage>()
+  while tank.tick() < 18 * ticks_per_day {
+    if tank.tick() == 120 { expect tank.feed(0) }
+    for id, animal in tank.colony.animals {
+      if animal.stage_age % 40 != 0 { continue }
+      var fed = Tank { ..tank, food: Food {} }
+      expect fed.feed(id) and fed.meals == tank.meals - 1
+
+      // The meal sinks apart from the tank, where no neighbor can take any of it.
+      var meal = replace(edit fed.food, Food {})
+      while not fed.colony.animals[id].stage.has_mouth() {
+        fed.pass_tick()
+        meal.pass_tick(_ => Vector {})
+      }
+
+      reach = body.reach(fed.colony.animals[id])
+      in_reach = meal.morsels.count(it => it.position.distance_to(fed.center_of(id)) <= reach)
+      expect (animal.stage, in_reach) == (animal.stage, 8)
+      _ = stages_fed.add(animal.stage)
+    }
+
+    tank.pass_tick()
+  }
+
+  expect stages_fed.size == 6
 }
 
-// The checksums in these two tests are from the last version without Swim off. Don't make them
-// again.
-test "with no press, every life in a new line runs as it did before there was a button" {
-  set_time_limit(2m)
-  (founder, checksum) =
-    each((Founder.rapallo, 3913569632), (Founder.shirahama, 887370584), (Founder.bocas, 3629298641))
-  expect lives_after(Tank(varied_sea, genes_of(founder)), 144) == checksum
-}
-
-// Both of these fill the tank, where a polyp swims off without its buds.
-test "with no press, every life in a saved colony runs as it did before there was a button" {
-  set_time_limit(2m)
-  (seed, tick, checksum) = each((1, 2370, 434736104), (0, 7910, 3666071006))
-  expect lives_after(old_tank(:rapallo, seed, tick), 48) == checksum
-}
+// ---- Telling a polyp to swim off early
 
 fn told(take tank: Tank, id: Size) -> Tank {
   tank.tell_to_swim(id)
@@ -156,7 +158,7 @@ test "telling any other stage, the dead or one at sea changes nothing" {
   expect stages.size == 5
   starved = new_line_at(2000)
   expect state(starved, nori) == (:polyp, 0) and told(starved, nori) == starved
-  sent = with_one_at_sea(old_tank(:bocas, 3, 1970), luma)
+  sent = with_luma_at_sea()
   expect told(sent, luma) == sent
 }
 

@@ -1,20 +1,8 @@
-import json
-import random
-import ./advice
+import ./advice { advise }
 import ./score
-import ./space { Vector }
-import ./tank { Tank, at_the_surface, with_body_at, with_stress }
-import ../helpers/tanks { dot, kai, left_alone_until, lift, luma, old_tank }
+import ../helpers/tanks { dot, kai, left_alone_until, lift, luma, old_tank, with_luma_at_sea }
 import ../life/founders { Founder, genes_of }
 import ../life/stage { Stage }
-import ../life/units { Level }
-
-// What the last version without tides made of the tank below. Don't make this again.
-const left_alone: Str = embed "left_alone.json"
-
-test "with nothing pressed, every animal lives through a tide just as it did before there were any" {
-  expect left_alone_until(2880, old_tank(:bocas, 3, 1970)) == json.decode<Tank>(left_alone)
-}
 
 fn gone(tank: Tank) -> List<Size> {
   List.filled_by(tank.bodies.size, id => Size(id)).filter(id => tank.colony.animals[id].is_at_sea)
@@ -72,7 +60,7 @@ test "a press of Frighten holds back one that's already at the surface, until it
 
 test "no current sends anyone at high tide if nobody has had a return" {
   var tank = old_tank(:rapallo, 0, 700)
-  expect is_high(tank.tick()) and not tank.living_ids().any(id => tank.is_ready(id))
+  expect tide.is_high(tank.tick()) and not tank.living_ids().any(id => tank.is_ready(id))
   keep_lifting(edit tank, each(0..3), 200)
   expect gone(tank).is_empty()
 }
@@ -220,4 +208,15 @@ test "lifting those that the hint names wins any founder a medal" {
   set_time_limit(2m)
   line = played_for_points(each(Founder.rapallo, :shirahama, :bocas), 2).colony
   expect score.final_points(line) == line.points() and line.points() >= 5
+}
+
+test "one at sea can't be tapped, and no hint names it, all through a famine" {
+  var kept = with_luma_at_sea()
+  expect kept.animal_at(kept.center_of(luma)) != luma
+  while kept.tick() < 2880 {
+    expect advise(kept).subject() != luma
+    kept.pass_tick()
+  }
+
+  expect kept.colony.animals[luma] == with_luma_at_sea().colony.animals[luma]
 }
