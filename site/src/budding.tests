@@ -1,14 +1,7 @@
 // What the hint and the panel say of a polyp's buds, and what then comes of the meal.
-import random
 import test_tabs { css, wait }
 import ./helpers/page { hint_in, meals, open_saved, panel_in, summary, tally, wait_days }
-import ./helpers/tanks {
-  hint_of, left_alone_until, luma, new_line_at, nori, old_tank, status_of, well_kept_until,
-}
-import ./life/founders { Founder, genes_of }
-import ./tank/advice { advise }
-import ./tank/tank { Tank }
-import ./words/hints
+import ./helpers/tanks { left_alone_until, luma, new_line_at, old_tank, well_kept_until }
 
 test "a polyp that has had both buds is fed so that it can swim, and does" with test_tabs {
   set_time_limit(2m)
@@ -46,54 +39,6 @@ test "the hint passes over a polyp once it's told to swim off" with test_tabs {
   expect hint_in(tab).starts_with("The sea is mild.")
   expect panel_in(tab) == ["About to swim off.", "40% to reverse"]
   expect tab.texts(css(".prospect")) == ["The last living animal never goes to sea."]
-}
-
-test "in a hard season, the hint speaks of swimming off once no polyp can bud" {
-  var tank = new_line_at(1000)
-  expect hint_of(tank) == "Polyps burn almost nothing, and won't bud until the sea is mild again."
-  tank.tell_to_swim(nori)
-  expect hint_of(tank)
-    == "Polyps burn almost nothing, and won't swim off until the sea is mild again."
-}
-
-// This finds its buds in the lineage, and doesn't trust its own count.
-fn could_bud(tank: Tank, id: Size) -> Bool {
-  polyp = tank.colony.animals[id]
-  buds =
-    tank.colony.animals.count(it => it.parent == id and it.born > tank.tick() - polyp.stage_age)
-  buds < 2 and tank.living_ids().size < 16 and not tank.bodies[id].is_told_to_swim
-}
-
-// The slug comes in the second autumn of every sea.
-test "in any game, the words for a polyp speak of a bud if it could have one, and else of swimming" (
-  draw: u32,
-) {
-  set_time_limit(2m)
-  var rng = random.new(draw)
-  var tank = Tank(rng.below(1000), genes_of(Founder.all[rng.below(3)]))
-  while tank.tick() < 84 * 60 {
-    for _ in 0..10 { tank.pass_tick() }
-    if rng.below(10) == 0 { tank.tell_to_swim(rng.below(tank.bodies.size)) }
-    tip = advise(tank)
-    hint = hints.hint(tip, tank)
-    polyps = tank.living_ids().filter(id => tank.is_living_polyp(id))
-    if tip == :wait_it_out and not polyps.is_empty() {
-      expect hint.contains("bud") == polyps.any(id => could_bud(tank, id))
-    }
-
-    for id in polyps {
-      doing = status_of(tank, id)
-      is_bud_promised = doing.contains("bud") or doing.contains("swimmer")
-      expect is_bud_promised == (could_bud(tank, id) and not tank.weather().is_hard())
-      expect is_bud_promised or doing.contains("swim off") or tank.weather().is_hard()
-      if tip.subject() != id or tip is :feed_starving(_) { continue }
-      expect hint.contains("Feed") and not tank.bodies[id].is_told_to_swim
-      expect (hint.contains("bud"), hint.contains("Swim off"))
-        == (could_bud(tank, id), not could_bud(tank, id))
-    }
-
-    if tank.tick() % 60 == 0 { advice.follow(edit tank) }
-  }
 }
 
 test "in a famine, Tavi and Cove both wait, and each meter says what its 40% is for"

@@ -63,6 +63,10 @@ pub fn lift(edit tank: Tank, id: Size) {
   _ = tank.stroke(Vector(x, space.floor_y), Vector(x, space.surface_y))
 }
 
+// What a medusa with 40% may say of a fright.
+pub const promise = "It would reverse if it were frightened."
+pub const warning = "It may be too thin by the time a fright takes hold."
+
 pub fn status_of(tank: Tank, id: Size) -> Str {
   status.describe(
     tank.colony.animals[id],

@@ -1,5 +1,6 @@
-import ./tank { at_the_surface, three_medusae, with_empty_pantry }
-import ../helpers/tanks { varied_sea, well_kept_until }
+import random
+import ./tank { at_the_surface, drawn_tank, reversed_by_presses, three_medusae, with_empty_pantry }
+import ../helpers/tanks { promise, status_of, varied_sea, warning, well_kept_until }
 import ../life/founders { Founder, genes_of }
 import ../life/units { Level }
 
@@ -97,4 +98,43 @@ test advice_at {
   2099, [(1, 9000), (2, 9000), (3, 6000), (2, 9900), (0, 9000)] => :send(2)
   2099, [(1, 9000), (2, 9000), (3, 6000), (2, 9900), (0, 0)]    => :brace
   2100, [(1, 9000), (2, 9000), (3, 6000), (2, 9900), (0, 9000)] => :stir(0)
+}
+
+// The promise counts on 28 ticks, all with the famine's drain, and so asks for 45.04%. With old age
+// to help, this fright takes 25, and only the last 5 have that drain. So 43.3% will do.
+test "once a medusa with only the warning is pressed, it's to be fed just if the fright may fail" {
+  (reserves, is_enough) = each((4330, true), (4329, false))
+  var tank = three_medusae([reserves, 3000, 3000], tick: 2140)
+  expect status_of(tank, 0) == warning and advise(tank) == :feed_to_stir(0)
+  tank.stir_round(0)
+  expect reversed_by_presses(tank).has(0) == is_enough
+  expect advise(tank) == if is_enough { :brace } else { :feed_to_stir(0) }
+}
+
+// A famine is here, or a day away.
+fn is_famine_near(tank: Tank) -> Bool {
+  [tank.tick(), tank.tick() + 60].any(tick => sea.weather(tank.seed, tick / 720) == :famine)
+}
+
+test "in any weather, no hint names a medusa that a press is sure to reverse, and in a famine none other is missed" (
+  draw: u32,
+) {
+  set_time_limit(2m)
+  var rng = random.new(draw), tank = drawn_tank(draw, 3)
+  while draw % 4 != 0 and not is_famine_near(tank) {
+    tank = drawn_tank(rng.below(1 << 32), if draw % 4 == 1 { 40 } else { 3 })
+  }
+
+  for _ in 0..12 {
+    tank.stir_round(advise(tank).subject() else rng.below(tank.bodies.size))
+    if rng.chance(0.3) {
+      for _ in 0..rng.below(20) { tank.pass_tick() }
+    }
+
+    (tip, reversed) = (advise(tank), reversed_by_presses(tank))
+    expect not reversed.has(tip.subject() else tank.bodies.size)
+    is_any_left =
+      tank.living_ids().any(id => status_of(tank, id) == promise and not reversed.has(id))
+    if is_famine_near(tank) and is_any_left { expect tip is :stir(_) | :feed_to_stir(_) }
+  }
 }

@@ -1,4 +1,8 @@
-import ../tank/tank { three_medusae }
+import random
+import ../helpers/tanks { hint_of, new_line_at, nori, old_tank, promise, status_of }
+import ../life/founders { Founder, genes_of }
+import ../tank/advice { advise }
+import ../tank/tank { drawn_tank, three_medusae, worn_down_unfed }
 
 // The first year's seasons begin on days 0, 12, 24 and 36, and the slug always comes on day 72.
 fn hint_on_day(tip: Advice, day: Int) -> Text {
@@ -48,4 +52,90 @@ test tide_outlook {
   7920 => "High tide in 20 days"
   9119 => "High tide in 1 day"
   9120 => "High tide now, 4 days left. Next in 24 days"
+}
+
+test "no hint says to frighten medusae that the first heatwave will reverse in time" {
+  var tank = old_tank(:rapallo, 2, 720)
+  while tank.weather() == :heatwave {
+    expect not hint_of(tank).lower_ascii().contains("frighten")
+    tank.pass_tick()
+  }
+
+  expect tank.tick() == 1440 and tank.colony.animals.map(it => it.stage) == [:polyp, :polyp, :polyp]
+}
+
+test "in heat, cold and storms, the hints name each medusa that needs a fright, and no other" (
+  draw: u32,
+) {
+  set_time_limit(2m)
+  var next_draw = Int(draw), tank = drawn_tank(draw, 3)
+  while tank.weather() is not :heatwave | :freeze | :storm {
+    next_draw += 1 << 32
+    tank = drawn_tank(next_draw, if draw % 4 == 0 { 40 } else { 3 })
+  }
+
+  worn_down = worn_down_unfed(tank)
+  in_need = tank.living_ids().filter(id => worn_down.has(id) and status_of(tank, id) == promise)
+  for id in in_need {
+    expect hint_of(tank).contains("Frighten {name_of(id)} ")
+    expect hint_of(tank).starts_with(match tank.weather() {
+      :heatwave => "In this heat,"
+      :storm => "In these storms,"
+      else => "In this cold,"
+    })
+
+    tank.stir_round(id)
+  }
+
+  expect not hint_of(tank).contains("Frighten")
+  still_worn_down = worn_down_unfed(tank)
+  expect not in_need.any(id => still_worn_down.has(id))
+}
+
+test "in a hard season, the hint speaks of swimming off once no polyp can bud" {
+  var tank = new_line_at(1000)
+  expect hint_of(tank) == "Polyps burn almost nothing, and won't bud until the sea is mild again."
+  tank.tell_to_swim(nori)
+  expect hint_of(tank)
+    == "Polyps burn almost nothing, and won't swim off until the sea is mild again."
+}
+
+// This finds its buds in the lineage, and doesn't trust its own count.
+fn could_bud(tank: Tank, id: Size) -> Bool {
+  polyp = tank.colony.animals[id]
+  buds =
+    tank.colony.animals.count(it => it.parent == id and it.born > tank.tick() - polyp.stage_age)
+  buds < 2 and tank.living_ids().size < 16 and not tank.bodies[id].is_told_to_swim
+}
+
+// The slug comes in the second autumn of every sea.
+test "in any game, the words for a polyp speak of a bud if it could have one, and else of swimming" (
+  draw: u32,
+) {
+  set_time_limit(2m)
+  var rng = random.new(draw)
+  var tank = Tank(rng.below(1000), genes_of(Founder.all[rng.below(3)]))
+  while tank.tick() < 84 * 60 {
+    for _ in 0..10 { tank.pass_tick() }
+    if rng.below(10) == 0 { tank.tell_to_swim(rng.below(tank.bodies.size)) }
+    tip = advise(tank)
+    hint = hint(tip, tank)
+    polyps = tank.living_ids().filter(id => tank.is_living_polyp(id))
+    if tip == :wait_it_out and not polyps.is_empty() {
+      expect hint.contains("bud") == polyps.any(id => could_bud(tank, id))
+    }
+
+    for id in polyps {
+      doing = status_of(tank, id)
+      is_bud_promised = doing.contains("bud") or doing.contains("swimmer")
+      expect is_bud_promised == (could_bud(tank, id) and not tank.weather().is_hard())
+      expect is_bud_promised or doing.contains("swim off") or tank.weather().is_hard()
+      if tip.subject() != id or tip is :feed_starving(_) { continue }
+      expect hint.contains("Feed") and not tank.bodies[id].is_told_to_swim
+      expect (hint.contains("bud"), hint.contains("Swim off"))
+        == (could_bud(tank, id), not could_bud(tank, id))
+    }
+
+    if tank.tick() % 60 == 0 { advice.follow(edit tank) }
+  }
 }
