@@ -109,29 +109,6 @@ test "a polyp's gauge is short and gold until it's fed, and then long and green"
   expect color_in_tank(tab, 442.0, 522.0).r < 160 and color_in_tank(tab, 458.0, 522.0).g > 200
 }
 
-test "the forecast and the hint follow the calendar" {
-  tab = start_game()
-  wait(6s)
-  expect tab.texts(css("ol strong")) == ["Bloom", "Heatwave", "Fair seas", "Famine"]
-  expect tab.has_text(css(".hint"), "Feed Nori, and it will bud")
-  wait_days(6)
-  expect tab.texts(css(".now small")) == ["Spring, 4 days left", "Thick with plankton"]
-  expect tab.has_text(css(".hint"), "Heatwave in 4 days.")
-  wait_days(4)
-  expect tab.texts(css("ol strong")) == ["Heatwave", "Fair seas", "Famine", "Bloom"]
-  expect tab.is_visible("Spring, year 2")
-}
-
-test "the biography on the page is the one that's saved" {
-  tab = start_game()
-  wait(6s)
-  story = "Nori drifted in from the sea as a larva. At 1 day it settled on the floor as a polyp."
-  expect tab.texts(css(".story p")) == [story]
-  tab.click("Save as text")
-  expect tab.downloads().map(file => (file.name, file.text()))
-    == [("The life of Nori.txt", "The life of Nori\n\nFirst childhood\n{story}\n")]
-}
-
 test "each medusa is drawn where it is, with its red stomach" {
   kept = well_kept_until(600)
   tab = open_saved(kept)

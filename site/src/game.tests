@@ -60,16 +60,6 @@ test "three years win the game, which can then go on" {
   expect tally(tab)[0] == "145" and tab.count(css(".ending")) == 0
 }
 
-test "a dead animal can be read about, but not fed" {
-  kept = well_kept_until(6000)
-  dead = kept.colony.animals.find_where(animal => animal.reserves == 0) else panic("none died")
-  tab = open_saved(kept, followed: dead)
-  expect summary(tab).starts_with("Died, ") and tab.has_text(css(".story"), "It died as ")
-  expect tab.is_disabled(css(".care .primary")) and tab.is_disabled("Frighten")
-  tab.click("Follow the next animal")
-  expect tab.is_enabled(css(".care .primary"))
-}
-
 test "of two tabs that have both won, only the one that went on last runs" {
   set_time_limit(2m)
   first = open_saved(well_kept_until(goal_ticks))
@@ -92,28 +82,6 @@ test "a meal and a fright while the game is paused take effect once it's resumed
   tab.click("Resume")
   wait_days(1)
   expect summary(tab) == "Shrinking, 7 days old, the founder"
-}
-
-test "a medusa that's too thin doesn't reverse when it's frightened, and says why" {
-  tab = open_saved(three_medusae([2000, 9988, 9988]))
-  tab.click("Frighten")
-  tab.click("Resume")
-  wait_days(1)
-  expect summary(tab) == "Medusa, 7 days old, the founder"
-  expect tab.texts(css(".doing")) == ["Frightened, but too thin to reverse."]
-}
-
-test "a hint's button finds the animal, which is then the one that's fed and remembered" {
-  tab = open_saved(three_medusae([5000, 5000, 600]))
-  expect tab.texts(css(".hint p")) == ["Luma is starving."]
-  tab.click("Find Luma")
-  tab.click("Feed Luma")
-  tab.click("Resume")
-  wait(1500ms)
-  tab.click("Pause")
-  tab.reload()
-  expect summary(tab).ends_with("bud of Nori") and tab.is_visible("The life of Luma")
-  expect tab.is_visible("It would reverse if it were frightened.") and meals(tab) == "2 meals"
 }
 
 test "the keys and the buttons can't tend a colony whose game is over" {

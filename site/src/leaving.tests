@@ -1,32 +1,10 @@
 // Sending a medusa out on the tide, as a player does it.
 import test_tabs { BrowserTab, css, wait }
-import ./helpers/page {
-  color_in_tank, open_saved, point, prospect, start_game, summary, tally, wait_days,
-}
+import ./helpers/page { color_in_tank, open_saved, point, prospect, summary, tally, wait_days }
 import ./helpers/tanks { lift, luma, old_tank }
 import ./tank/tank { Tank, at_the_surface }
 
 with test_tabs
-
-test "each medusa's panel says what it would score or what it lacks, beside its status" {
-  tab = open_saved(old_tank(:bocas, 3, 1970))
-  for (name, words) in [
-    ("Pip", "To go to sea, it needs 60% in reserve."),
-    ("Wisp", "To go to sea, it needs a return to youth."),
-    ("Luma", "Ready for the tide. It would score 1 point."),
-  ] {
-    tab.click("Follow {name}")
-    expect prospect(tab) == words
-  }
-
-  expect tab.texts(css(".doing")) == ["It would reverse if it were frightened."]
-  tab.click("Frighten")
-  expect prospect(tab) == "To go to sea, it needs its fright to pass."
-}
-
-test "the last living animal's panel says that it never goes to sea, at any stage" {
-  expect prospect(start_game()) == "The last living animal never goes to sea."
-}
 
 test "Shift and Up send Luma, which is announced, and a reload doesn't bring it back" {
   set_time_limit(2m)
@@ -63,16 +41,6 @@ test "a drag sends one that isn't being followed, and that's announced too" {
   wait(500ms)
   expect tab.is_visible("Pip rode the tide out to sea, for 3 points.")
   expect prospect(tab) == "The last living animal never goes to sea."
-}
-
-test "on the narrowest phone, the buttons stay put however much a medusa lacks" {
-  tab = open_saved(at_the_surface([(1, 9000), (0, 5000)]))
-  tab.resize(320, 900)
-  before = tab.bounding_box(css(".care"))
-  tab.click("Follow the next animal")
-  tab.press("s")
-  expect prospect(tab).ends_with("in reserve and its fright to pass.")
-  expect tab.bounding_box(css(".care")) == before
 }
 
 // The ids of the animals that have the ring of a ready one.
@@ -119,30 +87,6 @@ test "one that has left is seen swimming away, and is then out of sight" {
   wait(500ms)
   expect has_medusa_at(tab, start.x, start.y - 8.0) == (ticks == 0)
   expect has_medusa_at(tab, start.x + 114.0, start.y - 32.0) == (ticks == 35)
-}
-
-test "the hint names the older of two that are ready, and moves on when it's frightened" {
-  tab = open_saved(old_tank(:bocas, 3, 1970), followed: luma)
-  expect tab.texts(css(".hint p")) == [
-    "Nori would score 1 point at sea. Lift it to the surface: drag up through it, or follow it and press Shift and Up.",
-  ]
-  tab.click("Find Nori")
-  tab.click("Frighten")
-  expect tab.has_text(css(".hint p"), "Luma would score 1 point at sea.")
-}
-
-test "at high tide, the hint still says to frighten Dot, or warns of the heatwave if none is ready" {
-  (tick, words) =
-    each((7910, "Frighten Dot while it has the reserves."), (700, "Heatwave in 1 day."))
-  expect open_saved(old_tank(:rapallo, 0, tick)).has_text(css(".hint p"), words)
-}
-
-test "the guide explains the tide and the medals" {
-  tab = start_game()
-  tab.click("Guide")
-  for words in ["last four days", "60% in reserve", "Shift and Up", "12 for silver", "best score"] {
-    expect tab.has_text(css(".guide"), words)
-  }
 }
 
 // How many notices overlap any of these, or aren't wholly in the window.

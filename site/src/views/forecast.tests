@@ -1,5 +1,5 @@
-import test_tabs { BrowserTab, css }
-import ../helpers/page { open_saved, wait_days }
+import test_tabs { BrowserTab, css, wait }
+import ../helpers/page { open_saved, start_game, wait_days }
 import ../helpers/tanks { old_tank, varied_sea, well_kept_until }
 
 with test_tabs
@@ -45,4 +45,17 @@ test "the days left and the tide can be read at any width from 320 px up" {
     expect tab.is_visible("High tide now, 4 days left. Next in 24 days")
     expect (width, words_fit(tab)) == (width, true)
   }
+}
+
+test "the forecast and the hint follow the calendar" {
+  tab = start_game()
+  wait(6s)
+  expect tab.texts(css("ol strong")) == ["Bloom", "Heatwave", "Fair seas", "Famine"]
+  expect tab.has_text(css(".hint"), "Feed Nori, and it will bud")
+  wait_days(6)
+  expect tab.texts(css(".now small")) == ["Spring, 4 days left", "Thick with plankton"]
+  expect tab.has_text(css(".hint"), "Heatwave in 4 days.")
+  wait_days(4)
+  expect tab.texts(css("ol strong")) == ["Heatwave", "Fair seas", "Famine", "Bloom"]
+  expect tab.is_visible("Spring, year 2")
 }

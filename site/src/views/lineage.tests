@@ -1,6 +1,6 @@
 import test_tabs { css, wait }
 import ../helpers/page { open_saved, start_with_swimmers, summary, wait_days }
-import ../helpers/tanks { old_tank, well_kept_until }
+import ../helpers/tanks { old_tank, well_kept_until, with_luma_at_sea }
 
 test "the table lists every animal, and a name in it opens that animal's life" with test_tabs {
   set_time_limit(2m)
@@ -52,4 +52,15 @@ test "a heading sorts the table, which keeps that order when a name is clicked" 
   tab.click("Follow Kai")
   expect summary(tab) == "Medusa, 4 days old, bud of Luma"
   expect tab.texts(css("tbody tr > :first-child")) == by_reserves
+}
+
+test "the table lists one at sea between the living and the dead" with test_tabs {
+  // Pip is older than Luma, so it isn't their birth that puts Luma first.
+  var kept = with_luma_at_sea()
+  while kept.colony.animals[1].is_alive() { kept.pass_tick() }
+  tab = open_saved(kept)
+  living = kept.colony.living()
+  expect tab.texts(css("tbody tr > :nth-child(3)"))[living - 1..living + 2]
+    == ["Medusa", "At sea", "Died"]
+  expect tab.texts(css("tbody tr > :first-child"))[living..living + 2] == ["Luma", "Pip"]
 }
