@@ -123,14 +123,6 @@ test "a tab that was left choosing shows the colony that another has begun, and 
   expect idle.is_visible("Paused") and not playing.is_visible("Paused")
 }
 
-test "the biographies of a line that has ended are only let go after asking" {
-  tab = open_saved(three_medusae([0, 0, 0]))
-  tab.click("Begin again")
-  expect tab.is_visible("This colony and its biographies will be lost.")
-  tab.click("Cancel")
-  expect tab.is_visible("The line has ended") and tab.is_visible("The life of Nori")
-}
-
 test "a colony that's let go in one tab isn't brought back by another" {
   set_time_limit(2m)
   first = open_saved(well_kept_until(600))

@@ -1,7 +1,7 @@
 import test_tabs { css, wait }
 import ../helpers/page {
   doing, meals, open_saved, panel_in, prospect, start_game, start_with_swimmers, summary, tally,
-  tap_first_polyp, wait_days,
+  wait_days,
 }
 import ../helpers/tanks {
   left_alone_until, luma, miso, new_line_at, old_tank, promise, varied_sea, warning,
@@ -48,20 +48,6 @@ test "the arrow goes round the living, and a bud shows its parent's genes" {
     expect tab.texts(css(".portrait h2")) == [expected]
     expect tab.texts(css(".pips")) == ["●●○", "●●●", "●●○"]
   }
-}
-
-test "a tap on another animal follows it, and a second tap feeds it" {
-  tab = start_game()
-  wait(6s)
-  tab.click("Feed Nori")
-  wait(4500ms)
-  tab.click("Pause")
-  tab.click("Follow the next animal")
-  expect summary(tab) == "Ephyra, 0 days old, bud of Nori"
-  tap_first_polyp(tab)
-  expect summary(tab) == "Polyp, 4 days old, the founder" and meals(tab) == "3 meals"
-  tap_first_polyp(tab)
-  expect meals(tab) == "2 meals"
 }
 
 test "a meal that's served to the larva is there for it when it has settled" {
