@@ -6,7 +6,6 @@ import ../tank/advice { advise }
 import ../tank/space { Vector }
 import ../tank/tank { Tank, with_one_at_sea }
 import ../words/hints
-import ../words/status
 
 // An animal's name goes by its id, in every colony.
 pub const nori = 0
@@ -66,15 +65,5 @@ pub fn lift(edit tank: Tank, id: Size) {
 // What a medusa with 40% may say of a fright.
 pub const promise = "It would reverse if it were frightened."
 pub const warning = "It may be too thin by the time a fright takes hold."
-
-pub fn status_of(tank: Tank, id: Size) -> Str {
-  status.describe(
-    tank.colony.animals[id],
-    tank.seed,
-    tank.tick(),
-    is_told_to_swim: tank.bodies[id].is_told_to_swim,
-    has_room: tank.colony.has_room(),
-  )
-}
 
 pub fn hint_of(tank: Tank) -> Text { hints.hint(advise(tank), tank) }

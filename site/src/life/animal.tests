@@ -137,6 +137,11 @@ pub fn born_at(medusa: Animal, born: Size, now: Size) -> Animal {
   }
 }
 
+// The same animal, in a colony that's `now` ticks old.
+pub fn living_at(animal: Animal, now: Size) -> Animal {
+  Animal { ..animal, born: now - animal.age }
+}
+
 fn is_fit(returns: Int, reserves: Level) -> Bool {
   returned_medusa(returns, reserves).is_fit_for_sea()
 }

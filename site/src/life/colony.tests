@@ -1,5 +1,5 @@
 import random { Rng }
-import ./animal { born_at, drawn_medusa, returned_medusa }
+import ./animal { born_at, drawn_medusa, living_at, returned_medusa }
 import ./units { Level }
 
 const unusual = Genes { hue: 7, tentacles: 9, speed: 3, thrift: 1, calm: 2 }
@@ -113,4 +113,8 @@ pub fn returned_colony(medusae: [(Int, Level)], genes: Genes, age: Size) -> Colo
   })
 
   Colony { animals, age }
+}
+
+pub fn colony_of_one(animal: Animal, age: Size) -> Colony {
+  Colony { animals: [living_at(animal, age)], age }
 }

@@ -1,4 +1,5 @@
 // What an experienced keeper would do next.
+import ./budding
 import ./fright
 import ./hardship { Surroundings }
 import ./sea
@@ -168,13 +169,13 @@ fn best_to_send(tank: Tank) -> Size? {
   ready.min_by(id => (-tank.colony.animals[id].returns(), -tank.colony.animals[id].age))
 }
 
-// One that has been told to swim off needs no meal for that.
 fn feed_idle_polyp(tank: Tank) -> Advice? {
   for id in tank.living_ids() {
-    polyp = tank.colony.animals[id]
-    if is_idle_polyp(polyp) and not tank.bodies[id].is_told_to_swim and can_feed(tank, id) {
-      is_done = polyp.is_done_budding(tank.colony.has_room())
-      return if is_done { :feed_to_swim(id) } else { :feed_to_bud(id) }
+    if not (is_idle_polyp(tank.colony.animals[id]) and can_feed(tank, id)) { continue }
+    match budding.plan_of(tank, id) {
+      :bud => return :feed_to_bud(id)
+      :swim_off => return :feed_to_swim(id)
+      :go_as_told => {}  // It needs no meal for that.
     }
   }
 

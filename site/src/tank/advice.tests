@@ -1,8 +1,9 @@
 import random
 import ./tank { at_the_surface, drawn_tank, reversed_by_presses, three_medusae, with_empty_pantry }
-import ../helpers/tanks { promise, status_of, varied_sea, warning, well_kept_until }
+import ../helpers/tanks { promise, varied_sea, warning, well_kept_until }
 import ../life/founders { Founder, genes_of }
 import ../life/units { Level }
+import ../words/status
 
 test "the advice carries any founder's line through three years" {
   set_time_limit(2m)
@@ -105,7 +106,7 @@ test advice_at {
 test "once a medusa with only the warning is pressed, it's to be fed just if the fright may fail" {
   (reserves, is_enough) = each((4330, true), (4329, false))
   var tank = three_medusae([reserves, 3000, 3000], tick: 2140)
-  expect status_of(tank, 0) == warning and advise(tank) == :feed_to_stir(0)
+  expect status.describe(tank, 0) == warning and advise(tank) == :feed_to_stir(0)
   tank.stir_round(0)
   expect reversed_by_presses(tank).has(0) == is_enough
   expect advise(tank) == if is_enough { :brace } else { :feed_to_stir(0) }
@@ -134,7 +135,7 @@ test "in any weather, no hint names a medusa that a press is sure to reverse, an
     (tip, reversed) = (advise(tank), reversed_by_presses(tank))
     expect not reversed.has(tip.subject() else tank.bodies.size)
     is_any_left =
-      tank.living_ids().any(id => status_of(tank, id) == promise and not reversed.has(id))
+      tank.living_ids().any(id => status.describe(tank, id) == promise and not reversed.has(id))
     if is_famine_near(tank) and is_any_left { expect tip is :stir(_) | :feed_to_stir(_) }
   }
 }

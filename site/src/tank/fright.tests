@@ -1,7 +1,8 @@
 import ./tank { Tank, drawn_tank }
-import ../helpers/tanks { hint_of, miso, nell, old_tank, pearl, promise, status_of, warning }
+import ../helpers/tanks { hint_of, miso, nell, old_tank, pearl, promise, warning }
 import ../life/founders { Founder }
 import ../words/names { name_of }
+import ../words/status
 
 fn one_press_reverses(take tank: Tank, id: Size) -> Bool {
   tank.stir_round(id)
@@ -14,7 +15,7 @@ test "one press reverses Dot in a current that was already made, and Luma in a c
     each((Founder.rapallo, 0, 7910, 9, 83), (Founder.bocas, 3, 1970, 2, 99))
   tank = old_tank(founder, seed, tick)
   medusa = tank.colony.animals[id]
-  expect (medusa.reserves / 100, medusa.stress, status_of(tank, id)) == (percent, 0, promise)
+  expect (medusa.reserves / 100, medusa.stress, status.describe(tank, id)) == (percent, 0, promise)
   expect one_press_reverses(tank, id)
 }
 
@@ -25,7 +26,7 @@ test "in the first three years, any medusa with 55% has the promise, and one pre
   tank = drawn_tank(draw, 3)
   for id, medusa in tank.colony.animals {
     if medusa.reserves < 5500 { continue }
-    expect status_of(tank, id) == promise
+    expect status.describe(tank, id) == promise
     expect one_press_reverses(tank, id)
   }
 }
@@ -33,12 +34,12 @@ test "in the first three years, any medusa with 55% has the promise, and one pre
 test "Miso is too near 40% for the promise, until it has had the meal that the hint advises" {
   var tank = old_tank(:rapallo, 1, 2370)
   expect (tank.colony.animals[miso].reserves / 100, tank.meals) == (44, 5)
-  expect status_of(tank, miso) == warning
+  expect status.describe(tank, miso) == warning
   expect hint_of(tank)
     == "Miso is nearly too thin to finish a reversal. A meal would give it some to spare."
   expect tank.feed(miso)
   for _ in 0..30 { tank.pass_tick() }
-  expect status_of(tank, miso) == promise and one_press_reverses(tank, miso)
+  expect status.describe(tank, miso) == promise and one_press_reverses(tank, miso)
 }
 
 // The drain stops growing in year 34.
@@ -48,10 +49,10 @@ test "in any year, one press keeps any promise, and no hint says to frighten wit
   set_time_limit(2m)
   tank = drawn_tank(draw, if draw % 2 == 0 { 3 } else { 40 })
   for id, medusa in tank.colony.animals {
-    if status_of(tank, id) == promise {
+    if status.describe(tank, id) == promise {
       expect one_press_reverses(tank, id)
     } else {
-      expect (status_of(tank, id) == warning) == (medusa.reserves >= 4000)
+      expect (status.describe(tank, id) == warning) == (medusa.reserves >= 4000)
       expect not hint_of(tank).lower_ascii().contains("frighten {name_of(id).lower_ascii()}")
     }
   }
@@ -62,5 +63,5 @@ test "in a freeze, the hint says to frighten a full medusa that the cold would r
   expect (tank.weather(), tank.meals, tank.colony.animals[nell].reserves / 100) == (:freeze, 0, 82)
   expect hint_of(tank)
     == "In this cold, a medusa can get too thin to reverse before it panics. Frighten Pearl while it has the reserves."
-  expect status_of(tank, pearl) == promise and one_press_reverses(tank, nell)
+  expect status.describe(tank, pearl) == promise and one_press_reverses(tank, nell)
 }

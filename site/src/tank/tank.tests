@@ -1,5 +1,5 @@
 // The test helpers that need a Tank's private fields. The tests are beside each of its parts.
-import ../life/colony { drawn_colony, returned_colony }
+import ../life/colony { colony_of_one, drawn_colony, returned_colony }
 import ../life/founders { Founder, genes_of }
 import ../life/stage { Stage }
 
@@ -17,6 +17,10 @@ fn Tank.stages(self) -> List<Stage> { @living_ids().map(id => @colony.animals[id
 fn Tank.shrimp(self) -> Int { @food.morsels.count(morsel => morsel.dish == :shrimp) }
 
 // ---- Tanks that are put together by hand
+
+pub fn tank_of_one(animal: Animal, seed: Int, tick: Size) -> Tank {
+  Tank { seed, colony: colony_of_one(animal, tick), bodies: [Body { position: middle }] }
+}
 
 // Three calm medusae with these reserves, at rest in empty water. The founder is in the middle,
 // with the others far to each side.

@@ -5,20 +5,22 @@ import ./life_dial { LifeDial }
 import ../game
 import ../life/animal { ample_reserves, high_stress }
 import ../life/units { Level, percent, whole_days }
+import ../tank/budding
 import ../words/names { name_of }
 import ../words/status
 import ../words/voyage
 
 live subject = game.tank.colony.animals[game.followed]
 live name = name_of(game.followed)
-live is_told_to_swim = game.tank.bodies[game.followed].is_told_to_swim
-live has_room = game.tank.colony.has_room()
 
 // What it next needs 40% for. A polyp that has been told to swim off goes without that.
 live use_of_reserves = match @subject.stage {
   :larva => "bud"
-  :polyp if @is_told_to_swim => "reverse"
-  :polyp => if @subject.is_done_budding(@has_room) { "swim off" } else { "bud" }
+  :polyp => match budding.plan_of(game.tank, game.followed) {
+    :bud => "bud"
+    :swim_off => "swim off"
+    :go_as_told => "reverse"
+  }
   else => "reverse"
 }
 
@@ -27,15 +29,7 @@ pub view Portrait() {
     <Heading/>
     <LifeDial subject={@subject}/>
     <div>
-      <p class="doing">
-        {status.describe(
-          @subject,
-          game.tank.seed,
-          game.tank.tick(),
-          is_told_to_swim: @is_told_to_swim,
-          has_room: @has_room,
-        )}
-      </p>
+      <p class="doing">{status.describe(game.tank, game.followed)}</p>
       <p class="prospect" class.ready={game.tank.is_ready(game.followed)}>
         {voyage.prospect(game.tank, game.followed) else ""}
       </p>

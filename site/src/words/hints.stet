@@ -2,6 +2,7 @@
 import ./names { name_of }
 import ./voyage
 import ../tank/advice { Advice }
+import ../tank/budding
 import ../tank/sea { Weather }
 import ../tank/tank { Tank }
 import ../tank/tide
@@ -52,11 +53,7 @@ pub fn hint(tip: Advice, tank: Tank) -> Text {
 // What the polyps are waiting to do. It isn't to bud if none of them can.
 fn next_for_polyps(tank: Tank) -> Str {
   polyps = tank.living_ids().filter(id => tank.is_living_polyp(id))
-  has_room = tank.colony.has_room()
-  can_any_bud = polyps.any(id => {
-    not (tank.bodies[id].is_told_to_swim or tank.colony.animals[id].is_done_budding(has_room))
-  })
-
+  can_any_bud = polyps.any(id => budding.plan_of(tank, id) == :bud)
   if can_any_bud or polyps.is_empty() { "bud" } else { "swim off" }
 }
 

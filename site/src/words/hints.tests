@@ -1,5 +1,6 @@
 import random
-import ../helpers/tanks { hint_of, new_line_at, nori, old_tank, promise, status_of }
+import ./status
+import ../helpers/tanks { hint_of, new_line_at, nori, old_tank, promise }
 import ../life/founders { Founder, genes_of }
 import ../tank/advice { advise }
 import ../tank/tank { drawn_tank, three_medusae, worn_down_unfed }
@@ -75,7 +76,8 @@ test "in heat, cold and storms, the hints name each medusa that needs a fright, 
   }
 
   worn_down = worn_down_unfed(tank)
-  in_need = tank.living_ids().filter(id => worn_down.has(id) and status_of(tank, id) == promise)
+  in_need =
+    tank.living_ids().filter(id => worn_down.has(id) and status.describe(tank, id) == promise)
   for id in in_need {
     expect hint_of(tank).contains("Frighten {name_of(id)} ")
     expect hint_of(tank).starts_with(match tank.weather() {
@@ -126,7 +128,7 @@ test "in any game, the words for a polyp speak of a bud if it could have one, an
     }
 
     for id in polyps {
-      doing = status_of(tank, id)
+      doing = status.describe(tank, id)
       is_bud_promised = doing.contains("bud") or doing.contains("swimmer")
       expect is_bud_promised == (could_bud(tank, id) and not tank.weather().is_hard())
       expect is_bud_promised or doing.contains("swim off") or tank.weather().is_hard()

@@ -3,12 +3,13 @@ import ../life/animal { Conditions, grown_to, medusa_brought_to }
 import ../life/founders { genes_of }
 import ../life/units { Level }
 import ../tank/sea { Weather }
+import ../tank/tank { tank_of_one }
 
 // What it says on the first tick of such a season.
 fn describe_in(animal: Animal, weather: Weather) -> Str {
   var season = 0
   while sea.weather(varied_sea, season) != weather { season += 1 }
-  describe(animal, varied_sea, season * sea.season_ticks)
+  describe(tank_of_one(animal, varied_sea, season * sea.season_ticks), 0)
 }
 
 test "a well-fed polyp says that it's waiting in every hard season" {
@@ -55,8 +56,10 @@ test "a medusa says that a fright would reverse it just when one does" (
 // A fright takes 28 ticks, which cost 14 each until the famine begins on tick 2160, and then 20.
 test "the promise allows for a famine that would begin before the fright took hold" {
   (tick, needed) = each((2132, 4392), (2133, 4560), (2879, 4560), (2880, 4392))
-  expect describe(medusa_brought_to(needed, 0), 1, tick).starts_with("It would reverse")
-  expect describe(medusa_brought_to(needed - 1, 0), 1, tick).starts_with("It may be too thin")
+  expect describe(tank_of_one(medusa_brought_to(needed, 0), 1, tick), 0)
+    .starts_with("It would reverse")
+  expect describe(tank_of_one(medusa_brought_to(needed - 1, 0), 1, tick), 0)
+    .starts_with("It may be too thin")
 }
 
 expect describe_in(grown_to(:larva), :bloom) == "Sinking toward a place to settle."
