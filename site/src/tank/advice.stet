@@ -109,57 +109,57 @@ pub fn Advice.subject(self) -> Size? {
 }
 
 // A famine frightens nobody in time, so every medusa that could reverse needs the keeper, once.
+// They're helped in turn, so one's meal is meant to come before a younger one's fright.
 fn rescue_from_famine(tank: Tank) -> Advice? {
   for id, animal in tank.colony.animals {
-    if not is_fed_but_calm(animal) or is_saved_by_its_fright(tank, id) { continue }
-    if fright.would_reverse(animal, tank.seed, tank.tick()) { return :stir(id) }
-    if can_feed(tank, id) { return :feed_to_stir(id) }
+    if not is_fed_but_calm(animal) { continue }
+    if outcome_unfed(tank, id, tank.bodies[id].frightened_until) == :reverses { continue }
+    if help_to_reverse(tank, id) is some(help) { return help }
   }
 
   none
 }
 
-// Whether the press that's working on a medusa will reverse it, even if it eats nothing more.
-fn is_saved_by_its_fright(tank: Tank, id: Size) -> Bool {
-  body = tank.bodies[id]
-  var medusa = copy tank.colony.animals[id]
-  for tick in tank.tick()..body.frightened_until {
-    weather = sea.weather(tank.seed, sea.season_at(tick))
-    around = Surroundings { weather, tick, place: body.position, churn: 1.0 }
-    medusa.pass_tick(hardship.conditions(medusa, around, 0))
-  }
-
-  medusa.stage == :shrinking
-}
-
 // Heat, cold and storms frighten a medusa themselves, so it only needs the keeper if they're too
-// slow.
+// slow. Unlike in a famine, every fright is meant to come before any meal.
 fn rescue_from_weather(tank: Tank) -> Advice? {
-  var to_feed: Size? = none
+  season_end = (tank.season() + 1) * sea.season_ticks
+  var first_meal: Advice? = none
   for id, animal in tank.colony.animals {
-    if not (is_fed_but_calm(animal) and would_be_worn_down(tank, id)) { continue }
-    if fright.would_reverse(animal, tank.seed, tank.tick()) { return :stir(id) }
-    if to_feed is none and can_feed(tank, id) { to_feed = id }
+    if not is_fed_but_calm(animal) { continue }
+    if outcome_unfed(tank, id, season_end) != :is_worn_down { continue }
+    help = help_to_reverse(tank, id)
+    if help is some(:stir(_)) { return help }
+    if first_meal is none { first_meal = help }
   }
 
-  :feed_to_stir(try to_feed)
+  first_meal
 }
 
-// Whether a medusa that ate nothing more would fall under 40% before it reversed or the season
-// ended. A fright that's under way counts, but churning water doesn't, since it may drift out of
-// that.
-fn would_be_worn_down(tank: Tank, id: Size) -> Bool {
-  (weather, body) = (tank.weather(), tank.bodies[id])
-  var medusa = copy tank.colony.animals[id]
-  for tick in tank.tick()..(tank.season() + 1) * sea.season_ticks {
+// A fright for a medusa that has the promise, and a meal for one that has only the warning.
+fn help_to_reverse(tank: Tank, id: Size) -> Advice? {
+  if fright.would_reverse(tank.colony.animals[id], tank.seed, tank.tick()) { return :stir(id) }
+  if can_feed(tank, id) { :feed_to_stir(id) } else { none }
+}
+
+// A medusa is worn down if it falls under 40% before it reverses.
+type Outcome = reverses | is_worn_down | holds_out
+
+// What would become of a well-fed medusa by the tick `end`, if it ate nothing more. A fright that's
+// under way counts, but churning water doesn't, since it may drift out of that.
+fn outcome_unfed(tank: Tank, id: Size, end: Size) -> Outcome {
+  body = tank.bodies[id]
+  var medusa = copy tank.colony.animals[id], weather = tank.weather()
+  for tick in tank.tick()..end {
+    if tick % sea.season_ticks == 0 { weather = sea.weather(tank.seed, sea.season_at(tick)) }
     churn = if body.is_frightened_at(tick) { 1.0 } else { 0.0 }
     around = Surroundings { weather, tick, place: body.position, churn }
     medusa.pass_tick(hardship.conditions(medusa, around, 0))
-    if medusa.stage != :medusa { return false }
-    if not medusa.is_well_fed() { return true }
+    if medusa.stage != :medusa { return :reverses }
+    if not medusa.is_well_fed() { return :is_worn_down }
   }
 
-  false
+  :holds_out
 }
 
 // The ready medusa with the most returns, and the oldest of those.
