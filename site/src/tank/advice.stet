@@ -11,16 +11,15 @@ import ../life/laws { is_living }
 // Each case that names an animal holds its id.
 pub type Advice =
   | watch_larva
-  | feed_to_reverse(Size)
-  | feed_to_stir(Size)
+  | feed(Size, Purpose)
   | stir(Size)
-  | feed_starving(Size)
-  | feed_to_bud(Size)
-  | feed_to_swim(Size)
   | send(Size)
   | brace
   | wait_it_out
   | enjoy
+
+// What a meal is for. A medusa needs 40% to reverse, and some more than that to afford a fright.
+pub type Purpose = to_reverse | to_afford_a_fright | to_survive | to_bud | to_swim
 
 const starving_below = 700
 
@@ -46,7 +45,7 @@ pub fn advise(tank: Tank) -> Advice {
   }
 
   // It only promises buds from a polyp that has one to come, room for it, and no orders to swim.
-  claim if result is :feed_to_bud(id) {
+  claim if result is :feed(id, :to_bud) {
     id < tank.bodies.size
       and tank.colony.animals[id].stage == :polyp
       and tank.colony.animals[id].buds < 2
@@ -55,7 +54,7 @@ pub fn advise(tank: Tank) -> Advice {
   }
 
   // A meal is only to get a polyp swimming if it can't bud, and hasn't been told to go for nothing.
-  claim if result is :feed_to_swim(id) {
+  claim if result is :feed(id, :to_swim) {
     id < tank.bodies.size
       and tank.colony.animals[id].stage == :polyp
       and (tank.colony.animals[id].buds >= 2
@@ -79,8 +78,8 @@ pub fn advise(tank: Tank) -> Advice {
     return rescue
   }
 
-  if is_hard and first_to_feed(tank, is_too_thin) is some(id) { return :feed_to_reverse(id) }
-  if first_to_feed(tank, is_starving) is some(id) { return :feed_starving(id) }
+  if is_hard and first_to_feed(tank, is_too_thin) is some(id) { return :feed(id, :to_reverse) }
+  if first_to_feed(tank, is_starving) is some(id) { return :feed(id, :to_survive) }
   if is_hard { return :wait_it_out }
   if days_left < days_to_raise_a_bud {
     return if best_to_send(tank) is some(id) { :send(id) } else { :brace }
@@ -93,19 +92,14 @@ pub fn advise(tank: Tank) -> Advice {
 pub fn follow(edit tank: Tank) {
   match advise(tank) {
     :stir(id) => tank.stir_round(id)
-    :feed_to_reverse(id) | :feed_to_stir(id) | :feed_starving(id) => _ = tank.feed(id)
-    :feed_to_bud(id) | :feed_to_swim(id) => _ = tank.feed(id)
+    :feed(id, _) => _ = tank.feed(id)
     else => {}
   }
 }
 
 // The animal that the advice is about, if there is one.
 pub fn Advice.subject(self) -> Size? {
-  match self {
-    :feed_to_reverse(id) | :feed_to_stir(id) | :stir(id) | :feed_starving(id) => id
-    :feed_to_bud(id) | :feed_to_swim(id) | :send(id) => id
-    else => none
-  }
+  if self is :feed(id, _) | :stir(id) | :send(id) { id } else { none }
 }
 
 // A famine frightens nobody in time, so every medusa that could reverse needs the keeper, once.
@@ -139,7 +133,7 @@ fn rescue_from_weather(tank: Tank) -> Advice? {
 // A fright for a medusa that has the promise, and a meal for one that has only the warning.
 fn help_to_reverse(tank: Tank, id: Size) -> Advice? {
   if fright.would_reverse(tank.colony.animals[id], tank.seed, tank.tick()) { return :stir(id) }
-  if can_feed(tank, id) { :feed_to_stir(id) } else { none }
+  if can_feed(tank, id) { :feed(id, :to_afford_a_fright) } else { none }
 }
 
 // A medusa is worn down if it falls under 40% before it reverses.
@@ -173,8 +167,8 @@ fn feed_idle_polyp(tank: Tank) -> Advice? {
   for id in tank.living_ids() {
     if not (is_idle_polyp(tank.colony.animals[id]) and can_feed(tank, id)) { continue }
     match budding.plan_of(tank, id) {
-      :bud => return :feed_to_bud(id)
-      :swim_off => return :feed_to_swim(id)
+      :bud => return :feed(id, :to_bud)
+      :swim_off => return :feed(id, :to_swim)
       :go_as_told => {}  // It needs no meal for that.
     }
   }

@@ -19,7 +19,7 @@ test "a thin polyp is to be fed, but not twice, and not just before a hard seaso
   var tank = Tank(1, genes_of(:rapallo))
   expect advise(tank) == :watch_larva
   for _ in 0..120 { tank.pass_tick() }
-  expect advise(tank) == :feed_to_bud(0)
+  expect advise(tank) == :feed(0, :to_bud)
 
   var served = copy tank
   expect served.serve_meal(served.center_of(0))
@@ -40,20 +40,20 @@ test "stirring is advised on the last day before a famine, and not before a heat
 test "the most urgent need comes first, and the dead have none" {
   (bloom, heatwave, famine) = (402, 800, 2200)
   expect advise(three_medusae([699, 3999, 5500], tick: famine)) == :stir(2)
-  expect advise(three_medusae([699, 3999, 4000], tick: famine)) == :feed_to_stir(2)
-  expect advise(three_medusae([0, 3999, 699], tick: famine)) == :feed_to_reverse(1)
+  expect advise(three_medusae([699, 3999, 4000], tick: famine)) == :feed(2, :to_afford_a_fright)
+  expect advise(three_medusae([0, 3999, 699], tick: famine)) == :feed(1, :to_reverse)
   expect advise(three_medusae([3999, 4000, 5000], tick: heatwave)) == :stir(2)
-  expect advise(three_medusae([3999, 4000, 4000], tick: heatwave)) == :feed_to_stir(1)
-  expect advise(three_medusae([9000, 0, 3999], tick: heatwave)) == :feed_to_reverse(2)
+  expect advise(three_medusae([3999, 4000, 4000], tick: heatwave)) == :feed(1, :to_afford_a_fright)
+  expect advise(three_medusae([9000, 0, 3999], tick: heatwave)) == :feed(2, :to_reverse)
   expect advise(three_medusae([9000, 0, 9000], tick: heatwave)) == :wait_it_out
-  expect advise(three_medusae([700, 0, 699], tick: bloom)) == :feed_starving(2)
+  expect advise(three_medusae([700, 0, 699], tick: bloom)) == :feed(2, :to_survive)
   expect advise(three_medusae([700, 0, 3999], tick: bloom)) == :enjoy
 }
 
 test "feeding isn't advised when the pantry is empty" {
   var tank = three_medusae([699, 699, 699], tick: 800)
   for _ in 0..3 {
-    expect advise(tank) == :feed_to_reverse(0)
+    expect advise(tank) == :feed(0, :to_reverse)
     expect tank.serve_meal(tank.center_of(2))
   }
 
@@ -62,7 +62,7 @@ test "feeding isn't advised when the pantry is empty" {
 
 test "a medusa that's too near 40% to stir is fed in its turn, and then passed over" {
   var tank = three_medusae([4300, 9000, 3000], tick: each(2101, 2200))
-  expect advise(tank) == :feed_to_stir(0)
+  expect advise(tank) == :feed(0, :to_afford_a_fright)
   expect advise(with_empty_pantry(tank)) == :stir(1)
   follow(edit tank)
   expect tank.meals == 2 and advise(tank) == :stir(1)
@@ -95,7 +95,7 @@ test advice_at {
   3359, [(1, 9000), (2, 9000), (3, 6000), (2, 9900), (0, 9000)] => :brace
   3360, [(1, 9000), (2, 9000), (3, 6000), (2, 9900), (0, 0)]    => :brace
   3360, [(0, 9000), (0, 9000), (3, 5999), (0, 9900), (0, 9000)] => :brace
-  3360, [(1, 9000), (2, 9000), (3, 6000), (2, 9900), (0, 699)]  => :feed_starving(4)
+  3360, [(1, 9000), (2, 9000), (3, 6000), (2, 9900), (0, 699)]  => :feed(4, :to_survive)
   2099, [(1, 9000), (2, 9000), (3, 6000), (2, 9900), (0, 9000)] => :send(2)
   2099, [(1, 9000), (2, 9000), (3, 6000), (2, 9900), (0, 0)]    => :brace
   2100, [(1, 9000), (2, 9000), (3, 6000), (2, 9900), (0, 9000)] => :stir(0)
@@ -106,10 +106,10 @@ test advice_at {
 test "once a medusa with only the warning is pressed, it's to be fed just if the fright may fail" {
   (reserves, is_enough) = each((4330, true), (4329, false))
   var tank = three_medusae([reserves, 3000, 3000], tick: 2140)
-  expect status.describe(tank, 0) == warning and advise(tank) == :feed_to_stir(0)
+  expect status.describe(tank, 0) == warning and advise(tank) == :feed(0, :to_afford_a_fright)
   tank.stir_round(0)
   expect reversed_by_presses(tank).has(0) == is_enough
-  expect advise(tank) == if is_enough { :brace } else { :feed_to_stir(0) }
+  expect advise(tank) == if is_enough { :brace } else { :feed(0, :to_afford_a_fright) }
 }
 
 // A famine is here, or a day away.
@@ -136,6 +136,8 @@ test "in any weather, no hint names a medusa that a press is sure to reverse, an
     expect not reversed.has(tip.subject() else tank.bodies.size)
     is_any_left =
       tank.living_ids().any(id => status.describe(tank, id) == promise and not reversed.has(id))
-    if is_famine_near(tank) and is_any_left { expect tip is :stir(_) | :feed_to_stir(_) }
+    if is_famine_near(tank) and is_any_left {
+      expect tip is :stir(_) | :feed(_, :to_afford_a_fright)
+    }
   }
 }

@@ -26,21 +26,21 @@ pub fn tide_outlook(tick: Size) -> Text {
 pub fn hint(tip: Advice, tank: Tank) -> Text {
   match tip {
     :watch_larva => "{name_of(0)} is a larva, looking for a place on the floor to settle."
-    :feed_to_bud(id) => if tank.weather() == :slugs {
+    :feed(id, :to_bud) => if tank.weather() == :slugs {
       "The slug bites about a quarter out of each polyp that it passes. Feed {name_of(id)}, so that it can bud and swim."
     } else {
       "A polyp can't reach the plankton. Feed {name_of(id)}, and it will bud swimmers that can."
     }
-    :feed_to_swim(id) => if tank.weather() == :slugs {
+    :feed(id, :to_swim) => if tank.weather() == :slugs {
       "The slug bites about a quarter out of each polyp that it passes. Feed {name_of(id)} so that it can swim. Swim off needs no meal."
     } else {
       "A polyp can't reach the plankton. Feed {name_of(id)} so that it can swim, or press Swim off, which needs no meal."
     }
-    :feed_to_reverse(id) =>
+    :feed(id, :to_reverse) =>
       "{name_of(id)} is too thin to finish a reversal. A meal would give it the chance."
-    :feed_to_stir(id) =>
+    :feed(id, :to_afford_a_fright) =>
       "{name_of(id)} is nearly too thin to finish a reversal. A meal would give it some to spare."
-    :feed_starving(id) => "{name_of(id)} is starving."
+    :feed(id, :to_survive) => "{name_of(id)} is starving."
     :stir(id) => "{danger(tank.weather())} Frighten {name_of(id)} while it has the reserves."
     :send(id) => "{name_of(id)} would score {voyage.points(tank.colony.animals[id].returns())} at sea. Lift it to the surface: drag up through it, or follow it and press Shift and Up."
     :brace => warning(tank)

@@ -11,30 +11,30 @@ fn hint_on_day(tip: Advice, day: Int) -> Text {
 }
 
 test hint_on_day {
-  :watch_larva, 7         => "Nori is a larva, looking for a place on the floor to settle."
-  :feed_to_bud(1), 7      => "A polyp can't reach the plankton. Feed Pip, and it will bud swimmers that can."
-  :feed_to_bud(2), 72     => "The slug bites about a quarter out of each polyp that it passes. Feed Luma, so that it can bud and swim."
-  :feed_to_swim(1), 7     => "A polyp can't reach the plankton. Feed Pip so that it can swim, or press Swim off, which needs no meal."
-  :feed_to_swim(2), 72    => "The slug bites about a quarter out of each polyp that it passes. Feed Luma so that it can swim. Swim off needs no meal."
-  :feed_to_reverse(1), 12 => "Pip is too thin to finish a reversal. A meal would give it the chance."
-  :feed_to_stir(1), 36    => "Pip is nearly too thin to finish a reversal. A meal would give it some to spare."
-  :feed_starving(2), 7    => "Luma is starving."
-  :stir(1), 36            => "In a famine, a medusa stays calm until it's too thin to reverse. Frighten Pip while it has the reserves."
-  :stir(1), 35            => "In a famine, a medusa stays calm until it's too thin to reverse. Frighten Pip while it has the reserves."
-  :stir(1), 12            => "In this heat, a medusa can get too thin to reverse before it panics. Frighten Pip while it has the reserves."
-  :brace, 11              => "Heatwave in 1 day. Swimmers must still have 40% by the time they panic, so even a full one may need your help."
-  :brace, 33              => "Famine in 3 days. It won't frighten your swimmers in time, so be ready to stir them into reversing."
-  :wait_it_out, 12        => "Polyps burn almost nothing, and won't bud until the sea is mild again."
-  :enjoy, 7               => "The sea is mild. Swimmers fatten on plankton, and a current can sweep some down to the polyps."
+  :watch_larva, 7                   => "Nori is a larva, looking for a place on the floor to settle."
+  :feed(1, :to_bud), 7              => "A polyp can't reach the plankton. Feed Pip, and it will bud swimmers that can."
+  :feed(2, :to_bud), 72             => "The slug bites about a quarter out of each polyp that it passes. Feed Luma, so that it can bud and swim."
+  :feed(1, :to_swim), 7             => "A polyp can't reach the plankton. Feed Pip so that it can swim, or press Swim off, which needs no meal."
+  :feed(2, :to_swim), 72            => "The slug bites about a quarter out of each polyp that it passes. Feed Luma so that it can swim. Swim off needs no meal."
+  :feed(1, :to_reverse), 12         => "Pip is too thin to finish a reversal. A meal would give it the chance."
+  :feed(1, :to_afford_a_fright), 36 => "Pip is nearly too thin to finish a reversal. A meal would give it some to spare."
+  :feed(2, :to_survive), 7          => "Luma is starving."
+  :stir(1), 36                      => "In a famine, a medusa stays calm until it's too thin to reverse. Frighten Pip while it has the reserves."
+  :stir(1), 35                      => "In a famine, a medusa stays calm until it's too thin to reverse. Frighten Pip while it has the reserves."
+  :stir(1), 12                      => "In this heat, a medusa can get too thin to reverse before it panics. Frighten Pip while it has the reserves."
+  :brace, 11                        => "Heatwave in 1 day. Swimmers must still have 40% by the time they panic, so even a full one may need your help."
+  :brace, 33                        => "Famine in 3 days. It won't frighten your swimmers in time, so be ready to stir them into reversing."
+  :wait_it_out, 12                  => "Polyps burn almost nothing, and won't bud until the sea is mild again."
+  :enjoy, 7                         => "The sea is mild. Swimmers fatten on plankton, and a current can sweep some down to the polyps."
 }
 
 test "the button beside a hint finds the animal that the hint names" {
   tip = each(
-    Advice.feed_to_bud(2),
-    :feed_to_swim(2),
-    :feed_to_reverse(2),
-    :feed_to_stir(2),
-    :feed_starving(2),
+    Advice.feed(2, :to_bud),
+    :feed(2, :to_swim),
+    :feed(2, :to_reverse),
+    :feed(2, :to_afford_a_fright),
+    :feed(2, :to_survive),
     :stir(2),
     :send(2),
   )
@@ -132,7 +132,7 @@ test "in any game, the words for a polyp speak of a bud if it could have one, an
       is_bud_promised = doing.contains("bud") or doing.contains("swimmer")
       expect is_bud_promised == (could_bud(tank, id) and not tank.weather().is_hard())
       expect is_bud_promised or doing.contains("swim off") or tank.weather().is_hard()
-      if tip.subject() != id or tip is :feed_starving(_) { continue }
+      if tip.subject() != id or tip is :feed(_, :to_survive) { continue }
       expect hint.contains("Feed") and not tank.bodies[id].is_told_to_swim
       expect (hint.contains("bud"), hint.contains("Swim off"))
         == (could_bud(tank, id), not could_bud(tank, id))
