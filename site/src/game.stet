@@ -3,7 +3,7 @@ import json { Json }
 import storage
 import widgets/dialog
 import widgets/toasts
-import ./life/founders { Founder, founder_with, genes_of }
+import ./life/founders { Founder, genes_of }
 import ./life/units { ticks_per_day }
 import ./tank/advice
 import ./tank/bests { Bests }
@@ -78,7 +78,7 @@ tested claim if @saved.found is some(latest) and (@phase != :choosing or start_o
 tested claim if @is_paused and @saved.found is some(latest) { latest.tank == @tank }
 
 // The founder that's picked is the one whose line is in the tank, however the line got there.
-tested claim if founder_with(@tank.colony.animals[0].genes) is some(own) { own == @founder }
+tested claim if @tank.colony.founder() is some(own) { own == @founder }
 
 fn showcase(shown: Founder) -> Tank {
   var sample = Tank(1, genes_of(shown))
@@ -137,7 +137,7 @@ fn restore() {
     return
   }
 
-  @founder = founder_with(@tank.colony.animals[0].genes) else @founder
+  @founder = @tank.colony.founder() else @founder
   @followed = min(latest.followed, @tank.colony.animals.size - 1)
   @has_set_best = latest.has_set_best
   @phase = phase_of(@tank)
@@ -296,7 +296,7 @@ fn record_score() {
 // A death is easy to miss in a busy tank, so the followed animal's is announced.
 fn mourn() {
   subject = @tank.colony.animals[@followed]
-  if subject.fate() == :dead and subject.born + subject.age == @tank.tick() {
+  if subject.fate() == :dead and subject.last_tick() == @tank.tick() {
     toasts.show("{name_of(@followed)} has died.")
   }
 }

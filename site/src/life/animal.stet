@@ -119,6 +119,9 @@ pub fn Animal.fate(self) -> Fate {
   if @is_at_sea { :at_sea } else if @reserves > 0 { :living } else { :dead }
 }
 
+// The tick on which its life in the tank ended. For one that's living, it's the present tick.
+pub fn Animal.last_tick(self) -> Size { @born + @age }
+
 pub fn Animal.is_stressed(self) -> Bool { @stress >= high_stress }
 
 pub fn Animal.is_well_fed(self) -> Bool { @reserves >= ample_reserves }

@@ -2,6 +2,7 @@
 // list.
 import json { Json }
 import ./animal { Animal, Conditions, has_only_left }
+import ./founders { Founder, genes_of }
 import ./genes { Genes }
 import ./laws {
   all_accounted_for, all_bud_lawfully, all_explained_by, all_live_lawfully, all_stay,
@@ -30,6 +31,15 @@ pub fn Colony.new(genes: Genes) -> Colony {
   claim result.animals[0].stage == :larva
 
   Colony { animals: [Animal.larva(genes)] }
+}
+
+// A save doesn't name its founder, but every animal in it has the founder's genes.
+pub fn Colony.founder(self) -> Founder? {
+  claim every founder: Founder {
+    (result == founder) == (genes_of(founder) == @animals[0].genes)
+  }
+
+  Founder.all.first_where(founder => genes_of(founder) == @animals[0].genes)
 }
 
 pub fn Colony.living(self) -> Size { @animals.count(animal => animal.is_alive()) }

@@ -118,3 +118,8 @@ pub fn returned_colony(medusae: [(Int, Level)], genes: Genes, age: Size) -> Colo
 pub fn colony_of_one(animal: Animal, age: Size) -> Colony {
   Colony { animals: [living_at(animal, age)], age }
 }
+
+test "a colony knows its founder by its genes" {
+  for founder in Founder.all { expect Colony(genes_of(founder)).founder() == founder }
+  expect Colony(unusual).founder() is none
+}

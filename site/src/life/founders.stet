@@ -15,10 +15,3 @@ pub table genes_of(founder: Founder) -> Genes {
   :shirahama => Genes { hue: 305, tentacles: 24, speed: 1, thrift: 2, calm: 1 }
   :bocas     => Genes { hue: 42, tentacles: 12, speed: 3, thrift: 1, calm: 3 }
 }
-
-// A save doesn't name its founder, but every animal in it has the founder's genes.
-pub fn founder_with(genes: Genes) -> Founder? {
-  claim every founder: Founder { (result == founder) == (genes_of(founder) == genes) }
-
-  Founder.all.first_where(founder => genes_of(founder) == genes)
-}

@@ -16,7 +16,7 @@ const gold = 44.0
 pub fn paint(pen: Pen, animal: Animal, body: Body, time: F64) {
   // For the living this is part of a tick, and for the others it's the time since they died or
   // left.
-  lead = time - F64(animal.born + animal.age)
+  lead = time - F64(animal.last_tick())
   if lead >= fading_ticks { return }
 
   pen.save()

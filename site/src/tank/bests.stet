@@ -2,7 +2,7 @@
 import json { Json }
 import ./score { final_points }
 import ../life/colony { Colony }
-import ../life/founders { Founder, founder_with }
+import ../life/founders { Founder }
 
 pub type Bests { scores: Map<Founder, Int> = Map() }
   // A best score never goes down, or away.
@@ -22,8 +22,7 @@ pub fn Bests.of(self, founder: Founder) -> Int? { @scores.get(founder) }
 
 // Returns whether this line's score is its founder's new best.
 pub fn Bests.record(edit self, line: Colony) -> Bool {
-  claim if founder_with(line.animals[0].genes) is some(founder)
-      and final_points(line) is some(points) {
+  claim if line.founder() is some(founder) and final_points(line) is some(points) {
     result
         == ((old self).of(founder) is none
           or (old self).of(founder) is some(best) and best < points)
@@ -35,7 +34,7 @@ pub fn Bests.record(edit self, line: Colony) -> Bool {
 
   claim result or identical(self, old self)
 
-  founder = founder_with(line.animals[0].genes) else return false
+  founder = line.founder() else return false
   points = final_points(line) else return false
   if @of(founder) is some(best) and best >= points { return false }
   @scores[founder] = points

@@ -44,10 +44,9 @@ pub fn final_points(colony: Colony) -> Int? {
 }
 
 fn has_seen_goal(animal: Animal) -> Bool {
-  last_tick = animal.born + animal.age
-  last_tick > goal_ticks or (last_tick == goal_ticks and animal.is_alive())
+  animal.last_tick() > goal_ticks or (animal.last_tick() == goal_ticks and animal.is_alive())
 }
 
 fn has_left_in_time(animal: Animal) -> Bool {
-  animal.is_at_sea and animal.born + animal.age <= goal_ticks
+  animal.is_at_sea and animal.last_tick() <= goal_ticks
 }

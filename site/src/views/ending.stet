@@ -1,6 +1,5 @@
 // What covers the tank when three years are up, or the last animal has died.
 import ../game
-import ../life/founders { founder_with }
 import ../life/units { whole_days }
 import ../words/voyage
 
@@ -20,7 +19,7 @@ pub view Ending() {
     }
     <p>{voyage.record(@colony)}</p>
     if voyage.verdict(@colony) is some(verdict) { <p class="award">{verdict}</p> }
-    if game.has_set_best and founder_with(@colony.animals[0].genes) is some(founder) {
+    if game.has_set_best and @colony.founder() is some(founder) {
       <p class="award">"That's a new best for {founder.home}."</p>
     }
     <div class="row">

@@ -96,7 +96,7 @@ fn budding(tank: Tank, id: Size, index: Size) -> Text? {
 }
 
 fn ending(tank: Tank, subject: Animal) -> Text? {
-  season = season_of(tank, subject.born + subject.age)
+  season = season_of(tank, subject.last_tick())
   match subject.fate() {
     :living => none
     :at_sea => "At {days(subject.age)} old, in {season}, it rode the tide out to sea."

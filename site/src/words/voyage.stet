@@ -31,7 +31,7 @@ pub fn prospect(tank: Tank, id: Size) -> Text? {
 pub fn news(tank: Tank) -> Text? {
   var sentences = List<Text>()
   for id, subject in tank.colony.animals {
-    if subject.is_at_sea and subject.born + subject.age == tank.tick() {
+    if subject.is_at_sea and subject.last_tick() == tank.tick() {
       sentences.push("{name_of(id)} rode the tide out to sea, for {points(subject.returns())}.")
     }
   }
