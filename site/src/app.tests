@@ -1,5 +1,5 @@
 import test_tabs { css, wait }
-import ./helpers/page { let_go, meals, start_game, tally, tap_first_polyp, tap_tank, wait_days }
+import ./helpers/page { let_go, meals, start_game, tally, tap_first_polyp, wait_days }
 
 with test_tabs
 
@@ -47,14 +47,6 @@ test "one meal raises three swimmers, and the heatwave makes them all young agai
   expect tally(tab) == ["10 of 144", "3", "0"]
   wait_days(10)
   expect tally(tab) == ["20 of 144", "3", "3"]
-}
-
-test "an empty pantry says so" {
-  tab = start_game()
-  for _ in 0..3 { tap_tank(tab, 800.0, 100.0) }
-  expect meals(tab) == "0 meals" and tab.count(css(".toast")) == 0
-  tap_tank(tab, 800.0, 100.0)
-  expect tab.is_visible("The pantry is empty. A meal hatches every three days.")
 }
 
 test "random clicks and keys break nothing" {

@@ -2,16 +2,14 @@
 import json { Json }
 import storage
 import widgets/dialog
-import widgets/toasts
+import ./game/best_scores
+import ./game/notices
+import ./game/showcase
 import ./life/founders { Founder, genes_of }
 import ./life/units { ticks_per_day }
-import ./tank/advice
-import ./tank/bests { Bests }
 import ./tank/score { goal_ticks }
 import ./tank/space { Vector }
 import ./tank/tank { Tank }
-import ./words/names { name_of }
-import ./words/voyage
 
 const tick_milliseconds = 40.0
 const hurry_factor = 3.0
@@ -37,13 +35,9 @@ Saved is Json
 // When another tab saves, this one catches up and pauses, so only one of them is ever running.
 live saved = storage.slot("colony", Saved {}, on.outside_change: restore())
 
-// These have a slot of their own, so that letting a colony go doesn't touch them.
-live saved_bests = storage.slot("bests", Bests())
-pub live best_scores = @saved_bests.value
-
 pub var phase = Phase.choosing
 pub var founder = Founder.rapallo
-pub var tank = showcase(:rapallo)
+pub var tank = showcase.start(:rapallo)
 pub var is_paused = false
 pub var is_hurrying = false
 pub var shows_guide = false
@@ -80,20 +74,9 @@ tested claim if @is_paused and @saved.found is some(latest) { latest.tank == @ta
 // The founder that's picked is the one whose line is in the tank, however the line got there.
 tested claim if @tank.colony.founder() is some(own) { own == @founder }
 
-fn showcase(shown: Founder) -> Tank {
-  var sample = Tank(1, genes_of(shown))
-  for _ in 0..4 * ticks_per_day + 30 { keep_itself(edit sample) }
-  sample
-}
-
-fn keep_itself(edit sample: Tank) {
-  sample.pass_tick()
-  if sample.tick() % ticks_per_day == 0 { advice.follow(edit sample) }
-}
-
 pub fn choose(chosen: Founder) {
   @founder = chosen
-  @tank = showcase(chosen)
+  @tank = showcase.start(chosen)
   @followed = 0
   @phase = :choosing
   @is_paused = false
@@ -228,11 +211,7 @@ pub fn sweep_past_followed(direction: Vector) {
 }
 
 fn after_feeding(was_served: Bool) {
-  if was_served {
-    save_if_paused()
-  } else {
-    toasts.show("The pantry is empty. A meal hatches every three days.")
-  }
+  if was_served { save_if_paused() } else { notices.announce_empty_pantry() }
 }
 
 // A tap on another animal follows it, and any other tap serves a meal.
@@ -269,34 +248,17 @@ task keep_time {
 
 fn pass_tick() {
   match @phase {
-    :choosing => {
-      keep_itself(edit @tank)
-      if @tank.tick() == goal_ticks { @tank = showcase(@founder) }
-    }
+    :choosing => showcase.pass_tick(edit @tank, @founder)
     :keeping => {
       @tank.pass_tick()
-      mourn()
-      farewell = voyage.news(@tank)
-      if farewell is some(text) { toasts.show(text, kind: :success) }
+      notices.announce_death(@tank, @followed)
+      has_any_left = notices.announce_departures(@tank)
       @phase = phase_of(@tank)
-      if @phase == :won { record_score() }
+      if @phase == :won { @has_set_best = best_scores.record(@tank.colony) }
 
       // A reload mustn't bring back one that has gone to sea.
-      if @phase != :keeping or farewell is not none or @tank.tick() % ticks_per_day == 0 { save() }
+      if @phase != :keeping or has_any_left or @tank.tick() % ticks_per_day == 0 { save() }
     }
     :won | :lost => {}
-  }
-}
-
-fn record_score() {
-  line = copy @tank.colony
-  @has_set_best = @saved_bests.change(it => it.record(line))
-}
-
-// A death is easy to miss in a busy tank, so the followed animal's is announced.
-fn mourn() {
-  subject = @tank.colony.animals[@followed]
-  if subject.fate() == :dead and subject.last_tick() == @tank.tick() {
-    toasts.show("{name_of(@followed)} has died.")
   }
 }

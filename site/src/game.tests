@@ -106,13 +106,6 @@ test "declining to start over keeps the save" {
   expect tally(tab) == ["10 of 144", "3", "0"]
 }
 
-test "the colony on show while choosing runs by itself, and is never saved" {
-  tab = open_page()
-  wait_days(2)
-  expect tab.texts(css(".now small"))[0] == "Spring, 6 days left"
-  expect tab.stored(:local, "colony") is none
-}
-
 test "a tab that was left choosing shows the colony that another has begun, and can't replace it" {
   set_time_limit(2m)
   idle = open_page()

@@ -1,6 +1,7 @@
 // The panel in which a lineage is chosen and begun.
 import ./gene_chart { GeneChart }
 import ../game
+import ../game/best_scores
 import ../life/founders { Founder, genes_of }
 import ../words/voyage
 
@@ -31,8 +32,8 @@ view Choice(founder: Founder) {
     <span class="about">
       <strong>{founder.home}</strong>
       <span class="muted">{founder.character}</span>
-      <span class="best muted" class.is-set={game.best_scores.of(founder) is not none}>
-        if game.best_scores.of(founder) is some(best) {
+      <span class="best muted" class.is-set={best_scores.of(founder) is not none}>
+        if best_scores.of(founder) is some(best) {
           "Best: {voyage.points(best)}"
         } else {
           "No best score yet"

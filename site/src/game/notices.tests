@@ -1,8 +1,9 @@
-// Sending a medusa out on the tide, as a player does it.
 import test_tabs { BrowserTab, css, wait }
-import ./helpers/page { open_saved, point, prospect, summary, tally, wait_days }
-import ./helpers/tanks { luma, old_tank }
-import ./tank/tank { at_the_surface }
+import ../helpers/page {
+  meals, open_saved, point, prospect, start_game, summary, tally, tap_tank, wait_days,
+}
+import ../helpers/tanks { luma, old_tank }
+import ../tank/tank { at_the_surface }
 
 with test_tabs
 
@@ -84,4 +85,12 @@ test "on a laptop, neither Luma's notice nor three at once cover the buttons or 
     expect tab.count(css(".toast")) == 3
     expect (width, misplaced_notices(tab, buttons, width, height)) == (width, 0)
   }
+}
+
+test "an empty pantry says so" {
+  tab = start_game()
+  for _ in 0..3 { tap_tank(tab, 800.0, 100.0) }
+  expect meals(tab) == "0 meals" and tab.count(css(".toast")) == 0
+  tap_tank(tab, 800.0, 100.0)
+  expect tab.is_visible("The pantry is empty. A meal hatches every three days.")
 }

@@ -1,8 +1,7 @@
-// The points, the medals and the best scores, as a player sees them.
 import test_tabs { BrowserTab, css }
-import ./helpers/page { let_go, open_page, open_saved, play_on, results, score, store_tank, tally }
-import ./helpers/tanks { old_tank }
-import ./tank/tank { at_the_next_tide, having_sent }
+import ../helpers/page { let_go, open_page, open_saved, play_on, results, score, store_tank, tally }
+import ../helpers/tanks { old_tank }
+import ../tank/tank { at_the_next_tide, having_sent }
 
 with test_tabs
 
