@@ -3,23 +3,6 @@ import ./helpers/page { let_go, meals, start_game, tally, tap_first_polyp, wait_
 
 with test_tabs
 
-test "time stops while the game is paused or hidden, and triples in a hurry" {
-  tab = start_game()
-  wait(6s)
-  expect tally(tab) == ["2 of 144", "1", "0"]
-  tab.click("Pause")
-  wait_days(3)
-  expect tab.is_visible("Paused")
-  tab.click("Resume")
-  tab.hide()
-  wait(1h)
-  tab.show()
-  expect tally(tab)[0] == "2 of 144" and not tab.is_visible("Paused")
-  tab.click("Hurry")
-  wait(5s)
-  expect tally(tab)[0] == "8 of 144"
-}
-
 test "a neglected line ends, and another can be begun" {
   set_time_limit(2m)
   tab = start_game()

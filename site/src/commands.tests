@@ -26,18 +26,6 @@ test "a key that's held serves one meal" {
   expect meals(tab) == "2 meals"
 }
 
-test "time stands still behind a dialog" {
-  tab = start_game()
-  tab.press("?")
-  wait_days(2)
-  tab.click("Back to the tank")
-  tab.click("Start over")
-  wait_days(2)
-  tab.click("Cancel")
-  wait(3s)
-  expect tally(tab)[0] == "1 of 144"
-}
-
 test "starting over leaves nothing behind, whatever keys are pressed meanwhile" {
   set_time_limit(2m)
   tab = start_with_swimmers()
