@@ -25,7 +25,7 @@ pub fn feed_followed() {
 
 pub fn frighten_followed() {
   if not @can_frighten { return }
-  @tank.stir_round(@followed)
+  @tank.frighten(@followed)
   save_if_paused()
 }
 

@@ -16,6 +16,6 @@ pub fn start(founder: Founder) -> Tank {
 // It starts again after three years.
 pub fn pass_tick(edit sample: Tank, founder: Founder) {
   sample.pass_tick()
-  if sample.tick() % ticks_per_day == 0 { advice.follow(edit sample) }
+  if sample.tick() % ticks_per_day == 0 { advice.obey(edit sample) }
   if sample.tick() == goal_ticks { sample = start(founder) }
 }

@@ -33,7 +33,7 @@ pub fn new_line_at(tick: Int) -> Tank { left_alone_until(tick, Tank(0, genes_of(
 pub fn kept_by_hints_until(tick: Int, take kept: Tank) -> Tank {
   while kept.tick() < tick {
     kept.pass_tick()
-    if kept.tick() % 60 == 0 { advice.follow(edit kept) }
+    if kept.tick() % 60 == 0 { advice.obey(edit kept) }
   }
 
   kept

@@ -12,7 +12,7 @@ import ../life/laws { is_living }
 pub type Advice =
   | watch_larva
   | feed(Size, Purpose)
-  | stir(Size)
+  | frighten(Size)
   | send(Size)
   | brace
   | wait_it_out
@@ -31,7 +31,7 @@ const enough_to_spare_one = 5
 
 pub fn advise(tank: Tank) -> Advice {
   // It never says to frighten a medusa that doesn't have the promise.
-  claim if result is :stir(id) {
+  claim if result is :frighten(id) {
     id < tank.colony.animals.size
       and fright.would_reverse(tank.colony.animals[id], tank.seed, tank.tick())
   }
@@ -88,10 +88,10 @@ pub fn advise(tank: Tank) -> Advice {
   feed_idle_polyp(tank) else :enjoy
 }
 
-// This never sends anyone to sea, which is for the player to choose.
-pub fn follow(edit tank: Tank) {
+// Does as the advice says, but never sends anyone to sea, which is for the player to choose.
+pub fn obey(edit tank: Tank) {
   match advise(tank) {
-    :stir(id) => tank.stir_round(id)
+    :frighten(id) => tank.frighten(id)
     :feed(id, _) => _ = tank.feed(id)
     else => {}
   }
@@ -99,14 +99,14 @@ pub fn follow(edit tank: Tank) {
 
 // The animal that the advice is about, if there is one.
 pub fn Advice.subject(self) -> Size? {
-  if self is :feed(id, _) | :stir(id) | :send(id) { id } else { none }
+  if self is :feed(id, _) | :frighten(id) | :send(id) { id } else { none }
 }
 
 // A famine frightens nobody in time, so every medusa that could reverse needs the keeper, once.
 // They're helped in turn, so one's meal is meant to come before a younger one's fright.
 fn rescue_from_famine(tank: Tank) -> Advice? {
   for id, animal in tank.colony.animals {
-    if not is_fed_but_calm(animal) { continue }
+    if not is_well_fed_medusa(animal) { continue }
     if outcome_unfed(tank, id, tank.bodies[id].frightened_until) == :reverses { continue }
     if help_to_reverse(tank, id) is some(help) { return help }
   }
@@ -120,10 +120,10 @@ fn rescue_from_weather(tank: Tank) -> Advice? {
   season_end = (tank.season() + 1) * sea.season_ticks
   var first_meal: Advice? = none
   for id, animal in tank.colony.animals {
-    if not is_fed_but_calm(animal) { continue }
+    if not is_well_fed_medusa(animal) { continue }
     if outcome_unfed(tank, id, season_end) != :is_worn_down { continue }
     help = help_to_reverse(tank, id)
-    if help is some(:stir(_)) { return help }
+    if help is some(:frighten(_)) { return help }
     if first_meal is none { first_meal = help }
   }
 
@@ -132,7 +132,7 @@ fn rescue_from_weather(tank: Tank) -> Advice? {
 
 // A fright for a medusa that has the promise, and a meal for one that has only the warning.
 fn help_to_reverse(tank: Tank, id: Size) -> Advice? {
-  if fright.would_reverse(tank.colony.animals[id], tank.seed, tank.tick()) { return :stir(id) }
+  if fright.would_reverse(tank.colony.animals[id], tank.seed, tank.tick()) { return :frighten(id) }
   if can_feed(tank, id) { :feed(id, :to_afford_a_fright) } else { none }
 }
 
@@ -190,7 +190,7 @@ fn is_served(tank: Tank, id: Size) -> Bool {
   )
 }
 
-fn is_fed_but_calm(animal: Animal) -> Bool {
+fn is_well_fed_medusa(animal: Animal) -> Bool {
   animal.is_alive() and animal.stage == :medusa and animal.is_well_fed()
 }
 

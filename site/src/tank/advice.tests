@@ -31,18 +31,18 @@ test "a thin polyp is to be fed, but not twice, and not just before a hard seaso
   expect advise(tank) == :wait_it_out
 }
 
-test "stirring is advised on the last day before a famine, and not before a heatwave" {
+test "a fright is advised on the last day before a famine, and not before a heatwave" {
   expect advise(well_kept_until(34 * 60 + 59)) == :send(1)
-  expect advise(well_kept_until(35 * 60 + 1)) is :stir(_)
+  expect advise(well_kept_until(35 * 60 + 1)) is :frighten(_)
   expect advise(well_kept_until(11 * 60 + 1)) == :brace
 }
 
 test "the most urgent need comes first, and the dead have none" {
   (bloom, heatwave, famine) = (402, 800, 2200)
-  expect advise(three_medusae([699, 3999, 5500], tick: famine)) == :stir(2)
+  expect advise(three_medusae([699, 3999, 5500], tick: famine)) == :frighten(2)
   expect advise(three_medusae([699, 3999, 4000], tick: famine)) == :feed(2, :to_afford_a_fright)
   expect advise(three_medusae([0, 3999, 699], tick: famine)) == :feed(1, :to_reverse)
-  expect advise(three_medusae([3999, 4000, 5000], tick: heatwave)) == :stir(2)
+  expect advise(three_medusae([3999, 4000, 5000], tick: heatwave)) == :frighten(2)
   expect advise(three_medusae([3999, 4000, 4000], tick: heatwave)) == :feed(1, :to_afford_a_fright)
   expect advise(three_medusae([9000, 0, 3999], tick: heatwave)) == :feed(2, :to_reverse)
   expect advise(three_medusae([9000, 0, 9000], tick: heatwave)) == :wait_it_out
@@ -60,12 +60,12 @@ test "feeding isn't advised when the pantry is empty" {
   expect advise(tank) == :wait_it_out
 }
 
-test "a medusa that's too near 40% to stir is fed in its turn, and then passed over" {
+test "a medusa that's too near 40% to frighten is fed in its turn, and then passed over" {
   var tank = three_medusae([4300, 9000, 3000], tick: each(2101, 2200))
   expect advise(tank) == :feed(0, :to_afford_a_fright)
-  expect advise(with_empty_pantry(tank)) == :stir(1)
-  follow(edit tank)
-  expect tank.meals == 2 and advise(tank) == :stir(1)
+  expect advise(with_empty_pantry(tank)) == :frighten(1)
+  obey(edit tank)
+  expect tank.meals == 2 and advise(tank) == :frighten(1)
 }
 
 // The first heatwave costs these medusae 20 a tick, and takes 146 ticks to frighten them.
@@ -75,12 +75,12 @@ fn advice_in_heat(reserves: Level, tick: Int) -> Advice {
 
 test advice_in_heat {
   6920, 800  => :wait_it_out
-  6919, 800  => :stir(1)
-  4560, 800  => :stir(1)
+  6919, 800  => :frighten(1)
+  4560, 800  => :frighten(1)
   4559, 800  => :wait_it_out
   // The season ends 40 ticks later.
   4800, 1400 => :wait_it_out
-  4799, 1400 => :stir(1)
+  4799, 1400 => :frighten(1)
 }
 
 fn advice_at(tick: Size, medusae: [(Int, Level)]) -> Advice {
@@ -98,7 +98,7 @@ test advice_at {
   3360, [(1, 9000), (2, 9000), (3, 6000), (2, 9900), (0, 699)]  => :feed(4, :to_survive)
   2099, [(1, 9000), (2, 9000), (3, 6000), (2, 9900), (0, 9000)] => :send(2)
   2099, [(1, 9000), (2, 9000), (3, 6000), (2, 9900), (0, 0)]    => :brace
-  2100, [(1, 9000), (2, 9000), (3, 6000), (2, 9900), (0, 9000)] => :stir(0)
+  2100, [(1, 9000), (2, 9000), (3, 6000), (2, 9900), (0, 9000)] => :frighten(0)
 }
 
 // The promise counts on 28 ticks, all with the famine's drain, and so asks for 45.04%. With old age
@@ -107,7 +107,7 @@ test "once a medusa with only the warning is pressed, it's to be fed just if the
   (reserves, is_enough) = each((4330, true), (4329, false))
   var tank = three_medusae([reserves, 3000, 3000], tick: 2140)
   expect status.describe(tank, 0) == warning and advise(tank) == :feed(0, :to_afford_a_fright)
-  tank.stir_round(0)
+  tank.frighten(0)
   expect reversed_by_presses(tank).has(0) == is_enough
   expect advise(tank) == if is_enough { :brace } else { :feed(0, :to_afford_a_fright) }
 }
@@ -127,7 +127,7 @@ test "in any weather, no hint names a medusa that a press is sure to reverse, an
   }
 
   for _ in 0..12 {
-    tank.stir_round(advise(tank).subject() else rng.below(tank.bodies.size))
+    tank.frighten(advise(tank).subject() else rng.below(tank.bodies.size))
     if rng.chance(0.3) {
       for _ in 0..rng.below(20) { tank.pass_tick() }
     }
@@ -137,7 +137,7 @@ test "in any weather, no hint names a medusa that a press is sure to reverse, an
     is_any_left =
       tank.living_ids().any(id => status.describe(tank, id) == promise and not reversed.has(id))
     if is_famine_near(tank) and is_any_left {
-      expect tip is :stir(_) | :feed(_, :to_afford_a_fright)
+      expect tip is :frighten(_) | :feed(_, :to_afford_a_fright)
     }
   }
 }

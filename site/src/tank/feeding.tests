@@ -19,7 +19,7 @@ test "a sated medusa leaves a whole meal to its neighbor, which eats a shrimp ev
 
 test "a fright adds 2.5% on each of 30 ticks, even far from the whirl, and then fades" {
   var tank = three_medusae([3000, 9988, 9988])
-  tank.stir_round(0)
+  tank.frighten(0)
   tank.water = Water {}
   for ticks in 1..=30 {
     tank.pass_tick()

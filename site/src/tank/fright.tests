@@ -5,7 +5,7 @@ import ../words/names { name_of }
 import ../words/status
 
 fn one_press_reverses(take tank: Tank, id: Size) -> Bool {
-  tank.stir_round(id)
+  tank.frighten(id)
   for _ in 0..60 { tank.pass_tick() }
   tank.colony.animals[id].stage == :shrinking
 }

@@ -31,8 +31,9 @@ pub fn Tank.feed(edit self, id: Size) -> Bool {
 
 pub fn Tank.stroke(edit self, from: Vector, to: Vector) -> Vector { @water.stroke(from, to) }
 
-// A current or a neighbor can push a swimmer out of the whirl, so its fright goes with it.
-pub fn Tank.stir_round(edit self, id: Size) {
+// Churns the water round an animal. A current or a neighbor can push a swimmer out of the whirl, so
+// its fright goes with it.
+pub fn Tank.frighten(edit self, id: Size) {
   claim if would_reverse(@colony.animals[id], @seed, @tick()) { is_shrinking_in(60, self, id) }
 
   @water.whirl(@center_of(id))

@@ -67,7 +67,7 @@ test "in its next childhood, it stays on the floor and buds twice" {
   var tank = left_alone_until(221, told(new_line_at(100), nori))
   expect tank.feed(nori)
   tank = left_alone_until(280, tank)
-  tank.stir_round(nori)
+  tank.frighten(nori)
   tank = left_alone_until(470, tank)
   while tank.tick() <= 600 {
     expect state(tank, nori).0 == :polyp
@@ -177,7 +177,7 @@ test "whoever is told and whenever, just those polyps swim off early, at their f
       if state(tank, id).0 == :polyp and state(tank, id).1 > 0 { _ = asked.add(id) }
     }
 
-    if tank.tick() % 60 == 0 { advice.follow(edit tank) }
+    if tank.tick() % 60 == 0 { advice.obey(edit tank) }
     (before, is_mild) = (copy tank.colony, tank.tick() / 720 % 2 == 0)
     tank.pass_tick()
     born = tank.colony.animals[before.animals.size..]

@@ -45,14 +45,14 @@ test "Luma leaves within 120 ticks of lifting, and Kai gets to the surface first
 
 test "a medusa that's frightened and then lifted reverses, and scores nothing" {
   var tank = old_tank(:bocas, 3, 1970)
-  tank.stir_round(luma)
+  tank.frighten(luma)
   keep_lifting(edit tank, luma, 60)
   expect tank.colony.animals[luma].stage == :shrinking and tank.colony.points() == 0
 }
 
 test "a press of Frighten holds back one that's already at the surface, until it reverses" {
   var tank = at_the_surface([(1, 9000), (0, 9000)])
-  tank.stir_round(0)
+  tank.frighten(0)
   expect not tank.is_ready(0)
   keep_lifting(edit tank, 0, 60)
   expect tank.colony.animals[0].stage == :shrinking and gone(tank).is_empty()
@@ -126,7 +126,7 @@ test "swimming, a whirl, and a current that goes down or sideways send nobody" {
     2 => _ = tank.stroke(Vector(0.0, place.y), Vector(500.0, place.y))
     else => {
       tank = with_body_at(tank, 1, place + Vector(90.0, 0.0))
-      tank.stir_round(1)
+      tank.frighten(1)
       expect tank.water.flow_at(place).y < -1.0
     }
   }
@@ -175,7 +175,7 @@ test "whatever the keeper does, nobody leaves but at the surface, over a stroke 
         lift(edit tank, id)
         rising.push((tank.tick(), place.x))
       }
-      1 => tank.stir_round(id)
+      1 => tank.frighten(id)
       2 => _ = tank.stroke(place, Vector(place.x, 500.0))
       3 => _ = tank.stroke(Vector(0.0, place.y), Vector(960.0, place.y))
       4 => _ = tank.serve_meal(Vector(place.x, 30.0))
@@ -197,7 +197,7 @@ fn played_for_points(founder: Founder, seed: Int) -> Tank {
   var tank = Tank(seed, genes_of(founder))
   while tank.tick() < score.goal_ticks {
     tank.pass_tick()
-    if tank.tick() % 60 == 0 { advice.follow(edit tank) }
+    if tank.tick() % 60 == 0 { advice.obey(edit tank) }
     if tank.tick() % 25 == 0 and advice.advise(tank) is :send(id) { lift(edit tank, id) }
   }
 

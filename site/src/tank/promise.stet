@@ -7,7 +7,7 @@ pub fn a_day_after_one_press(take tank: Tank, id: Size) -> Tank {
   require id < tank.bodies.size and would_reverse(tank.colony.animals[id], tank.seed, tank.tick())
   claim id < result.bodies.size and result.colony.animals[id].stage == :shrinking
 
-  tank.stir_round(id)
+  tank.frighten(id)
   for passed in 0..60 {
     invariant id < tank.bodies.size and is_shrinking_in(60 - passed, tank, id)
 

@@ -24,12 +24,12 @@ test "a current carries a swimmer its own way, without frightening it or moving 
   expect swept.bodies[1..] == still.bodies[1..] and swept.colony.animals[0].stress == 0
 }
 
-test "neither a current nor stirring moves a larva or a polyp" {
+test "neither a current nor a fright moves a larva or a polyp" {
   var still = left_alone_until(each(10, 100), new_tank())
   var swept = copy still
   place = swept.center_of(0)
   _ = swept.stroke(place - Vector(150.0, 0.0), place + Vector(150.0, 0.0))
-  swept.stir_round(0)
+  swept.frighten(0)
   for _ in 0..30 { still.pass_tick() }
   for _ in 0..30 { swept.pass_tick() }
   expect swept.bodies == still.bodies
@@ -63,10 +63,10 @@ test "a hungry medusa swims to the nearer of two meals" {
   expect farther == 8 and tank.shrimp() < 16
 }
 
-test "a medusa doesn't make for food while it's sated, or dazed by stirring" {
+test "a medusa doesn't make for food while it's sated, or dazed by a fright" {
   var tank = three_medusae([9500, 9499, 9499])
   expect tank.serve_meal(Vector(300.0, 450.0))
-  tank.stir_round(2)
+  tank.frighten(2)
   is_after_food =
     List.filled_by(3, id => tank.food.morsels.any(it => it.position == tank.goal_of(id)))
   expect is_after_food == [false, true, false]

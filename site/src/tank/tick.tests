@@ -29,16 +29,16 @@ test "well-fed swimmers reverse in a heatwave, and each finds a perch of its own
   expect tank.bodies.all(body => body.position.y == space.floor_y)
 }
 
-test "a famine kills calm swimmers, but not one that was stirred in time" {
+test "a famine kills calm swimmers, but not one that was frightened in time" {
   var calm = left_alone_until(36 * 60, fed_on_day(26))
   expect calm.stages() == [:medusa, :medusa, :medusa]
-  var stirred = copy calm
-  stirred.stir_round(0)
+  var frightened = copy calm
+  frightened.frighten(0)
 
   calm = left_alone_until(48 * 60, calm)
-  stirred = left_alone_until(48 * 60, stirred)
+  frightened = left_alone_until(48 * 60, frightened)
   expect calm.stages().is_empty()
-  founder = stirred.colony.animals[0]
+  founder = frightened.colony.animals[0]
   expect founder.is_alive() and founder.stage == :polyp and founder.chapters[4].worry == :stirring
 }
 
@@ -104,7 +104,7 @@ test "whatever the keeper does, animals stay in the tank and never share a perch
       :serve(x, y) => _ = tank.serve_meal(somewhere(x, y))
       :sweep(x, y) => _ = tank.stroke(somewhere(y, x), somewhere(x, y))
       :feed(id) => _ = tank.serve_meal(tank.center_of(id % tank.bodies.size))
-      :frighten(id) => tank.stir_round(id % tank.bodies.size)
+      :frighten(id) => tank.frighten(id % tank.bodies.size)
       :wait(ticks) => for _ in 0..ticks { tank.pass_tick() }
     }
 

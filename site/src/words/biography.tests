@@ -104,8 +104,8 @@ test "over three years, each reversal is put down to the weather, to hunger or t
   var kept = well_kept_until(0, seed: varied_sea)
   for _ in 0..144 {
     for _ in 0..60 { kept.pass_tick() }
-    if kept.weather().strain == 0 or advice.advise(kept) is not :stir(_) {
-      advice.follow(edit kept)
+    if kept.weather().strain == 0 or advice.advise(kept) is not :frighten(_) {
+      advice.obey(edit kept)
     }
   }
 
@@ -133,7 +133,7 @@ test "over three years, each reversal is put down to the weather, to hunger or t
 
 test "a reversal that the keeper brings on in a freeze is put down to the keeper" {
   var kept = old_tank(:bocas, 1, 5050)
-  kept.stir_round(18)
+  kept.frighten(18)
   for _ in 0..60 { kept.pass_tick() }
   told = tell(kept, 18).flat_map(part => part.sentences).last() else ""
   expect told.contains("tumbled by its keeper's current, it folded its bell")
@@ -148,7 +148,7 @@ test "each childhood has a part, which names the buds of that childhood alone" {
   expect parts[1].text().contains("it was grown up once more.")
 }
 
-// Coral is born on day 25, and nobody stirs it before the famine, which begins on day 36.
+// Coral is born on day 25, and nobody frightens it before the famine, which begins on day 36.
 test "a grandchild's story has its own parent, and the season and stage in which it died" {
   var tank = well_kept_until(30 * 60)
   while tank.colony.animals[4].is_alive() { tank.pass_tick() }

@@ -41,7 +41,7 @@ pub fn hint(tip: Advice, tank: Tank) -> Text {
     :feed(id, :to_afford_a_fright) =>
       "{name_of(id)} is nearly too thin to finish a reversal. A meal would give it some to spare."
     :feed(id, :to_survive) => "{name_of(id)} is starving."
-    :stir(id) => "{danger(tank.weather())} Frighten {name_of(id)} while it has the reserves."
+    :frighten(id) => "{danger(tank.weather())} Frighten {name_of(id)} while it has the reserves."
     :send(id) => "{name_of(id)} would score {voyage.points(tank.colony.animals[id].returns())} at sea. Lift it to the surface: drag up through it, or follow it and press Shift and Up."
     :brace => warning(tank)
     :wait_it_out =>

@@ -19,9 +19,9 @@ test hint_on_day {
   :feed(1, :to_reverse), 12         => "Pip is too thin to finish a reversal. A meal would give it the chance."
   :feed(1, :to_afford_a_fright), 36 => "Pip is nearly too thin to finish a reversal. A meal would give it some to spare."
   :feed(2, :to_survive), 7          => "Luma is starving."
-  :stir(1), 36                      => "In a famine, a medusa stays calm until it's too thin to reverse. Frighten Pip while it has the reserves."
-  :stir(1), 35                      => "In a famine, a medusa stays calm until it's too thin to reverse. Frighten Pip while it has the reserves."
-  :stir(1), 12                      => "In this heat, a medusa can get too thin to reverse before it panics. Frighten Pip while it has the reserves."
+  :frighten(1), 36                  => "In a famine, a medusa stays calm until it's too thin to reverse. Frighten Pip while it has the reserves."
+  :frighten(1), 35                  => "In a famine, a medusa stays calm until it's too thin to reverse. Frighten Pip while it has the reserves."
+  :frighten(1), 12                  => "In this heat, a medusa can get too thin to reverse before it panics. Frighten Pip while it has the reserves."
   :brace, 11                        => "Heatwave in 1 day. Swimmers must still have 40% by the time they panic, so even a full one may need your help."
   :brace, 33                        => "Famine in 3 days. It won't frighten your swimmers in time, so be ready to stir them into reversing."
   :wait_it_out, 12                  => "Polyps burn almost nothing, and won't bud until the sea is mild again."
@@ -35,7 +35,7 @@ test "the button beside a hint finds the animal that the hint names" {
     :feed(2, :to_reverse),
     :feed(2, :to_afford_a_fright),
     :feed(2, :to_survive),
-    :stir(2),
+    :frighten(2),
     :send(2),
   )
   expect tip.subject() == 2 and hint_on_day(tip, 7).contains("Luma")
@@ -86,7 +86,7 @@ test "in heat, cold and storms, the hints name each medusa that needs a fright, 
       else => "In this cold,"
     })
 
-    tank.stir_round(id)
+    tank.frighten(id)
   }
 
   expect not hint_of(tank).contains("Frighten")
@@ -138,6 +138,6 @@ test "in any game, the words for a polyp speak of a bud if it could have one, an
         == (could_bud(tank, id), not could_bud(tank, id))
     }
 
-    if tank.tick() % 60 == 0 { advice.follow(edit tank) }
+    if tank.tick() % 60 == 0 { advice.obey(edit tank) }
   }
 }

@@ -4,7 +4,7 @@ import ../tank/tank { at_the_surface, having_sent }
 
 fn prospect_of(returns: Int, reserves: Level, is_frightened: Bool) -> Text? {
   var tank = at_the_surface([(returns, reserves), (0, 9000)])
-  if is_frightened { tank.stir_round(0) }
+  if is_frightened { tank.frighten(0) }
   prospect(tank, 0)
 }
 
