@@ -29,6 +29,10 @@ const days_to_raise_a_bud = 6
 // With fewer living than this, the line can't spare one for the sea.
 const enough_to_spare_one = 5
 
+// A shrimp this near to an animal's mouth counts as its meal. That takes in a whole meal that has
+// sunk to a polyp's foot, about 50 from its head, and is inside the 58 that a polyp can reach.
+const served_within = 56.0
+
 pub fn advise(tank: Tank) -> Advice {
   // It never says to frighten a medusa that doesn't have the promise.
   claim if result is :frighten(id) {
@@ -186,7 +190,7 @@ fn can_feed(tank: Tank, id: Size) -> Bool { tank.meals > 0 and not is_served(tan
 fn is_served(tank: Tank, id: Size) -> Bool {
   mouth = tank.center_of(id)
   tank.food.morsels.any(
-    morsel => morsel.dish == :shrimp and morsel.position.distance_to(mouth) < 56.0
+    morsel => morsel.dish == :shrimp and morsel.position.distance_to(mouth) < served_within
   )
 }
 

@@ -44,6 +44,9 @@ pub fn days_left_in_season(tick: Size) -> Int {
 // From 0 as a season starts to 1 as it ends.
 pub fn season_progress(tick: Size) -> F64 { F64(tick % season_ticks) / F64(season_ticks) }
 
+// The slug comes then in every sea, so that no game of three years goes without it.
+const second_autumn = 6
+
 pub fn weather(seed: Int, season: Size) -> Weather {
   // There's always a mild season in which to recover between two hard ones.
   claim result.is_hard() == (season % 2 == 1)
@@ -54,7 +57,7 @@ pub fn weather(seed: Int, season: Size) -> Weather {
   match season % 4 {
     0 => :bloom
     1 => if is_unusual { :storm } else { :heatwave }
-    2 => if is_unusual or season == 6 { :slugs } else { :fair }
+    2 => if is_unusual or season == second_autumn { :slugs } else { :fair }
     else => if is_unusual { :freeze } else { :famine }
   }
 }

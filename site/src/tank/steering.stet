@@ -7,6 +7,8 @@ fn Tank.swell(self, weather: Weather) -> Vector {
 }
 
 fn Tank.move_water(edit self, weather: Weather) {
+  // The weather draws on the seed's own streams, one for each season. Flipping the seed's bits
+  // gives the plankton other streams, so that it doesn't repeat those numbers.
   var rng = random.stream(~@seed, @tick())
   if rng.below(ticks_per_day) < weather.plankton { @food.add_plankton(edit rng) }
   if weather.is_hard() { @food.blight() }
