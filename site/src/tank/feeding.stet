@@ -10,11 +10,7 @@ fn Tank.expose_animals(edit self, weather: Weather) -> List<Conditions> {
   claim every id in 0..@bodies.size { is_fair_exposure(self, id, weather, result[id]) }
 
   var conditions = List<Conditions>()
-  for id in 0..@bodies.size {
-    invariant every done in 0..id { is_fair_exposure(self, done, weather, conditions[done]) }
-
-    conditions.push(@expose(id, weather))
-  }
+  for id in 0..@bodies.size { conditions.push(@expose(id, weather)) }
 
   conditions
 }

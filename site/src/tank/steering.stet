@@ -29,7 +29,6 @@ fn Tank.move_animals(edit self, weather: Weather) {
   for at, id in ids {
     // Each animal that settles sees the perches that were taken earlier in this tick.
     invariant if are_perched_apart(old @colony, old @bodies) { are_perched_apart(@colony, @bodies) }
-    invariant keeps_presses(old self, self)
     invariant every done in ids[..at] {
       done < @bodies.size and if is_told(self, done) { @bodies[done].perch is not none }
     }
